@@ -14,8 +14,12 @@ pub spec fn are_in_order(spans: [Span]) -> Bool {
 // that's talked over to its end gets an instant after that. The speeches are in order of their
 // starts.
 pub fn take_turns(speeches: [Span]) -> List<Span> {
+  claim result.size == speeches.size and are_in_order(result)
+
   var turns = List<Span>()
-  for speech in speeches {
+  for at, speech in speeches {
+    invariant turns.size == at and are_in_order(turns)
+
     start = max(speech.start, turns.last()?.end else speech.start)
     turns.push(Span { start, end: max(speech.end, start + 1) })
   }
@@ -29,11 +33,16 @@ pub data Demand { need: Int, wish: Int } where 1 <= need <= wish
 // Where a passage's window may lie.
 pub data Room {
   earliest: Int,    // It may start this early.
-  turn: Span,       // It starts and ends here if nobody borrows.
+  usual: Span,      // It starts and ends here if nobody borrows.
   held_until: Int,  // No other passage may borrow the time before this.
   latest: Int,      // It may end this late.
   demand: Demand,
-} where earliest <= turn.start and turn.end <= latest and held_until <= latest
+} where earliest <= usual.start and held_until <= usual.end <= latest
+
+// No room reaches into the next one's turn.
+pub spec fn leave_turns_free(rooms: [Room]) -> Bool {
+  every i in 1..rooms.size { rooms[i - 1].latest <= rooms[i].usual.start }
+}
 
 // Borrowing stops at a shot change, at the next passage's turn, and at the film's limits on it.
 // The three lists have an item for each passage, and `shot_changes` is sorted.
@@ -44,6 +53,8 @@ pub fn rooms_for(
   shot_changes: [Int],
   limits: Limits,
 ) -> List<Room> {
+  claim result.size == speeches.size and leave_turns_free(result)
+
   List.filled_by(speeches.size, at => {
     (speech, turn) = (speeches[at], turns[at])
     var earliest = max(speech.start - limits.max_lead_ms, 0)
@@ -63,7 +74,8 @@ pub fn rooms_for(
       held_until = min(held_until, speeches[at + 1].start)
     }
 
-    Room { earliest, turn, held_until, latest, demand: demands[at] }
+    usual = Span { start: turn.start, end: min(turn.end + limits.gap_ms, latest) }
+    Room { earliest, usual, held_until, latest, demand: demands[at] }
   })
 }
 
@@ -74,10 +86,29 @@ fn Room.soonest_end(self, start: Int) -> Int {
   max(@held_until, if read_by <= @latest { read_by } else { start + 1 })
 }
 
+spec fn soonest_start(rooms: [Room], at: Int) -> Int {
+  decreases at
+
+  room = rooms.get(at) else return 0
+  before = rooms.get(at - 1) else return room.earliest
+  start = soonest_start(rooms, at - 1)
+  read_by = start + if start + before.demand.need <= before.latest { before.demand.need } else { 1 }
+  max(room.earliest, max(before.held_until, read_by))
+}
+
+spec fn can_fit(rooms: [Room], at: Int) -> Bool {
+  rooms.get(at) is some(room) and soonest_start(rooms, at) + room.demand.need <= room.latest
+}
+
 // The soonest that each window can open, if all the earlier ones hurry.
 fn soonest_starts(rooms: [Room]) -> List<Int> {
+  claim result.size == rooms.size
+    and every i in 0..rooms.size { result[i] == soonest_start(rooms, i) }
+
   var starts = List<Int>()
   for at, room in rooms {
+    invariant starts.size == at and every i in 0..at { starts[i] == soonest_start(rooms, i) }
+
     free_from = if at == 0 { room.earliest } else { rooms[at - 1].soonest_end(starts[at - 1]) }
     starts.push(max(room.earliest, free_from))
   }
@@ -87,20 +118,80 @@ fn soonest_starts(rooms: [Room]) -> List<Int> {
 
 // The window that keeps closest to the speech, between `soonest` and `limit`. It stays on after
 // the speech for more time, and only comes early if that isn't enough.
-fn Room.window(self, soonest: Int, limit: Int, gap: Int) -> Span {
-  end = min(limit, max(@turn.end + gap, @turn.start + @demand.wish))
-  Span { start: max(soonest, min(@turn.start, end - @demand.wish)), end }
+fn Room.window(self, soonest: Int, limit: Int) -> Span {
+  end = min(limit, max(@usual.end, @usual.start + @demand.wish))
+  Span { start: max(soonest, min(@usual.start, end - @demand.wish)), end }
+}
+
+spec fn is_within(window: Span, room: Room) -> Bool {
+  room.earliest <= window.start and room.held_until <= window.end <= room.latest
+}
+
+// Whether these windows would be an allowed timing.
+pub spec fn is_timing(windows: [Span], rooms: [Room]) -> Bool {
+  windows.size == rooms.size
+    and are_in_order(windows)
+    and every i in 0..rooms.size { is_within(windows[i], rooms[i]) }
+}
+
+spec fn is_enough(window: Span, room: Room) -> Bool {
+  window.end - window.start >= room.demand.need
 }
 
 // Returns a window in each room. Working backward from the soonest starts lets a passage take any
 // time that the earlier ones can spare, even if they have to borrow in turn.
-pub fn windows_in(rooms: [Room], gap: Int) -> List<Span> {
+pub fn windows_in(rooms: [Room]) -> List<Span> {
+  proved require leave_turns_free(rooms)
+  claim is_timing(result, rooms)
+  claim every i in 0..rooms.size { is_enough(result[i], rooms[i]) == can_fit(rooms, i) }
+
   starts = soonest_starts(rooms)
-  var windows = rooms.map(room => room.turn)
+  prove every i in 0..rooms.size { starts[i] <= rooms[i].usual.start } by {
+    starts_by_turn(rooms, i)
+  }
+
+  var windows = rooms.map(room => room.usual)
   for at, room in reverse rooms {
+    invariant windows.size == rooms.size
+    invariant every i in at..rooms.size {
+      starts[i] <= windows[i].start
+        and is_within(windows[i], rooms[i])
+        and is_enough(windows[i], rooms[i]) == can_fit(rooms, i)
+    }
+
+    invariant every i in at + 1..rooms.size { windows[i - 1].end <= windows[i].start }
+
     limit = if at + 1 < rooms.size { min(room.latest, windows[at + 1].start) } else { room.latest }
-    windows[at] = room.window(starts[at], limit, gap)
+    windows[at] = room.window(starts[at], limit)
   }
 
   windows
+}
+
+// A passage is short of time only if no allowed timing has enough for it, without taking that from
+// an earlier passage which has enough.
+pub proof fn no_timing_does_better(rooms: [Room], other: [Span], at: Int) {
+  require leave_turns_free(rooms), is_timing(other, rooms), 0 <= at < rooms.size
+  claim if is_enough(other[at], rooms[at]) and not is_enough(windows_in(rooms)[at], rooms[at]) {
+    any i in 0..at {
+      is_enough(windows_in(rooms)[i], rooms[i]) and not is_enough(other[i], rooms[i])
+    }
+  }
+
+  none_starts_sooner(rooms, other, at)
+}
+
+proof fn starts_by_turn(rooms: [Room], at: Int) {
+  require leave_turns_free(rooms), 0 <= at < rooms.size
+  claim soonest_start(rooms, at) <= rooms[at].usual.start
+
+  if at > 0 { starts_by_turn(rooms, at - 1) }
+}
+
+proof fn none_starts_sooner(rooms: [Room], other: [Span], at: Int) {
+  require is_timing(other, rooms), 0 <= at < rooms.size
+  claim soonest_start(rooms, at) <= other[at].start
+    or any i in 0..at { can_fit(rooms, i) and not is_enough(other[i], rooms[i]) }
+
+  if at > 0 { none_starts_sooner(rooms, other, at - 1) }
 }

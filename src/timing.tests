@@ -9,7 +9,7 @@ fn windows(
   speeches = passages.map(((start, end, _)) => Span { start, end })
   demands = passages.map(((_, _, need)) => Demand { need, wish: need })
   rooms = rooms_for(speeches, take_turns(speeches), demands, cuts, limits)
-  windows_in(rooms, limits.gap_ms).map(window => (window.start, window.end))
+  windows_in(rooms).map(window => (window.start, window.end))
 }
 
 test "a passage that fits its speech borrows nothing" {

@@ -20,3 +20,13 @@ pub data Limits {
 } where min_duration_ms <= max_duration_ms, "min_duration_ms is over max_duration_ms"
 
 pub Limits is Json
+
+// The shortest time for which a subtitle with this many characters may be shown.
+pub fn Limits.reading_time(self, characters: Int) -> Int {
+  max(@min_duration_ms, (characters * 1_000).ceil_div(@characters_per_second))
+}
+
+// How many characters can be read in this time.
+pub fn Limits.characters_in(self, duration: Int) -> Int {
+  duration * @characters_per_second / 1_000
+}

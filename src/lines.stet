@@ -10,11 +10,12 @@ pub fn words_of(text: Str) -> List<Word> {
   text.words().map(word => Word { text: word, length: unicode.grapheme_count(word) })
 }
 
-pub data Line { words: List<Word> }
+pub type Line { pub readonly words: List<Word>, pub readonly text: Text, pub readonly length: Size }
 
-pub fn Line.text(self) -> Text { @words.map(word => word.text).join(" ") }
-
-pub fn Line.length(self) -> Int { unicode.grapheme_count(@text()) }
+fn Line.new(take words: List<Word>) -> Line {
+  text = words.map(word => word.text).join(" ")
+  Line { words, text, length: unicode.grapheme_count(text) }
+}
 
 // How much it disturbs a reader if the text breaks off after a word.
 pub table Break | cost: Int {
@@ -75,7 +76,7 @@ pub fn wrap(words: [Word], line_length: Int) -> List<Line> {
     },
   )
 
-  lines = parts.map(part => Line { words: part })
+  lines = parts.map(part => Line(part))
   proof flat_map_same(lines, line => line.words, parts, part => part)
   lines
 }

@@ -1,5 +1,5 @@
 fn wrapped(text: Str, line_length: Int) -> List<Text> {
-  wrap(words_of(text), line_length).map(line => line.text())
+  wrap(words_of(text), line_length).map(line => line.text)
 }
 
 test "text that fits stays on one line" {

@@ -69,6 +69,10 @@ fn awkwardness(characters: Int, spoken_ms: Int, limits: Limits) -> Int {
     + max(spoken_ms - limits.max_duration_ms, 0) / 10
 }
 
+pub spec fn words_in(drafts: [Draft]) -> [Word] {
+  drafts.flat_map(draft => draft.lines.flat_map(line => line.words))
+}
+
 // `shot_changes` is sorted.
 pub fn divide(
   words: [Word],
@@ -77,6 +81,8 @@ pub fn divide(
   limits: Limits,
   aim: Aim,
 ) -> List<Draft> {
+  claim words_in(result) == words
+
   if words.is_empty() { return [] }
 
   ruler = Ruler(words)
@@ -98,7 +104,9 @@ pub fn divide(
   )
 
   var drafts = List<Draft>(), from = 0
-  for part in parts {
+  for at, part in parts {
+    invariant words_in(drafts) == parts[..at].flat_map(each => each)
+
     need = need_for(ruler.length(from, from + part.size), limits)
     drafts.push(Draft { lines: lines.wrap(part, limits.line_length), cue: cues[from].time, need })
     from += part.size

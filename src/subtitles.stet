@@ -1,7 +1,7 @@
 // Turns a film's timed text into subtitles, and flags those that miss a limit.
 import ./division { Draft }
 import ./limits { Limits }
-import ./lines { Line }
+import ./lines { Line, Word }
 import ./timing { Demand, Span }
 
 pub type Flag = line_too_long | too_many_lines | too_fast | too_brief
@@ -14,6 +14,34 @@ pub data Layout {
   subtitles: List<Subtitle>,
   window: Span,  // the screen time that it was given
   need: Int,     // the least screen time in which it could be read
+}
+
+spec fn words_shown(subtitles: [Subtitle]) -> [Word] {
+  subtitles.flat_map(subtitle => subtitle.lines.flat_map(line => line.words))
+}
+
+spec fn is_readable(subtitle: Subtitle, limits: Limits) -> Bool {
+  duration = subtitle.time.end - subtitle.time.start
+  characters = subtitle.lines.sum(line => line.length) + subtitle.lines.size - 1
+  subtitle.lines.size <= limits.max_lines
+    and (every line in subtitle.lines { line.length <= limits.line_length })
+    and limits.min_duration_ms <= duration <= limits.max_duration_ms
+    and characters * 1_000 <= limits.characters_per_second * duration
+}
+
+// Each subtitle is flagged if it misses a limit, and only then.
+spec fn are_flagged_rightly(subtitles: [Subtitle], limits: Limits) -> Bool {
+  every subtitle in subtitles { (subtitle.flags.size == 0) == is_readable(subtitle, limits) }
+}
+
+// The subtitles are shown one after another, inside the window.
+spec fn take_turns_in(subtitles: [Subtitle], window: Span) -> Bool {
+  (every subtitle in subtitles {
+    window.start <= subtitle.time.start and subtitle.time.end <= window.end
+  })
+    and every j in 0..subtitles.size {
+      every i in 0..j { subtitles[i].time.end <= subtitles[j].time.start }
+    }
 }
 
 // A break between two lines is read as the space that it replaces.
@@ -30,6 +58,9 @@ fn flags_for(lines: [Line], duration: Int, limits: Limits) -> List<Flag> {
 
 // Shows lines from the start of a slot until the gap before its end.
 fn show(lines: [Line], slot: Span, limits: Limits) -> Subtitle {
+  claim result.lines == lines and result.time.start == slot.start and result.time.end <= slot.end
+  claim (result.flags.size == 0) == is_readable(result, limits)
+
   duration = (slot.end - slot.start - limits.gap_ms).clamp(1, limits.max_duration_ms)
   time = Span { start: slot.start, end: slot.start + duration }
   Subtitle { time, lines: copy lines, flags: flags_for(lines, duration, limits) }
@@ -41,10 +72,16 @@ fn total_need(drafts: [Draft]) -> Int { drafts.sum(draft => draft.need) }
 // to its cue as that allows. Otherwise they all fall short in proportion.
 fn slots_for(drafts: [Draft], window: Span) -> List<Span> {
   require drafts.size <= window.end - window.start
+  claim result.size == drafts.size and timing.are_in_order(result)
+  claim every slot in result { window.start <= slot.start and slot.end <= window.end }
 
   (total, available) = (total_need(drafts), window.end - window.start)
   var slots = List<Span>(), start = window.start, still_needed = total
   for at, draft in drafts {
+    invariant slots.size == at and timing.are_in_order(slots)
+    invariant window.start <= start <= window.end - (drafts.size - at)
+    invariant every slot in slots { window.start <= slot.start and slot.end <= start }
+
     still_needed -= draft.need
     best_end = if at + 1 == drafts.size {
       window.end
@@ -64,13 +101,23 @@ fn slots_for(drafts: [Draft], window: Span) -> List<Span> {
 }
 
 fn place(drafts: [Draft], window: Span, limits: Limits) -> List<Subtitle> {
+  claim words_shown(result) == division.words_in(drafts)
+  claim take_turns_in(result, window) and are_flagged_rightly(result, limits)
+
   // No word may be dropped, even if there isn't a millisecond for each subtitle.
   if drafts.size > window.end - window.start {
     return [show(drafts.flat_map(draft => draft.lines), window, limits)]
   }
 
   slots = slots_for(drafts, window)
-  List.filled_by(drafts.size, at => show(drafts[at].lines, slots[at], limits))
+  subtitles = List.filled_by(drafts.size, at => show(drafts[at].lines, slots[at], limits))
+  proof flat_map_same(
+    subtitles,
+    subtitle => subtitle.lines.flat_map(line => line.words),
+    drafts,
+    draft => draft.lines.flat_map(line => line.words),
+  )
+  subtitles
 }
 
 // The two ways in which a passage may be divided.
@@ -99,6 +146,21 @@ fn Divisions.lay_out(self, window: Span, limits: Limits) -> Layout {
 // Returns a layout for each source. The sources are in order of their starts, and `shot_changes` is
 // sorted.
 pub fn lay_out(sources: [Source], shot_changes: [Int], limits: Limits) -> List<Layout> {
+  claim result.size == sources.size
+
+  // No word is dropped, split, changed or moved.
+  claim every i in 0..sources.size {
+    words_shown(result[i].subtitles) == lines.words_of(sources[i].text)
+  }
+
+  claim every layout in result { are_flagged_rightly(layout.subtitles, limits) }
+
+  // No two subtitles overlap, within a passage or between two.
+  claim every layout in result { take_turns_in(layout.subtitles, layout.window) }
+  claim every j in 0..result.size {
+    every i in 0..j { result[i].window.end <= result[j].window.start }
+  }
+
   speeches = sources.map(source => source.speech)
   turns = timing.take_turns(speeches)
   divisions =

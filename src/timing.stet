@@ -7,7 +7,9 @@ import ./limits { Limits }
 pub data Span { start: Int, end: Int } where start < end
 
 pub spec fn are_in_order(spans: [Span]) -> Bool {
-  every i in 1..spans.size { spans[i - 1].end <= spans[i].start }
+  every j in 0..spans.size {
+    every i in 0..j { spans[i].end <= spans[j].start }
+  }
 }
 
 // A passage's turn is its speech, less whatever an earlier speaker is still talking over. One
@@ -159,7 +161,9 @@ pub fn windows_in(rooms: [Room]) -> List<Span> {
         and is_enough(windows[i], rooms[i]) == can_fit(rooms, i)
     }
 
-    invariant every i in at + 1..rooms.size { windows[i - 1].end <= windows[i].start }
+    invariant every j in at..rooms.size {
+      every i in at..j { windows[i].end <= windows[j].start }
+    }
 
     limit = if at + 1 < rooms.size { min(room.latest, windows[at + 1].start) } else { room.latest }
     windows[at] = room.window(starts[at], limit)

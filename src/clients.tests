@@ -1,4 +1,5 @@
 // Helpers for the tests that run the server.
+import json
 import server/scenarios { TestClient, anonymous, as_user }
 import ./main
 
@@ -6,4 +7,9 @@ pub fn with_server(scene: fn()) { scenarios.run(main.main, scene) }
 
 pub fn sign_up(name: Str) -> TestClient {
   as_user(name).with_login(anonymous().post("/join", "name={name}&password={name}+password", :form))
+}
+
+// Returns the new film's path.
+pub fn add_film(owner: TestClient, title: Str = "Sila") -> Text {
+  "/films/" + owner.post("/films", json.object().put("title", title).finish()).text_at("id")
 }

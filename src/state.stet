@@ -1,24 +1,79 @@
-// The stored data, and the rules that every change to it follows.
+// The stored data, and the rules that every change to it follows. The key of each of a film's rows
+// begins with the film's id, and a `Private` row is owned by that id.
+import json { Json }
 import server/private_rows { Private }
 import server/saved_state { Tx }
 import server/store
 import ./limits { Limits }
 
 pub type Title = Text where 1 <= it.size <= 400
-pub data Film { title: Title, limits: Limits }
 
-pub type State { pub films: store.Table<Text, Private<Film>> = store.Table() }
+// A time in a film, in milliseconds from its start.
+pub type Millis = Int where 0 <= it <= 86_400_000
+
+pub type ShotChanges = List<Millis> where it.size <= 20_000
+
+// The shot changes are sorted.
+pub data Film { title: Title, limits: Limits, shot_changes: ShotChanges }
+
+pub type Role = owner | translator | elder
+pub Role is Json
+
+pub data CrewIndexes { member: store.Index<Text>, owner: store.Index<Text> }
+
+pub CrewIndexes is store.Indexes<(Text, Text), Role> {
+  fn add_keys(edit self, key: (Text, Text), role: Role) {
+    @member.add(key.1)
+    if role is :owner { @owner.add(key.1) }
+  }
+}
+
+pub type State {
+  pub films: store.Table<Text, Private<Film>> = store.Table(),
+  // By film and member.
+  pub crew: store.Table<(Text, Text), Role, store.InMemory, CrewIndexes> = store.Table(),
+}
+
 pub State is store.Tables
 
 pub const database = saved_state.Database<State>.new()
+
+pub fn State.role(self, film: Str, member: Str) -> Role? { @crew.get((film, member)) }
+
+pub fn State.remove_film(edit self, film: Str) {
+  State { films: _, crew: _ } = self  // A new table won't compile until it's listed here.
+  @films.remove(film)
+  _ = @crew.remove_range(:under(film))
+}
+
+fn State.lets_edit(self, film: Str, member: Str) -> Bool {
+  @role(film, member) is some(:owner | :translator)
+}
 
 pub State is saved_state.Stored {
   keeps_members = true
 
   fn rules(before: State, after: State, edit tx: Tx) {
-    State { films } = after  // A new table won't compile until it's listed here.
+    State { films, crew } = after  // A new table won't compile until it's listed here.
 
-    own_films = films.all_new_values(before.films, row => row.owner, id => id == tx.user_id)
-    tx.guard_rule("a film belongs to the member who added it", own_films)
+    by_editors = films.all_changes(before.films, (film, was, _) => {
+      if was is none {
+        after.lets_edit(film, tx.user_id)
+      } else {
+        before.lets_edit(film, tx.user_id)
+      }
+    })
+
+    tx.guard_rule("only its owner or a translator changes a film", by_editors)
+
+    by_owner = crew.all_changes(before.crew, ((film, member), _, now) => {
+      is_leaving_or_founding = member == tx.user_id and (now is none or not before.films.has(film))
+      is_leaving_or_founding or before.role(film, tx.user_id) == :owner
+    })
+
+    tx.guard_rule("only a film's owner chooses its crew", by_owner)
+
+    few_films = crew.count_by(it => it.owner, tx.user_id) <= 100
+    tx.guard_rule("a member owns at most 100 films", few_films, message: "You have too many films.")
   }
 }

@@ -1,0 +1,38 @@
+// Who may do what. Handlers look inside a film's rows only through these functions.
+import error
+import server/http { SignedIn }
+import server/private_rows { Private, Reader }
+import ./state { Film, Role, State }
+
+pub type Action = see | translate | manage
+
+table may(role: Role, action: Action) -> Bool {
+  _                     | :see       => true
+  :owner or :translator | :translate => true
+  :owner                | :manage    => true
+  _                     | _          => false
+}
+
+// A member of a film's crew, who is asking about that film.
+pub check Viewer { reader: Reader }
+
+// Outsiders get 404, as if the film didn't exist.
+pub fn admit(state: State, caller: SignedIn<Text>, film: Str, action: Action) -> Viewer {
+  claim if succeeds {
+    state.role(result.reader.owner, caller.id) is some(role) and may(role, action)
+  }
+
+  role = error.found(state.role(film, caller.id))
+  if not may(role, action) {
+    fail error.forbidden("your role doesn't allow that", code: "not_allowed")
+  }
+
+  Viewer { reader: private_rows.read_as(film) }
+}
+
+pub fn Viewer.film_id(self) -> Str { @reader.owner }
+
+pub fn Viewer.film(self, state: State) -> Film {
+  stored = state.films.get(@film_id()) else panic("a crew has a film")
+  stored.read(@reader) else panic("a film owns its own row")
+}

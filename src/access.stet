@@ -30,6 +30,11 @@ pub fn admit(state: State, caller: SignedIn<Text>, film: Str, action: Action) ->
   Viewer { reader: private_rows.read_as(film) }
 }
 
+// Anyone may leave a crew, but only the owner may remove someone else.
+pub fn admit_to_remove(state: State, caller: SignedIn<Text>, film: Str, member: Str) {
+  _ = admit(state, caller, film, if member == caller.id { :see } else { :manage })
+}
+
 pub fn Viewer.film_id(self) -> Str { @reader.owner }
 
 pub fn Viewer.film(self, state: State) -> Film {

@@ -13,3 +13,9 @@ pub fn sign_up(name: Str) -> TestClient {
 pub fn add_film(owner: TestClient, title: Str = "Sila") -> Text {
   "/films/" + owner.post("/films", json.object().put("title", title).finish()).text_at("id")
 }
+
+// Returns the member's id.
+pub fn add_to_crew(owner: TestClient, film: Str, name: Str, role: Str) -> Text {
+  owner.post("{film}/crew", json.object().put("name", name).put("role", role).finish())
+    .text_at("id")
+}

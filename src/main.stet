@@ -10,6 +10,7 @@ import server/private_rows
 import server/saved_state
 import ./access
 import ./accounts
+import ./crew
 import ./films
 import ./state { database }
 
@@ -19,6 +20,7 @@ claim never uses private_rows.read_as except [access.admit]
 fn add_routes(edit router: http.Router<Text>) {
   accounts.add_routes(edit router)
   films.add_routes(edit router)
+  crew.add_routes(edit router)
   router.health("/healthz", () => true)
 }
 

@@ -73,6 +73,9 @@ pub State is saved_state.Stored {
 
     tx.guard_rule("only a film's owner chooses its crew", by_owner)
 
+    small_crews = crew.all_changes(before.crew, ((film, _), _, _) => crew.count_under(film) <= 200)
+    tx.guard_rule("a crew has at most 200 members", small_crews, message: "The crew is full.")
+
     few_films = crew.count_by(it => it.owner, tx.user_id) <= 100
     tx.guard_rule("a member owns at most 100 films", few_films, message: "You have too many films.")
   }

@@ -2,6 +2,7 @@
 import error
 import server/http { SignedIn }
 import server/private_rows { Private, Reader }
+import ./passage { Passage }
 import ./state { Film, Role, State }
 
 pub type Action = see | translate | manage
@@ -37,7 +38,25 @@ pub fn admit_to_remove(state: State, caller: SignedIn<Text>, film: Str, member: 
 
 pub fn Viewer.film_id(self) -> Str { @reader.owner }
 
+fn Viewer.open<T: Copy + Owned>(self, stored: Private<T>) -> T {
+  stored.read(@reader) else panic("a film owns the rows under its id")
+}
+
 pub fn Viewer.film(self, state: State) -> Film {
-  stored = state.films.get(@film_id()) else panic("a crew has a film")
-  stored.read(@reader) else panic("a film owns its own row")
+  @open(state.films.get(@film_id()) else panic("a crew has a film"))
+}
+
+pub fn Viewer.passage(self, state: State, id: Str) -> Passage {
+  @open(error.found(state.passages.get((@film_id(), id))))
+}
+
+// The film's passages and their ids, in the order in which they're spoken.
+pub fn Viewer.script(self, state: State) -> List<(Text, Passage)> {
+  var script = List<(Text, Passage)>()
+  for row in state.passages.all().under(@film_id()) {
+    script.push((row.key().1, @open(row.value())))
+  }
+
+  script.sort_by(((_, passage)) => (passage.time.start, passage.time.end))
+  script
 }

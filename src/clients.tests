@@ -1,6 +1,6 @@
 // Helpers for the tests that run the server.
 import json
-import server/scenarios { TestClient, anonymous, as_user }
+import server/scenarios { Reply, TestClient, anonymous, as_user }
 import ./main
 
 pub fn with_server(scene: fn()) { scenarios.run(main.main, scene) }
@@ -18,4 +18,37 @@ pub fn add_film(owner: TestClient, title: Str = "Sila") -> Text {
 pub fn add_to_crew(owner: TestClient, film: Str, name: Str, role: Str) -> Text {
   owner.post("{film}/crew", json.object().put("name", name).put("role", role).finish())
     .text_at("id")
+}
+
+// Returns the new passage's path.
+pub fn add_passage(
+  client: TestClient,
+  film: Str,
+  start: Int,
+  end: Int,
+  speech: Str,
+  translation: Str,
+) -> Text {
+  passage = json.object()
+    .put("start_ms", start)
+    .put("end_ms", end)
+    .put("speech", speech)
+    .put("translation", translation)
+    .finish()
+  "{film}/passages/"
+    + client.post("{film}/passages", "\{\"passages\":[{passage}]}").text_at("passages.0.id")
+}
+
+pub fn reword(
+  client: TestClient,
+  passage: Str,
+  revision: Int,
+  translation: Str,
+  shortened: Str = "",
+) -> Reply {
+  body = json.object()
+    .put("revision", revision)
+    .put("translation", translation)
+    .put("shortened", shortened)
+  client.put("{passage}/translation", body.finish())
 }

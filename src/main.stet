@@ -12,6 +12,7 @@ import ./access
 import ./accounts
 import ./crew
 import ./films
+import ./passages
 import ./state { database }
 
 // A film's rows can only be opened for a member of its crew.
@@ -21,6 +22,7 @@ fn add_routes(edit router: http.Router<Text>) {
   accounts.add_routes(edit router)
   films.add_routes(edit router)
   crew.add_routes(edit router)
+  passages.add_routes(edit router)
   router.health("/healthz", () => true)
 }
 

@@ -5,6 +5,7 @@ import server/private_rows { Private }
 import server/saved_state { Tx }
 import server/store
 import ./limits { Limits }
+import ./passage { Passage }
 
 pub type Title = Text where 1 <= it.size <= 400
 
@@ -28,10 +29,21 @@ pub CrewIndexes is store.Indexes<(Text, Text), Role> {
   }
 }
 
+// The totals for a film's quotas.
+pub data PassageIndexes { text_size: store.Index<Text> }
+
+pub PassageIndexes is store.Indexes<(Text, Text), Private<Passage>> {
+  fn add_keys(edit self, key: (Text, Text), stored: Private<Passage>) {
+    @text_size.add_amount(key.0, stored.read_for_index(@text_size).text_size())
+  }
+}
+
 pub type State {
   pub films: store.Table<Text, Private<Film>> = store.Table(),
   // By film and member.
   pub crew: store.Table<(Text, Text), Role, store.InMemory, CrewIndexes> = store.Table(),
+  pub passages: store.Table<(Text, Text), Private<Passage>, store.InMemory, PassageIndexes> =
+    store.Table(),
 }
 
 pub State is store.Tables
@@ -40,10 +52,16 @@ pub const database = saved_state.Database<State>.new()
 
 pub fn State.role(self, film: Str, member: Str) -> Role? { @crew.get((film, member)) }
 
+pub fn State.save_passage(edit self, film: Str, id: Str, passage: Passage) {
+  @passages.put((film, id), Private(film, passage))
+}
+
 pub fn State.remove_film(edit self, film: Str) {
-  State { films: _, crew: _ } = self  // A new table won't compile until it's listed here.
+  // A new table won't compile until it's listed here.
+  State { films: _, crew: _, passages: _ } = self
   @films.remove(film)
   _ = @crew.remove_range(:under(film))
+  _ = @passages.remove_range(:under(film))
 }
 
 fn State.lets_edit(self, film: Str, member: Str) -> Bool {
@@ -54,7 +72,7 @@ pub State is saved_state.Stored {
   keeps_members = true
 
   fn rules(before: State, after: State, edit tx: Tx) {
-    State { films, crew } = after  // A new table won't compile until it's listed here.
+    State { films, crew, passages } = after  // A new table won't compile until it's listed here.
 
     by_editors = films.all_changes(before.films, (film, was, _) => {
       if was is none {
@@ -72,6 +90,21 @@ pub State is saved_state.Stored {
     })
 
     tx.guard_rule("only a film's owner chooses its crew", by_owner)
+
+    by_translators =
+      passages.all_changes(before.passages, ((film, _), _, _) => before.lets_edit(film, tx.user_id))
+    tx.guard_rule("only a film's owner or a translator changes its passages", by_translators)
+
+    short_films = passages.all_changes(before.passages, ((film, _), _, _) => {
+      passages.count_under(film) <= 10_000
+        and passages.sum_by(it => it.text_size, film) <= 2_000_000
+    })
+
+    tx.guard_rule(
+      "a film's script has a limit",
+      short_films,
+      message: "A film may have 10,000 passages, and 2 MB of text.",
+    )
 
     small_crews = crew.all_changes(before.crew, ((film, _), _, _) => crew.count_under(film) <= 200)
     tx.guard_rule("a crew has at most 200 members", small_crews, message: "The crew is full.")

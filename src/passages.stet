@@ -1,0 +1,132 @@
+// The routes for a film's timed speech and its translation.
+import error
+import json { Json }
+import server/http { Created, Reply, Request, Response, SignedIn }
+import server/verbs { Verbs }
+import ./access
+import ./passage { Passage, Prose, Refusal, Speaker }
+import ./state { database, Millis }
+import ./timing { Span }
+import ./views { PassageView }
+
+pub fn add_routes(edit router: http.Router<Text>) {
+  router.read("GET /films/:film/passages", list)
+  router.read("GET /films/:film/passages/:id", show)
+  router.write("PATCH /films/:film/passages/:id", correct)
+  router.write("PUT /films/:film/passages/:id/translation", translate)
+  router.write("DELETE /films/:film/passages/:id", delete)
+  router.with(http.Options { max_body: 8_000_000, cpu: 2s }, group => {
+    group.write("POST /films/:film/passages", add)
+  })
+}
+
+data NewPassage {
+  start_ms: Millis,
+  end_ms: Millis,
+  speaker: Speaker = "",
+  speech: Prose,
+  translation: Prose = "",
+} where start_ms < end_ms, "must end after it starts"
+
+type Batch = List<NewPassage> where it.size <= 10_000
+data NewPassages is Json { passages: Batch }
+data PassageList is Json { passages: List<PassageView> }
+
+fn add(caller: SignedIn<Text>, request: Request, film: Str, new: NewPassages) -> Response {
+  database.write(request, caller, (state, tx) => {
+    _ = access.admit(state, caller, film, :translate)
+    var added = List<PassageView>()
+    for NewPassage { start_ms, end_ms, speaker, speech, translation } in new.passages {
+      id = tx.new_id()
+      passage = Passage {
+        time: Span { start: start_ms, end: end_ms },
+        speaker,
+        speech,
+        translation,
+      }
+
+      state.save_passage(film, id, passage)
+      added.push(PassageView(id, passage))
+    }
+
+    Created(PassageList { passages: added }).respond()
+  })
+}
+
+fn list(caller: SignedIn<Text>, request: Request, film: Str) -> PassageList {
+  database.read(request, state => {
+    script = access.admit(state, caller, film, :see).script(state)
+    PassageList { passages: script.map(((id, passage)) => PassageView(id, passage)) }
+  })
+}
+
+fn show(caller: SignedIn<Text>, request: Request, film: Str, id: Str) -> PassageView {
+  database.read(request, state => {
+    PassageView(id, access.admit(state, caller, film, :see).passage(state, id))
+  })
+}
+
+fn error_for(refusal: Refusal) -> error.Error {
+  match refusal {
+    :stale_revision =>
+      error.conflict("the passage has changed, so read it again", code: "stale_revision")
+  }
+}
+
+// Changes one passage for a translator, and responds with it.
+fn update(
+  caller: SignedIn<Text>,
+  request: Request,
+  film: Str,
+  id: Str,
+  change: fn(edit Passage) fails error.Error,
+) -> Response {
+  database.write(request, caller, (state, _) => {
+    var passage = access.admit(state, caller, film, :translate).passage(state, id)
+    change(edit passage)
+    state.save_passage(film, id, passage)
+    http.json_of(200, PassageView(id, passage))
+  })
+}
+
+data Correction is Json { start_ms: Millis, end_ms: Millis, speaker: Speaker, speech: Prose }
+  where start_ms < end_ms, "must end after it starts"
+
+fn correct(
+  caller: SignedIn<Text>,
+  request: Request,
+  film: Str,
+  id: Str,
+  patch: http.Patch<Correction>,
+) -> Response {
+  update(caller, request, film, id, passage => {
+    Passage { time, speaker, speech, .. } = passage
+    new = patch.applied_to(Correction { start_ms: time.start, end_ms: time.end, speaker, speech })
+    passage.correct(Span { start: new.start_ms, end: new.end_ms }, new.speaker, new.speech)
+  })
+}
+
+data Wording is Json { revision: Int, translation: Prose, shortened: Prose = "" }
+  where shortened.is_blank() or not translation.is_blank(), "there's no translation to shorten"
+
+fn translate(
+  caller: SignedIn<Text>,
+  request: Request,
+  film: Str,
+  id: Str,
+  wording: Wording,
+) -> Response {
+  update(caller, request, film, id, passage => {
+    passage.translate(wording.revision, wording.translation, wording.shortened) catch refusal {
+      fail error_for(refusal)
+    }
+  })
+}
+
+fn delete(caller: SignedIn<Text>, request: Request, film: Str, id: Str) -> Response {
+  database.write(request, caller, (state, _) => {
+    _ = access.admit(state, caller, film, :translate).passage(state, id)
+    state.passages.remove((film, id))
+    http.empty(204)
+  })
+}

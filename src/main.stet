@@ -13,6 +13,7 @@ import ./accounts
 import ./crew
 import ./films
 import ./passages
+import ./subtitle_list
 import ./state { database }
 
 // A film's rows can only be opened for a member of its crew.
@@ -23,6 +24,7 @@ fn add_routes(edit router: http.Router<Text>) {
   films.add_routes(edit router)
   crew.add_routes(edit router)
   passages.add_routes(edit router)
+  subtitle_list.add_routes(edit router)
   router.health("/healthz", () => true)
 }
 

@@ -1,0 +1,26 @@
+// A film's passages, each with its subtitles. These are worked out for each request and never
+// stored, so they can't fall behind a change to the text, the shot changes or the limits.
+import ./passage { Passage }
+import ./state { Film }
+import ./subtitles { Layout, Source, Subtitle }
+
+pub data Entry { id: Text, passage: Passage, layout: Layout }
+
+// The passages are in the order in which they're spoken.
+pub fn lay_out(film: Film, passages: [(Text, Passage)]) -> List<Entry> {
+  sources =
+    passages.map(((_, passage)) => Source { speech: passage.time, text: passage.subtitle_text() })
+  layouts = subtitles.lay_out(sources, film.shot_changes.map(cut => Int(cut)), film.limits)
+  List.filled_by(passages.size, at => Entry {
+    id: passages[at].0,
+    passage: passages[at].1,
+    layout: layouts[at],
+  })
+}
+
+// The limits that one of this passage's subtitles misses, and any other reason to look at it.
+pub fn Entry.flags(self, subtitle: Subtitle) -> List<Text> {
+  var flags: List<Text> = subtitle.flags.map(flag => copy flag.name)
+  if @layout.window.start > @passage.time.start { flags.push("cross_talk") }
+  flags
+}

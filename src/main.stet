@@ -14,6 +14,7 @@ import ./crew
 import ./films
 import ./passages
 import ./subtitle_list
+import ./worklist
 import ./state { database }
 
 // A film's rows can only be opened for a member of its crew.
@@ -25,6 +26,7 @@ fn add_routes(edit router: http.Router<Text>) {
   crew.add_routes(edit router)
   passages.add_routes(edit router)
   subtitle_list.add_routes(edit router)
+  worklist.add_routes(edit router)
   router.health("/healthz", () => true)
 }
 

@@ -1,0 +1,81 @@
+// What's left for a film's translator to do, and the route that lists it.
+import json { Json }
+import server/http { Request, Response, SignedIn }
+import server/verbs { Verbs }
+import ./access
+import ./limits { Limits }
+import ./lines
+import ./script { Entry }
+import ./state { database }
+import ./views { PassageView }
+
+pub fn add_routes(edit router: http.Router<Text>) { router.read("GET /films/:film/tasks", list) }
+
+// In the order in which they're best done, since each can change what the later ones have to fit.
+table Job   | advice: Str {
+  translate | "Translate this passage."
+  retime    | "No subtitle could be read in this time. Retime it, or join it to a neighbor."
+  reword    | "These words are too long for a subtitle, and are never split for you."
+  shorten   | "This won't fit, even with time from the pauses. Say it in fewer characters."
+}
+
+Job is Json
+
+data Task is Json {
+  job: Job,
+  advice: Text,
+  characters: Int? = none,    // to shorten: how many it has,
+  room_for: Int? = none,      // and about how many would fit
+  words: List<Text>? = none,  // to reword
+  passage: PassageView,
+}
+
+// About how many characters can be read in a window, in as many subtitles as they would take.
+fn room_in(window: Int, limits: Limits) -> Int {
+  capacity = limits.line_length * limits.max_lines
+  most_subtitles = window / (limits.min_duration_ms + limits.gap_ms)
+  count = min(limits.characters_in(window).ceil_div(capacity), most_subtitles)
+  min(limits.characters_in(window - count * limits.gap_ms), count * capacity)
+}
+
+fn Task.new(job: Job, entry: Entry) -> Task {
+  Task { job, advice: job.advice, passage: PassageView(entry.id, entry.passage) }
+}
+
+fn tasks_for(entry: Entry, limits: Limits) -> List<Task> {
+  var found = List<Task>()
+  if entry.passage.translation.is_blank() { found.push(Task(:translate, entry)) }
+
+  words = lines.words_of(entry.passage.subtitle_text())
+  longest = min(limits.line_length, limits.characters_in(limits.max_duration_ms))
+  too_long = words.filter(word => word.length > longest).map(word => word.text)
+  if not too_long.is_empty() { found.push(Task { ..Task(:reword, entry), words: too_long }) }
+
+  window = entry.layout.window.end - entry.layout.window.start
+  if window < entry.layout.need {
+    if window < limits.reading_time(1) + limits.gap_ms {
+      found.push(Task(:retime, entry))
+    } else {
+      characters = words.sum(word => word.length + 1) - 1
+      room_for = min(room_in(window, limits), characters - 1)
+      found.push(Task { ..Task(:shorten, entry), characters, room_for })
+    }
+  }
+
+  found
+}
+
+data Worklist is Json { is_finished: Bool, tasks: List<Task> }
+
+fn list(caller: SignedIn<Text>, request: Request, film: Str) -> Response {
+  body = database.read(request, state => {
+    viewer = access.admit(state, caller, film, :see)
+    settings = viewer.film(state)
+    entries = script.lay_out(settings, viewer.script(state))
+    var tasks = entries.flat_map(entry => tasks_for(entry, settings.limits))
+    tasks.sort_by(task => Int(task.job))
+    json.encode(Worklist { is_finished: tasks.is_empty() and not entries.is_empty(), tasks })
+  })
+
+  http.json(200, body)
+}

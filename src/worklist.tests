@@ -1,0 +1,68 @@
+import server/scenarios { TestClient }
+import ./clients { add_film, add_passage, reword, sign_up, with_server }
+import ./passage { Passage }
+import ./state { Film }
+import ./timing { Span }
+
+fn jobs(client: TestClient, film: Str) -> List<Text> {
+  reply = client.get("{film}/tasks")
+  List.filled_by(reply.int_at("tasks.size"), at => reply.text_at("tasks.{at}.job"))
+}
+
+test "the translator is asked to shorten only what borrowing can't save" with scenarios {
+  with_server(() => {
+    ann = sign_up("ann")
+    film = add_film(ann)
+    long = "We followed the tracks all morning"
+    _ = add_passage(ann, film, 1_000, 2_000, "tumit", long)
+    tight = add_passage(ann, film, 9_000, 10_000, "tumit", long)
+    expect jobs(ann, film) == []
+
+    _ = ann.patch(film, `{"shot_changes_ms":[9000,10500]}`)
+    asked = ann.get("{film}/tasks")
+    expect jobs(ann, film) == ["shorten"] and tight.ends_with(asked.text_at("tasks.0.passage.id"))
+    expect asked.int_at("tasks.0.characters") == 34 and asked.int_at("tasks.0.room_for") == 25
+
+    _ = reword(ann, tight, 1, long, "We tracked it all morning.")  // 26 characters
+    expect ann.get("{film}/tasks").json_at("is_finished") == "false"
+    _ = reword(ann, tight, 2, long, "We tracked it all morning")
+    expect ann.get("{film}/tasks").json_at("is_finished") == "true"
+  })
+}
+
+test "what shortening can't mend gets a job of its own" with scenarios {
+  with_server(() => {
+    ann = sign_up("ann")
+    film = add_film(ann)
+    _ = ann.patch(film, `{"limits":{"line_length":12}}`)
+    _ = add_passage(ann, film, 0, 400, "ii", "Yes.")
+    _ = add_passage(ann, film, 400, 3_000, "Kangiqsualujjuami", "in Kangiqsualujjuaq")
+    _ = add_passage(ann, film, 5_000, 6_000, "aakka", "")
+    expect jobs(ann, film) == ["translate", "retime", "reword"]
+    expect ann.get("{film}/tasks").json_at("tasks.2.words") == `["Kangiqsualujjuaq"]`
+  })
+}
+
+type Small = Int where 0 <= it <= 7
+
+test "a passage has a task just when one of its subtitles misses a limit" (
+  speeches: List<(Small, Small, List<Small>)>,
+  limits: Limits,
+) {
+  var passages = List<(Text, Passage)>(), start = 0
+  for (step, length, word_lengths) in speeches {
+    start += step * 500
+    translation = "a " + word_lengths.map(n => "a".repeat(n * n)).join(" ")
+    time = Span { start, end: start + 1 + length * 500 }
+    passages.push(
+      ("", Passage { time, speaker: "", speech: "", translation: translation.first_bytes(4_000) })
+    )
+  }
+
+  for entry in script.lay_out(Film { title: "Sila", limits, shot_changes: [] }, passages) {
+    is_flagged = entry.layout.subtitles.any(subtitle => not subtitle.flags.is_empty())
+    found = tasks_for(entry, limits)
+    expect is_flagged == not found.is_empty()
+    expect found.all(task => task.room_for != 0)
+  }
+}

@@ -52,3 +52,9 @@ pub fn reword(
     .put("shortened", shortened)
   client.put("{passage}/translation", body.finish())
 }
+
+// Returns the ids of the expression's occurrences.
+pub fn doubt(client: TestClient, film: Str, expression: Str) -> List<Text> {
+  reply = client.post("{film}/doubts", json.object().put("expression", expression).finish())
+  List.filled_by(reply.int_at("occurrences.size"), at => reply.text_at("occurrences.{at}.id"))
+}

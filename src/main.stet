@@ -15,6 +15,7 @@ import ./films
 import ./passages
 import ./subtitle_list
 import ./worklist
+import ./doubts
 import ./state { database }
 
 // A film's rows can only be opened for a member of its crew.
@@ -27,6 +28,7 @@ fn add_routes(edit router: http.Router<Text>) {
   passages.add_routes(edit router)
   subtitle_list.add_routes(edit router)
   worklist.add_routes(edit router)
+  doubts.add_routes(edit router)
   router.health("/healthz", () => true)
 }
 

@@ -1,4 +1,5 @@
 // A passage: one timed stretch of speech, with its translation.
+import ./expressions { Place }
 import ./timing { Span }
 
 // A control character can't be shown, and some would start a line that no limit has counted.
@@ -15,12 +16,23 @@ pub type Prose = Text
 
 pub type Speaker = Text where it.size <= 200
 
+pub type Question = Text where it.size <= 2_000
+
+// One place in a passage's speech that the translator isn't sure of.
+pub data Occurrence {
+  id: Text,
+  expression: Text,  // its key, by which occurrences are grouped
+  place: Place,
+  question: Question,
+}
+
 pub data Passage {
   time: Span,
   speaker: Speaker,
   speech: Prose,          // what's said, in the speaker's language
   translation: Prose,     // in full, or blank if there's none yet
   shortened: Prose = "",  // what the subtitles show in its place, unless this is blank
+  occurrences: List<Occurrence> = [],
   revision: Int = 1,
 }
 
@@ -30,7 +42,14 @@ pub fn Passage.subtitle_text(self) -> Str {
 
 pub fn Passage.text_size(self) -> Size { @speech.size + @translation.size + @shortened.size }
 
-pub type Refusal = stale_revision
+// Each occurrence is shown with its speech, so this is about how much a list of them would take.
+pub fn Passage.doubts_size(self) -> Size {
+  @occurrences.sum(each => 400 + each.expression.size + each.question.size + @speech.size)
+}
+
+pub fn Passage.is_in_doubt(self) -> Bool { not @occurrences.is_empty() }
+
+pub type Refusal = stale_revision | speech_is_marked | no_such_occurrence
 
 // `revision` is the one that the translator was looking at, so that nobody saves over something
 // that they haven't seen.
@@ -42,8 +61,34 @@ pub fn Passage.translate(edit self, revision: Int, take translation: Prose, take
 }
 
 pub fn Passage.correct(edit self, time: Span, take speaker: Speaker, take speech: Prose) {
+  // An occurrence would come to point at other words than those that the elder was asked about.
+  if speech != @speech and not @occurrences.is_empty() { fail Refusal.speech_is_marked }
   @time = time
   @speaker = speaker
   @speech = speech
   @revision += 1
+}
+
+// Returns the occurrence as it's stored. If that place is already marked for that expression, it
+// only takes the new question.
+pub fn Passage.mark(edit self, new: Occurrence) -> Occurrence {
+  for edit marked in @occurrences {
+    if marked.place == new.place and marked.expression == new.expression {
+      if not new.question.is_empty() { marked.question = new.question }
+      return marked
+    }
+  }
+
+  @occurrences.push(new)
+  new
+}
+
+pub fn Passage.withdraw(edit self, id: Str) {
+  at = @occurrences.find_where(occurrence => occurrence.id == id)
+    else fail Refusal.no_such_occurrence
+  _ = @occurrences.remove(at)
+}
+
+pub fn Passage.withdraw_expression(edit self, expression: Str) {
+  @occurrences.retain(occurrence => occurrence.expression != expression)
 }

@@ -15,6 +15,7 @@ pub fn add_routes(edit router: http.Router<Text>) {
   router.write("PATCH /films/:film/passages/:id", correct)
   router.write("PUT /films/:film/passages/:id/translation", translate)
   router.write("DELETE /films/:film/passages/:id", delete)
+  router.write("DELETE /films/:film/passages/:id/occurrences/:occurrence", withdraw)
   router.with(http.Options { max_body: 8_000_000, cpu: 2s }, group => {
     group.write("POST /films/:film/passages", add)
   })
@@ -68,6 +69,11 @@ fn show(caller: SignedIn<Text>, request: Request, film: Str, id: Str) -> Passage
 
 fn error_for(refusal: Refusal) -> error.Error {
   match refusal {
+    :speech_is_marked => error.conflict(
+      "withdraw its occurrences before you change the speech",
+      code: "speech_is_marked",
+    )
+    :no_such_occurrence => error.not_found()
     :stale_revision =>
       error.conflict("the passage has changed, so read it again", code: "stale_revision")
   }
@@ -79,11 +85,11 @@ fn update(
   request: Request,
   film: Str,
   id: Str,
-  change: fn(edit Passage) fails error.Error,
+  change: fn(edit Passage) fails error.Error | Refusal,
 ) -> Response {
   database.write(request, caller, (state, _) => {
     var passage = access.admit(state, caller, film, :translate).passage(state, id)
-    change(edit passage)
+    change(edit passage) catch Refusal(refusal) { fail error_for(refusal) }
     state.save_passage(film, id, passage)
     http.json_of(200, PassageView(id, passage))
   })
@@ -117,10 +123,18 @@ fn translate(
   wording: Wording,
 ) -> Response {
   update(caller, request, film, id, passage => {
-    passage.translate(wording.revision, wording.translation, wording.shortened) catch refusal {
-      fail error_for(refusal)
-    }
+    passage.translate(wording.revision, wording.translation, wording.shortened)
   })
+}
+
+fn withdraw(
+  caller: SignedIn<Text>,
+  request: Request,
+  film: Str,
+  id: Str,
+  occurrence: Str,
+) -> Response {
+  update(caller, request, film, id, passage => passage.withdraw(occurrence))
 }
 
 fn delete(caller: SignedIn<Text>, request: Request, film: Str, id: Str) -> Response {

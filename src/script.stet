@@ -22,5 +22,6 @@ pub fn lay_out(film: Film, passages: [(Text, Passage)]) -> List<Entry> {
 pub fn Entry.flags(self, subtitle: Subtitle) -> List<Text> {
   var flags: List<Text> = subtitle.flags.map(flag => copy flag.name)
   if @layout.window.start > @passage.time.start { flags.push("cross_talk") }
+  if @passage.is_in_doubt() { flags.push("in_doubt") }
   flags
 }

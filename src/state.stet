@@ -30,11 +30,12 @@ pub CrewIndexes is store.Indexes<(Text, Text), Role> {
 }
 
 // The totals for a film's quotas.
-pub data PassageIndexes { text_size: store.Index<Text> }
+pub data PassageIndexes { text_size: store.Index<Text>, doubts_size: store.Index<Text> }
 
 pub PassageIndexes is store.Indexes<(Text, Text), Private<Passage>> {
   fn add_keys(edit self, key: (Text, Text), stored: Private<Passage>) {
     @text_size.add_amount(key.0, stored.read_for_index(@text_size).text_size())
+    @doubts_size.add_amount(key.0, stored.read_for_index(@doubts_size).doubts_size())
   }
 }
 
@@ -54,6 +55,10 @@ pub fn State.role(self, film: Str, member: Str) -> Role? { @crew.get((film, memb
 
 pub fn State.save_passage(edit self, film: Str, id: Str, passage: Passage) {
   @passages.put((film, id), Private(film, passage))
+}
+
+pub fn State.has_room_for_doubts(self, film: Str) -> Bool {
+  @passages.sum_by(it => it.doubts_size, film) <= 4_000_000
 }
 
 pub fn State.remove_film(edit self, film: Str) {
@@ -105,6 +110,10 @@ pub State is saved_state.Stored {
       short_films,
       message: "A film may have 10,000 passages, and 2 MB of text.",
     )
+
+    few_doubts =
+      passages.all_changes(before.passages, ((film, _), _, _) => after.has_room_for_doubts(film))
+    tx.guard_rule("a film's doubts have a limit", few_doubts)
 
     small_crews = crew.all_changes(before.crew, ((film, _), _, _) => crew.count_under(film) <= 200)
     tx.guard_rule("a crew has at most 200 members", small_crews, message: "The crew is full.")

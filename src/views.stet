@@ -1,6 +1,36 @@
 // The JSON for records that several routes send.
 import json { Json }
-import ./passage { Passage }
+import ./passage { Occurrence, Passage }
+
+// `before`, `words` and `after` together are the passage's speech.
+pub data OccurrenceView {
+  id: Text,
+  passage: Text,
+  expression: Text,
+  before: Text,
+  words: Text,
+  after: Text,
+  question: Text,
+}
+
+pub OccurrenceView is Json
+
+pub fn OccurrenceView.new(
+  passage_id: Str,
+  passage: Passage,
+  occurrence: Occurrence,
+) -> OccurrenceView {
+  Occurrence { id, expression, place, question } = occurrence
+  OccurrenceView {
+    id,
+    passage: passage_id,
+    expression,
+    before: passage.speech[..place.from],
+    words: passage.speech[place.from..place.to],
+    after: passage.speech[place.to..],
+    question,
+  }
+}
 
 pub data PassageView {
   id: Text,
@@ -11,12 +41,13 @@ pub data PassageView {
   speech: Text,
   translation: Text,
   shortened: Text,
+  occurrences: List<OccurrenceView>,
 }
 
 pub PassageView is Json
 
 pub fn PassageView.new(id: Str, passage: Passage) -> PassageView {
-  Passage { time, speaker, speech, translation, shortened, revision } = passage
+  Passage { time, speaker, speech, translation, shortened, occurrences, revision } = passage
   PassageView {
     id,
     revision,
@@ -26,5 +57,6 @@ pub fn PassageView.new(id: Str, passage: Passage) -> PassageView {
     speech,
     translation,
     shortened,
+    occurrences: occurrences.map(occurrence => OccurrenceView(id, passage, occurrence)),
   }
 }

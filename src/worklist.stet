@@ -17,6 +17,7 @@ table Job   | advice: Str {
   retime    | "No subtitle could be read in this time. Retime it, or join it to a neighbor."
   reword    | "These words are too long for a subtitle, and are never split for you."
   shorten   | "This won't fit, even with time from the pauses. Say it in fewer characters."
+  ask_elder | "This has a doubtful expression, which needs a sitting with an elder."
 }
 
 Job is Json
@@ -62,6 +63,7 @@ fn tasks_for(entry: Entry, limits: Limits) -> List<Task> {
     }
   }
 
+  if found.is_empty() and entry.passage.is_in_doubt() { found.push(Task(:ask_elder, entry)) }
   found
 }
 

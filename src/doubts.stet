@@ -1,0 +1,102 @@
+// The routes for marking doubtful expressions, and for seeing them in groups.
+import error
+import json { Json }
+import server/http { Request, Response, SignedIn }
+import server/verbs { Verbs }
+import ./access
+import ./expressions
+import ./passage { Occurrence, Question }
+import ./state { database }
+import ./views { OccurrenceView }
+
+pub fn add_routes(edit router: http.Router<Text>) {
+  router.read("GET /films/:film/doubts", list)
+
+  // These go through the whole script.
+  router.with(http.Options { cpu: 3s }, group => {
+    group.write("POST /films/:film/doubts", mark)
+    group.write("DELETE /films/:film/doubts", withdraw_all)
+  })
+}
+
+type Expression = Text
+  where it.size <= 400 and not expressions.key_of(it).is_empty(),
+    "must have a word, and at most 400 bytes"
+
+data NewDoubt is Json {
+  expression: Expression,
+  question: Question = "",
+  passages: List<Text>? = none,  // where to look, if not in the whole film
+  within_words: Bool = false,
+}
+
+data Doubt is Json { expression: Text, occurrences: List<OccurrenceView> }
+
+fn mark(caller: SignedIn<Text>, request: Request, film: Str, new: NewDoubt) -> Response {
+  expression = expressions.key_of(new.expression)
+  database.write(request, caller, (state, tx) => {
+    viewer = access.admit(state, caller, film, :translate)
+    searched = if new.passages is some(ids) {
+      Set.of(ids).keys().map(id => (id, viewer.passage(state, id)))
+    } else {
+      viewer.script(state)
+    }
+
+    var marked = List<OccurrenceView>()
+    for (id, found) in searched {
+      places = expressions.find(expression, found.speech, new.within_words)
+      if places.is_empty() { continue }
+
+      var passage = copy found
+      for place in places {
+        occurrence =
+          passage.mark(Occurrence { id: tx.new_id(), expression, place, question: new.question })
+        marked.push(OccurrenceView(id, passage, occurrence))
+      }
+
+      state.save_passage(film, id, passage)
+
+      // The store's rule would refuse this too, but only after a common word had filled the memory.
+      if not state.has_room_for_doubts(film) {
+        fail error.conflict("the film would have too many doubts", code: "too_many_doubts")
+      }
+    }
+
+    if marked.is_empty() {
+      fail error.conflict("the speech doesn't have that expression", code: "not_spoken")
+    }
+
+    http.json_of(200, Doubt { expression, occurrences: marked })
+  })
+}
+
+data DoubtList is Json { doubts: List<Doubt> }
+
+fn list(caller: SignedIn<Text>, request: Request, film: Str) -> DoubtList {
+  database.read(request, state => {
+    var groups = Map<Text, List<OccurrenceView>>()
+    for (id, passage) in access.admit(state, caller, film, :see).script(state) {
+      for occurrence in passage.occurrences {
+        groups.get_or_insert(occurrence.expression, [])
+          .push(OccurrenceView(id, passage, occurrence))
+      }
+    }
+
+    DoubtList { doubts: groups.map((expression, occurrences) => Doubt { expression, occurrences }) }
+  })
+}
+
+data Named is http.Query { expression: Expression }
+
+fn withdraw_all(caller: SignedIn<Text>, request: Request, film: Str, named: Named) -> Response {
+  expression = expressions.key_of(named.expression)
+  database.write(request, caller, (state, _) => {
+    for (id, found) in access.admit(state, caller, film, :translate).script(state) {
+      var passage = copy found
+      passage.withdraw_expression(expression)
+      if passage != found { state.save_passage(film, id, passage) }
+    }
+
+    http.empty(204)
+  })
+}

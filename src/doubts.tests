@@ -1,0 +1,66 @@
+import server/scenarios
+import ./clients { add_film, add_passage, doubt, sign_up, with_server }
+
+with scenarios
+
+test "the occurrences of an expression are grouped, each in its context and only once" {
+  with_server(() => {
+    ann = sign_up("ann")
+    film = add_film(ann)
+    _ = add_passage(ann, film, 0, 3_000, "Sila piujuq, sila", "Fine weather")
+    _ = add_passage(ann, film, 4_000, 7_000, "siku silami", "Ice outside")
+    first = doubt(ann, film, "SILA")
+    expect first.size == 2 and doubt(ann, film, "sila") == first
+    _ = doubt(ann, film, "siku")
+    _ = ann.post("{film}/doubts", `{"expression":"sila","within_words":true,"question":"Air?"}`)
+
+    groups = ann.get("{film}/doubts")
+    expect groups.int_at("doubts.size") == 2 and groups.int_at("doubts.0.occurrences.size") == 3
+    expect groups.text_at("doubts.0.occurrences.0.question") == "Air?"
+    expect groups.text_at("doubts.0.occurrences.1.before") == "Sila piujuq, "
+    expect groups.text_at("doubts.0.occurrences.2.words") == "silami"
+    expect ann.get("{film}/tasks").text_at("tasks.0.job") == "ask_elder"
+    expect ann.get("{film}/subtitles").json_at("subtitles.0.flags") == `["in_doubt"]`
+
+    expect ann.delete("{film}/doubts?expression=Sila").status() == 204
+    expect ann.get("{film}/doubts").text_at("doubts.0.expression") == "siku"
+  })
+}
+
+test "a doubt can be about some passages alone, and has to be in their speech" {
+  with_server(() => {
+    ann = sign_up("ann")
+    film = add_film(ann)
+    _ = add_passage(ann, film, 0, 3_000, "sila", "")
+    id = add_passage(ann, film, 4_000, 7_000, "sila", "").trim_prefix("{film}/passages/")
+    body = json.object().put("expression", "sila").put("passages", [id, id]).finish()
+    expect ann.post("{film}/doubts", body).int_at("occurrences.size") == 1
+    expect ann.post("{film}/doubts", `{"expression":"sila","passages":["x"]}`).status() == 404
+    expect ann.post("{film}/doubts", `{"expression":"nanuq"}`).status() == 409
+    expect ann.post("{film}/doubts", `{"expression":"?"}`).status() == 400
+  })
+}
+
+test "marked speech can't change under its occurrences" {
+  with_server(() => {
+    ann = sign_up("ann")
+    film = add_film(ann)
+    passage = add_passage(ann, film, 0, 3_000, "sila", "")
+    id = doubt(ann, film, "sila")[0]
+    expect ann.patch(passage, `{"speech":"siku"}`).status() == 409
+    expect ann.patch(passage, `{"end_ms":3500}`).status() == 200
+    expect ann.delete("{passage}/occurrences/{id}").status() == 200
+    expect ann.patch(passage, `{"speech":"siku"}`).status() == 200
+  })
+}
+
+test "a search that would mark too much marks nothing" {
+  with_server(() => {
+    ann = sign_up("ann")
+    film = add_film(ann)
+    _ = add_passage(ann, film, 0, 3_000, "ii ".repeat(1_000), "")
+    _ = add_passage(ann, film, 0, 3_000, "ii ".repeat(1_000), "")
+    expect ann.post("{film}/doubts", `{"expression":"ii"}`).text_at("error") == "too_many_doubts"
+    expect ann.get("{film}/doubts").int_at("doubts.size") == 0
+  })
+}

@@ -3,7 +3,7 @@ import error
 import server/http { SignedIn }
 import server/private_rows { Private, Reader }
 import ./passage { Passage }
-import ./state { Film, Role, State }
+import ./state { Film, Role, Sitting, State }
 
 pub type Action = see | translate | manage
 
@@ -32,8 +32,8 @@ pub fn admit(state: State, caller: SignedIn<Text>, film: Str, action: Action) ->
 }
 
 // Anyone may leave a crew, but only the owner may remove someone else.
-pub fn admit_to_remove(state: State, caller: SignedIn<Text>, film: Str, member: Str) {
-  _ = admit(state, caller, film, if member == caller.id { :see } else { :manage })
+pub fn admit_to_remove(state: State, caller: SignedIn<Text>, film: Str, member: Str) -> Viewer {
+  admit(state, caller, film, if member == caller.id { :see } else { :manage })
 }
 
 pub fn Viewer.film_id(self) -> Str { @reader.owner }
@@ -59,4 +59,20 @@ pub fn Viewer.script(self, state: State) -> List<(Text, Passage)> {
 
   script.sort_by(((_, passage)) => (passage.time.start, passage.time.end))
   script
+}
+
+pub fn Viewer.sitting(self, state: State, id: Str) -> Sitting {
+  @open(error.found(state.sittings.get((@film_id(), id))))
+}
+
+// The film's sittings and their ids, oldest first.
+pub fn Viewer.sittings(self, state: State) -> List<(Text, Sitting)> {
+  state.sittings.all().under(@film_id()).to_list().map((((_, id), stored)) => (id, @open(stored)))
+}
+
+// A sitting is closed by its own elder, or by anyone who may book one.
+pub fn sitting_to_close(state: State, caller: SignedIn<Text>, film: Str, id: Str) -> Sitting {
+  sitting = admit(state, caller, film, :see).sitting(state, id)
+  if sitting.elder != caller.id { _ = admit(state, caller, film, :translate) }
+  sitting
 }

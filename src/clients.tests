@@ -58,3 +58,37 @@ pub fn doubt(client: TestClient, film: Str, expression: Str) -> List<Text> {
   reply = client.post("{film}/doubts", json.object().put("expression", expression).finish())
   List.filled_by(reply.int_at("occurrences.size"), at => reply.text_at("occurrences.{at}.id"))
 }
+
+// Returns the new sitting's path.
+pub fn book_sitting(client: TestClient, film: Str, elder: Str, minutes: Int = 15) -> Text {
+  body = json.object().put("elder", elder).put("minutes", minutes).finish()
+  "{film}/sittings/" + client.post("{film}/sittings", body).text_at("id")
+}
+
+// A film with an owner, an elder, and three passages that each have the doubtful word "sila".
+pub data Interview {
+  owner: TestClient,
+  elder: TestClient,
+  elder_id: Text,
+  film: Text,
+  passages: List<Text>,
+  occurrences: List<Text>,
+}
+
+pub fn Interview.new(name: Str = "ann") -> Interview {
+  (owner, elder) = (sign_up(name), sign_up("{name}_elder"))
+  film = add_film(owner, "Film by {name}")
+  elder_id = add_to_crew(owner, film, "{name}_elder", "elder")
+  passages = List.filled_by(3, at => {
+    add_passage(
+      owner,
+      film,
+      at * 5_000,
+      at * 5_000 + 3_000,
+      "sila {name} {at}",
+      "weather {name} {at}",
+    )
+  })
+
+  Interview { owner, elder, elder_id, film, passages, occurrences: doubt(owner, film, "sila") }
+}

@@ -4,7 +4,7 @@ import json { Json }
 import server/http { Created, Reply, Request, Response, SignedIn }
 import server/verbs { Verbs }
 import ./access
-import ./state { database, Role }
+import ./state { database, Role, Sitting }
 
 pub fn add_routes(edit router: http.Router<Text>) {
   router.read("GET /films/:film/crew", list)
@@ -48,9 +48,16 @@ fn add(caller: SignedIn<Text>, request: Request, film: Str, new: NewSeat) -> Res
 
 fn remove(caller: SignedIn<Text>, request: Request, film: Str, member: Str) -> Response {
   database.write(request, caller, (state, tx) => {
-    access.admit_to_remove(state, caller, film, member)
+    viewer = access.admit_to_remove(state, caller, film, member)
     if error.found(state.role(film, member)) is :owner {
       fail error.conflict("a film's owner can't leave it", code: "is_owner")
+    }
+
+    // Nobody else can answer at an elder's sitting, so it would hold its doubts back.
+    for (id, sitting) in viewer.sittings(state) {
+      if sitting.elder == member and sitting.is_open {
+        state.save_sitting(film, id, Sitting { ..sitting, is_open: false })
+      }
     }
 
     state.crew.remove((film, member))

@@ -16,6 +16,7 @@ import ./passages
 import ./subtitle_list
 import ./worklist
 import ./doubts
+import ./sittings
 import ./state { database }
 
 // A film's rows can only be opened for a member of its crew.
@@ -29,6 +30,7 @@ fn add_routes(edit router: http.Router<Text>) {
   subtitle_list.add_routes(edit router)
   worklist.add_routes(edit router)
   doubts.add_routes(edit router)
+  sittings.add_routes(edit router)
   router.health("/healthz", () => true)
 }
 

@@ -4,6 +4,7 @@ import json { Json }
 import server/private_rows { Private }
 import server/saved_state { Tx }
 import server/store
+import ./agenda { Topic }
 import ./limits { Limits }
 import ./passage { Passage }
 
@@ -16,6 +17,9 @@ pub type ShotChanges = List<Millis> where it.size <= 20_000
 
 // The shot changes are sorted.
 pub data Film { title: Title, limits: Limits, shot_changes: ShotChanges }
+
+// `elder` is a member's id.
+pub data Sitting { elder: Text, topics: List<Topic>, is_open: Bool = true }
 
 pub type Role = owner | translator | elder
 pub Role is Json
@@ -45,6 +49,7 @@ pub type State {
   pub crew: store.Table<(Text, Text), Role, store.InMemory, CrewIndexes> = store.Table(),
   pub passages: store.Table<(Text, Text), Private<Passage>, store.InMemory, PassageIndexes> =
     store.Table(),
+  pub sittings: store.Table<(Text, Text), Private<Sitting>> = store.Table(),
 }
 
 pub State is store.Tables
@@ -57,16 +62,21 @@ pub fn State.save_passage(edit self, film: Str, id: Str, passage: Passage) {
   @passages.put((film, id), Private(film, passage))
 }
 
+pub fn State.save_sitting(edit self, film: Str, id: Str, sitting: Sitting) {
+  @sittings.put((film, id), Private(film, sitting))
+}
+
 pub fn State.has_room_for_doubts(self, film: Str) -> Bool {
   @passages.sum_by(it => it.doubts_size, film) <= 4_000_000
 }
 
 pub fn State.remove_film(edit self, film: Str) {
   // A new table won't compile until it's listed here.
-  State { films: _, crew: _, passages: _ } = self
+  State { films: _, crew: _, passages: _, sittings: _ } = self
   @films.remove(film)
   _ = @crew.remove_range(:under(film))
   _ = @passages.remove_range(:under(film))
+  _ = @sittings.remove_range(:under(film))
 }
 
 fn State.lets_edit(self, film: Str, member: Str) -> Bool {
@@ -77,7 +87,8 @@ pub State is saved_state.Stored {
   keeps_members = true
 
   fn rules(before: State, after: State, edit tx: Tx) {
-    State { films, crew, passages } = after  // A new table won't compile until it's listed here.
+    // A new table won't compile until it's listed here.
+    State { films, crew, passages, sittings } = after
 
     by_editors = films.all_changes(before.films, (film, was, _) => {
       if was is none {
@@ -114,6 +125,22 @@ pub State is saved_state.Stored {
     few_doubts =
       passages.all_changes(before.passages, ((film, _), _, _) => after.has_room_for_doubts(film))
     tx.guard_rule("a film's doubts have a limit", few_doubts)
+
+    by_crew = sittings.all_changes(
+      before.sittings,
+      ((film, _), _, _) => before.role(film, tx.user_id) is not none,
+    )
+    tx.guard_rule("only a film's crew changes its sittings", by_crew)
+
+    few_sittings = sittings.all_changes(
+      before.sittings,
+      ((film, _), _, _) => sittings.count_under(film) <= 1_000,
+    )
+    tx.guard_rule(
+      "a film has at most 1,000 sittings",
+      few_sittings,
+      message: "The film has too many sittings.",
+    )
 
     small_crews = crew.all_changes(before.crew, ((film, _), _, _) => crew.count_under(film) <= 200)
     tx.guard_rule("a crew has at most 200 members", small_crews, message: "The crew is full.")

@@ -1,0 +1,64 @@
+import json
+import tasks
+import server/scenarios { TestClient }
+import ./clients { Interview, add_to_crew, book_sitting, sign_up, with_server }
+
+with scenarios
+
+fn try_to_book(client: TestClient, film: Str, elder: Str) -> scenarios.Reply {
+  client.post("{film}/sittings", json.object().put("elder", elder).finish())
+}
+
+test "an elder sees each occurrence with the speech around it" {
+  with_server(() => {
+    Interview { owner, elder, elder_id, film, passages, .. } = Interview()
+    sitting = book_sitting(owner, film, elder_id)
+    shown = elder.get(sitting)
+    expect shown.int_at("estimated_seconds") == 150 and shown.int_at("topics.0.contexts.size") == 3
+    expect shown.text_at("topics.0.contexts.1.occurrence.words") == "sila"
+    expect shown.text_at("topics.0.contexts.1.previous.speech") == "sila ann 0"
+    expect shown.text_at("topics.0.contexts.1.passage.translation") == "weather ann 1"
+    expect shown.int_at("topics.0.contexts.1.next.start_ms") == 10_000
+    expect elder.get("{film}/sittings").json_at("sittings.0.expressions") == `["sila"]`
+
+    _ = owner.delete(passages[0])
+    expect elder.get(sitting).int_at("topics.0.contexts.size") == 2
+  })
+}
+
+test "what a sitting has no time for comes first in the next" {
+  with_server(() => {
+    Interview { owner, elder, elder_id, film, occurrences, .. } = Interview()
+    first = book_sitting(owner, film, elder_id, minutes: 2)
+    expect elder.get(first).int_at("topics.0.contexts.size") == 2
+    expect elder.post("{first}/close", "").status() == 204
+
+    second = elder.get(book_sitting(owner, film, elder_id, minutes: 2))
+    expect second.text_at("topics.0.contexts.0.occurrence.id") == occurrences[2]
+  })
+}
+
+test "two bookings at once don't ask about the same occurrence" {
+  with_server(() => {
+    Interview { owner, elder_id, film, .. } = Interview()
+    statuses =
+      simulate(only: [], () => tasks.map_index(2, _ => try_to_book(owner, film, elder_id).status()))
+    expect statuses.sorted() == [201, 409]
+  })
+}
+
+test "a sitting is for an elder in the crew, and ends if they leave" {
+  with_server(() => {
+    Interview { owner, elder, elder_id, film, .. } = Interview()
+    other = sign_up("uqi")
+    other_id = add_to_crew(owner, film, "uqi", "elder")
+    expect try_to_book(owner, film, "nobody").status() == 400
+    expect try_to_book(elder, film, elder_id).status() == 403
+
+    sitting = book_sitting(owner, film, elder_id)
+    expect other.post("{sitting}/close", "").status() == 403
+    _ = elder.delete("{film}/crew/{elder_id}")
+    expect owner.get(sitting).json_at("is_open") == "false"
+    expect try_to_book(owner, film, other_id).int_at("topics.0.contexts.size") == 3
+  })
+}

@@ -5,11 +5,12 @@ import server/private_rows { Private, Reader }
 import ./passage { Passage }
 import ./state { Film, Role, Sitting, State }
 
-pub type Action = see | translate | manage
+pub type Action = see | translate | rule | manage
 
 table may(role: Role, action: Action) -> Bool {
   _                     | :see       => true
   :owner or :translator | :translate => true
+  :elder                | :rule      => true
   :owner                | :manage    => true
   _                     | _          => false
 }
@@ -38,7 +39,7 @@ pub fn admit_to_remove(state: State, caller: SignedIn<Text>, film: Str, member: 
 
 pub fn Viewer.film_id(self) -> Str { @reader.owner }
 
-fn Viewer.open<T: Copy + Owned>(self, stored: Private<T>) -> T {
+pub fn Viewer.open<T: Copy + Owned>(self, stored: Private<T>) -> T {
   stored.read(@reader) else panic("a film owns the rows under its id")
 }
 
@@ -46,8 +47,12 @@ pub fn Viewer.film(self, state: State) -> Film {
   @open(state.films.get(@film_id()) else panic("a crew has a film"))
 }
 
+pub fn Viewer.find_passage(self, state: State, id: Str) -> Passage? {
+  @open(try state.passages.get((@film_id(), id)))
+}
+
 pub fn Viewer.passage(self, state: State, id: Str) -> Passage {
-  @open(error.found(state.passages.get((@film_id(), id))))
+  error.found(@find_passage(state, id))
 }
 
 // The film's passages and their ids, in the order in which they're spoken.
@@ -75,4 +80,14 @@ pub fn sitting_to_close(state: State, caller: SignedIn<Text>, film: Str, id: Str
   sitting = admit(state, caller, film, :see).sitting(state, id)
   if sitting.elder != caller.id { _ = admit(state, caller, film, :translate) }
   sitting
+}
+
+// Only the elder whose sitting it is may answer in it.
+pub fn admit_to_rule(state: State, caller: SignedIn<Text>, film: Str, sitting: Str) -> Viewer {
+  viewer = admit(state, caller, film, :rule)
+  if viewer.sitting(state, sitting).elder != caller.id {
+    fail error.forbidden("that's another elder's sitting", code: "not_allowed")
+  }
+
+  viewer
 }

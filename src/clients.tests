@@ -92,3 +92,10 @@ pub fn Interview.new(name: Str = "ann") -> Interview {
 
   Interview { owner, elder, elder_id, film, passages, occurrences: doubt(owner, film, "sila") }
 }
+
+pub fn rule(client: TestClient, sitting: Str, meaning: Str, occurrences: [Text]) -> Reply {
+  client.post(
+    "{sitting}/rulings",
+    json.object().put("meaning", meaning).put("occurrences", copy occurrences).finish(),
+  )
+}

@@ -17,10 +17,11 @@ import ./subtitle_list
 import ./worklist
 import ./doubts
 import ./sittings
+import ./rulings
 import ./state { database }
 
-// A film's rows can only be opened for a member of its crew.
-claim never uses private_rows.read_as except [access.admit]
+// A film's rows can only be opened for a member of its crew, or to check a change to them.
+claim never uses private_rows.read_as except [access.admit, state.State.rules]
 
 fn add_routes(edit router: http.Router<Text>) {
   accounts.add_routes(edit router)
@@ -31,6 +32,7 @@ fn add_routes(edit router: http.Router<Text>) {
   worklist.add_routes(edit router)
   doubts.add_routes(edit router)
   sittings.add_routes(edit router)
+  rulings.add_routes(edit router)
   router.health("/healthz", () => true)
 }
 

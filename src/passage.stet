@@ -18,12 +18,20 @@ pub type Speaker = Text where it.size <= 200
 
 pub type Question = Text where it.size <= 2_000
 
+pub type Meaning = Text
+  where it.size <= 2_000 and not it.is_blank(), "can't be blank, or over 2,000 bytes"
+
+// A ruling, as the occurrences that it selected keep it.
+pub data Answer { id: Text, meaning: Meaning }
+
 // One place in a passage's speech that the translator isn't sure of.
 pub data Occurrence {
   id: Text,
   expression: Text,  // its key, by which occurrences are grouped
   place: Place,
   question: Question,
+  answer: Answer? = none,
+  awaits_review: Bool = false,  // No translator has saved the passage since the answer came.
 }
 
 pub data Passage {
@@ -47,16 +55,20 @@ pub fn Passage.doubts_size(self) -> Size {
   @occurrences.sum(each => 400 + each.expression.size + each.question.size + @speech.size)
 }
 
-pub fn Passage.is_in_doubt(self) -> Bool { not @occurrences.is_empty() }
+pub fn Passage.is_in_doubt(self) -> Bool { @occurrences.any(each => each.answer is none) }
 
-pub type Refusal = stale_revision | speech_is_marked | no_such_occurrence
+pub fn Passage.is_reopened(self) -> Bool { @occurrences.any(each => each.awaits_review) }
+
+pub type Refusal = stale_revision | speech_is_marked | no_such_occurrence | awaits_review
 
 // `revision` is the one that the translator was looking at, so that nobody saves over something
-// that they haven't seen.
+// that they haven't seen. Saving settles the passage if a ruling had reopened it.
 pub fn Passage.translate(edit self, revision: Int, take translation: Prose, take shortened: Prose) {
   if revision != @revision { fail Refusal.stale_revision }
   @translation = translation
   @shortened = shortened
+  for edit occurrence in @occurrences { occurrence.awaits_review = false }
+
   @revision += 1
 }
 
@@ -70,11 +82,11 @@ pub fn Passage.correct(edit self, time: Span, take speaker: Speaker, take speech
 }
 
 // Returns the occurrence as it's stored. If that place is already marked for that expression, it
-// only takes the new question.
+// only takes the new question, and only while it has no answer.
 pub fn Passage.mark(edit self, new: Occurrence) -> Occurrence {
   for edit marked in @occurrences {
     if marked.place == new.place and marked.expression == new.expression {
-      if not new.question.is_empty() { marked.question = new.question }
+      if marked.answer is none and not new.question.is_empty() { marked.question = new.question }
       return marked
     }
   }
@@ -86,9 +98,23 @@ pub fn Passage.mark(edit self, new: Occurrence) -> Occurrence {
 pub fn Passage.withdraw(edit self, id: Str) {
   at = @occurrences.find_where(occurrence => occurrence.id == id)
     else fail Refusal.no_such_occurrence
+  if @occurrences[at].awaits_review { fail Refusal.awaits_review }
   _ = @occurrences.remove(at)
 }
 
+// This keeps the occurrences that have been answered.
 pub fn Passage.withdraw_expression(edit self, expression: Str) {
-  @occurrences.retain(occurrence => occurrence.expression != expression)
+  @occurrences.retain(
+    occurrence => occurrence.expression != expression or occurrence.answer is not none
+  )
+}
+
+// Gives one occurrence an elder's answer, in place of any earlier one, and reopens the passage.
+// Returns false if it has no such occurrence.
+pub fn Passage.take_answer(edit self, occurrence: Str, answer: Answer) -> Bool {
+  at = @occurrences.find_where(each => each.id == occurrence) else return false
+  @occurrences[at].answer = answer
+  @occurrences[at].awaits_review = true
+  @revision += 1
+  true
 }

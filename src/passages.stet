@@ -73,6 +73,8 @@ fn error_for(refusal: Refusal) -> error.Error {
       "withdraw its occurrences before you change the speech",
       code: "speech_is_marked",
     )
+    :awaits_review =>
+      error.conflict("save the translation first, to answer the ruling", code: "awaits_review")
     :no_such_occurrence => error.not_found()
     :stale_revision =>
       error.conflict("the passage has changed, so read it again", code: "stale_revision")

@@ -23,5 +23,6 @@ pub fn Entry.flags(self, subtitle: Subtitle) -> List<Text> {
   var flags: List<Text> = subtitle.flags.map(flag => copy flag.name)
   if @layout.window.start > @passage.time.start { flags.push("cross_talk") }
   if @passage.is_in_doubt() { flags.push("in_doubt") }
+  if @passage.is_reopened() { flags.push("reopened") }
   flags
 }

@@ -72,7 +72,7 @@ fn waiting_for(state: State, viewer: Viewer, elder: Str) -> List<Waiting> {
   var waiting = List<Waiting>()
   for (id, passage) in viewer.script(state) {
     for occurrence in passage.occurrences {
-      if booked.has(occurrence.id) { continue }
+      if occurrence.answer is not none or booked.has(occurrence.id) { continue }
       spot = Spot { passage: id, occurrence: occurrence.id }
       waiting.push(Waiting {
         expression: occurrence.expression,

@@ -6,7 +6,7 @@ import server/saved_state { Tx }
 import server/store
 import ./agenda { Topic }
 import ./limits { Limits }
-import ./passage { Passage }
+import ./passage { Meaning, Passage }
 
 pub type Title = Text where 1 <= it.size <= 400
 
@@ -20,6 +20,15 @@ pub data Film { title: Title, limits: Limits, shot_changes: ShotChanges }
 
 // `elder` is a member's id.
 pub data Sitting { elder: Text, topics: List<Topic>, is_open: Bool = true }
+
+// What an elder said that an expression means, in the occurrences with these ids.
+pub data Ruling {
+  sitting: Text,
+  elder: Text,
+  expression: Text,
+  meaning: Meaning,
+  occurrences: List<Text>,
+}
 
 pub type Role = owner | translator | elder
 pub Role is Json
@@ -50,6 +59,7 @@ pub type State {
   pub passages: store.Table<(Text, Text), Private<Passage>, store.InMemory, PassageIndexes> =
     store.Table(),
   pub sittings: store.Table<(Text, Text), Private<Sitting>> = store.Table(),
+  pub rulings: store.Table<(Text, Text), Private<Ruling>> = store.Table(),
 }
 
 pub State is store.Tables
@@ -72,11 +82,12 @@ pub fn State.has_room_for_doubts(self, film: Str) -> Bool {
 
 pub fn State.remove_film(edit self, film: Str) {
   // A new table won't compile until it's listed here.
-  State { films: _, crew: _, passages: _, sittings: _ } = self
+  State { films: _, crew: _, passages: _, sittings: _, rulings: _ } = self
   @films.remove(film)
   _ = @crew.remove_range(:under(film))
   _ = @passages.remove_range(:under(film))
   _ = @sittings.remove_range(:under(film))
+  _ = @rulings.remove_range(:under(film))
 }
 
 fn State.lets_edit(self, film: Str, member: Str) -> Bool {
@@ -88,7 +99,7 @@ pub State is saved_state.Stored {
 
   fn rules(before: State, after: State, edit tx: Tx) {
     // A new table won't compile until it's listed here.
-    State { films, crew, passages, sittings } = after
+    State { films, crew, passages, sittings, rulings } = after
 
     by_editors = films.all_changes(before.films, (film, was, _) => {
       if was is none {
@@ -107,9 +118,27 @@ pub State is saved_state.Stored {
 
     tx.guard_rule("only a film's owner chooses its crew", by_owner)
 
-    by_translators =
-      passages.all_changes(before.passages, ((film, _), _, _) => before.lets_edit(film, tx.user_id))
-    tx.guard_rule("only a film's owner or a translator changes its passages", by_translators)
+    by_translators = passages.all_changes(before.passages, ((film, _), was, now) => {
+      if before.lets_edit(film, tx.user_id) { return true }
+      reader = private_rows.read_as(film)
+      before.role(film, tx.user_id) == :elder
+        and was is some(old_row)
+        and old_row.read(reader) is some(old_passage)
+        and now is some(row)
+        and row.read(reader) is some(passage)
+        and passage
+          == Passage { ..old_passage, occurrences: passage.occurrences, revision: passage.revision }
+    })
+
+    tx.guard_rule("only a film's owner or a translator changes its text and times", by_translators)
+
+    few_rulings =
+      rulings.all_changes(before.rulings, ((film, _), _, _) => rulings.count_under(film) <= 10_000)
+    tx.guard_rule(
+      "a film has at most 10,000 rulings",
+      few_rulings,
+      message: "The film has too many rulings.",
+    )
 
     short_films = passages.all_changes(before.passages, ((film, _), _, _) => {
       passages.count_under(film) <= 10_000

@@ -1,6 +1,6 @@
 // The JSON for records that several routes send.
 import json { Json }
-import ./passage { Occurrence, Passage }
+import ./passage { Answer, Occurrence, Passage }
 
 // `before`, `words` and `after` together are the passage's speech.
 pub data OccurrenceView {
@@ -11,6 +11,8 @@ pub data OccurrenceView {
   words: Text,
   after: Text,
   question: Text,
+  ruling: Answer?,
+  awaits_review: Bool,
 }
 
 pub OccurrenceView is Json
@@ -20,7 +22,7 @@ pub fn OccurrenceView.new(
   passage: Passage,
   occurrence: Occurrence,
 ) -> OccurrenceView {
-  Occurrence { id, expression, place, question } = occurrence
+  Occurrence { id, expression, place, question, answer, awaits_review } = occurrence
   OccurrenceView {
     id,
     passage: passage_id,
@@ -29,6 +31,8 @@ pub fn OccurrenceView.new(
     words: passage.speech[place.from..place.to],
     after: passage.speech[place.to..],
     question,
+    ruling: answer,
+    awaits_review,
   }
 }
 

@@ -13,6 +13,7 @@ pub fn add_routes(edit router: http.Router<Text>) { router.read("GET /films/:fil
 
 // In the order in which they're best done, since each can change what the later ones have to fit.
 table Job   | advice: Str {
+  review    | "An elder has ruled on this. Save its translation again, changed or not."
   translate | "Translate this passage."
   retime    | "No subtitle could be read in this time. Retime it, or join it to a neighbor."
   reword    | "These words are too long for a subtitle, and are never split for you."
@@ -44,6 +45,9 @@ fn Task.new(job: Job, entry: Entry) -> Task {
 }
 
 fn tasks_for(entry: Entry, limits: Limits) -> List<Task> {
+  // Its wording may be about to change, so other work on it would be wasted.
+  if entry.passage.is_reopened() { return [Task(:review, entry)] }
+
   var found = List<Task>()
   if entry.passage.translation.is_blank() { found.push(Task(:translate, entry)) }
 

@@ -1,0 +1,109 @@
+import tasks
+import server/scenarios
+import ./clients {
+  Interview, add_passage, add_to_crew, book_sitting, doubt, reword, rule, sign_up, with_server,
+}
+
+with scenarios
+
+test "a ruling reopens the passages that the elder selected, and touches nothing else" {
+  with_server(() => {
+    Interview { owner, elder, elder_id, film, passages, occurrences } = Interview()
+    sitting = book_sitting(owner, film, elder_id)
+    untouched = owner.get(passages[1]).body
+    expect rule(elder, sitting, "wisdom", [occurrences[0], occurrences[2]]).status() == 201
+    expect owner.get(passages[1]).body == untouched
+
+    reopened = owner.get("{film}/tasks")
+    expect reopened.text_at("tasks.0.job") == "review"
+      and reopened.text_at("tasks.1.job") == "review"
+    expect reopened.text_at("tasks.0.passage.occurrences.0.ruling.meaning") == "wisdom"
+    expect reopened.text_at("tasks.0.passage.translation") == "weather ann 0"
+    expect owner.get("{film}/subtitles").json_at("subtitles.0.flags") == `["reopened"]`
+
+    // Only what's left unanswered comes to the next sitting.
+    _ = elder.post("{sitting}/close", "")
+    second = book_sitting(owner, film, elder_id)
+    expect elder.get(second).int_at("topics.0.contexts.size") == 1
+    expect rule(elder, second, "weather", [occurrences[1]]).status() == 201
+
+    for passage in passages {
+      expect reword(owner, passage, 2, "As the elder said").status() == 200
+    }
+
+    expect owner.get("{film}/tasks").json_at("is_finished") == "true"
+    expect owner.get("{film}/rulings").int_at("rulings.size") == 2
+  })
+}
+
+test "two occurrences in one passage are ruled on apart, and a later one inherits nothing" {
+  with_server(() => {
+    Interview { owner, elder, elder_id, film, .. } = Interview()
+    twice = add_passage(owner, film, 20_000, 23_000, "siku siku", "ice")
+    ids = doubt(owner, film, "siku")
+    expect rule(elder, book_sitting(owner, film, elder_id), "sea ice", [ids[1]]).status() == 201
+    expect not owner.get(twice).json_at("occurrences.0").contains("sea ice")
+    expect owner.get(twice).text_at("occurrences.1.ruling.meaning") == "sea ice"
+
+    later = add_passage(owner, film, 30_000, 33_000, "siku", "ice")
+    expect doubt(owner, film, "siku").size == 3 and not owner.get(later).contains("sea ice")
+  })
+}
+
+test "a bad selection changes nothing" {
+  with_server(() => {
+    Interview { owner, elder, elder_id, film, passages, occurrences } = Interview()
+    other_word = doubt(owner, film, "0")[0]
+    sitting = book_sitting(owner, film, elder_id)
+    unseen = doubt(owner, film, "1")[0]
+    _ = owner.delete(passages[2])
+    _ = owner.delete("{passages[1]}/occurrences/{occurrences[1]}")
+    before = owner.get("{film}/passages").body
+
+    expect rule(elder, sitting, "wisdom", []).status() == 400
+    expect rule(elder, sitting, " ", [occurrences[0]]).status() == 400
+    expect rule(elder, sitting, "wisdom", [unseen]).status() == 400
+    expect rule(elder, sitting, "wisdom", [occurrences[0], other_word]).status() == 400
+    expect rule(elder, sitting, "wisdom", [occurrences[0], occurrences[1]]).status() == 409
+    expect rule(elder, sitting, "wisdom", [occurrences[0], occurrences[2]]).status() == 409
+    expect owner.get("{film}/passages").body == before
+  })
+}
+
+test "only a sitting's elder rules, and may think again while it's open" {
+  with_server(() => {
+    Interview { owner, elder, elder_id, film, passages, occurrences } = Interview()
+    other = sign_up("uqi")
+    _ = add_to_crew(owner, film, "uqi", "elder")
+    sitting = book_sitting(owner, film, elder_id)
+    expect rule(owner, sitting, "air", occurrences).status() == 403
+    expect rule(other, sitting, "air", occurrences).status() == 403
+
+    expect rule(elder, sitting, "air", occurrences).status() == 201
+    expect reword(owner, passages[0], 2, "Air").status() == 200
+    expect rule(elder, sitting, "wisdom", [occurrences[0]]).status() == 201
+    expect owner.get(passages[0]).json_at("occurrences.0.awaits_review") == "true"
+    expect owner.get(passages[1]).text_at("occurrences.0.ruling.meaning") == "air"
+
+    _ = owner.post("{sitting}/close", "")
+    expect rule(elder, sitting, "sky", occurrences).status() == 409
+  })
+}
+
+test "a ruling can't be lost unseen, even to a save that comes at the same time" {
+  with_server(() => {
+    Interview { owner, elder, elder_id, film, passages, occurrences } = Interview()
+    sitting = book_sitting(owner, film, elder_id)
+    _ = simulate(only: [], () => tasks.map_index(2, at => {
+      if at == 0 {
+        rule(elder, sitting, "wisdom", occurrences)
+      } else {
+        reword(owner, passages[0], 1, "Sky")
+      }
+    }))
+
+    expect owner.delete("{passages[0]}/occurrences/{occurrences[0]}").status() == 409
+    expect owner.delete("{film}/doubts?expression=sila").status() == 204
+    expect owner.get(passages[0]).json_at("occurrences.0.awaits_review") == "true"
+  })
+}

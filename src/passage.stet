@@ -64,6 +64,9 @@ pub type Refusal = stale_revision | speech_is_marked | no_such_occurrence | awai
 // `revision` is the one that the translator was looking at, so that nobody saves over something
 // that they haven't seen. Saving settles the passage if a ruling had reopened it.
 pub fn Passage.translate(edit self, revision: Int, take translation: Prose, take shortened: Prose) {
+  claim fails == (revision != old @revision)
+  claim if fails { self == old self } else { @occurrences.all(each => not each.awaits_review) }
+
   if revision != @revision { fail Refusal.stale_revision }
   @translation = translation
   @shortened = shortened
@@ -112,6 +115,19 @@ pub fn Passage.withdraw_expression(edit self, expression: Str) {
 // Gives one occurrence an elder's answer, in place of any earlier one, and reopens the passage.
 // Returns false if it has no such occurrence.
 pub fn Passage.take_answer(edit self, occurrence: Str, answer: Answer) -> Bool {
+  claim result == (old @occurrences).any(each => each.id == occurrence)
+  claim if result {
+    @revision > old @revision
+      and @occurrences.any(
+        each => each.id == occurrence and each.answer == some(answer) and each.awaits_review
+      )
+  }
+
+  // No other occurrence changes, and nor does any of the text.
+  claim @occurrences.size == (old @occurrences).size
+  claim every at, each in old @occurrences { each.id == occurrence or @occurrences[at] == each }
+  claim self == Passage { ..old self, occurrences: @occurrences, revision: @revision }
+
   at = @occurrences.find_where(each => each.id == occurrence) else return false
   @occurrences[at].answer = answer
   @occurrences[at].awaits_review = true

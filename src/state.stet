@@ -132,6 +132,44 @@ pub State is saved_state.Stored {
 
     tx.guard_rule("only a film's owner or a translator changes its text and times", by_translators)
 
+    as_selected = passages.all_changes(before.passages, ((film, _), was, now) => {
+      reader = private_rows.read_as(film)
+      passage = (now else return true).read(reader) else return false
+      earlier = if was is some(row) and row.read(reader) is some(old_passage) {
+        old_passage.occurrences
+      } else {
+        []
+      }
+
+      passage.occurrences.all(occurrence => {
+        if occurrence.answer == earlier.first_where(each => each.id == occurrence.id)?.answer {
+          return true
+        }
+
+        occurrence.awaits_review
+          and occurrence.answer is some(answer)
+          and rulings.get((film, answer.id)) is some(stored)
+          and stored.read(reader) is some(ruling)
+          and ruling.meaning == answer.meaning
+          and ruling.occurrences.has(occurrence.id)
+      })
+    })
+
+    tx.guard_rule(
+      "an occurrence gets only a ruling that selected it, and is then reopened",
+      as_selected,
+    )
+
+    by_elders = rulings.all_changes(before.rulings, ((film, _), was, now) => {
+      if now is none {
+        not films.has(film)
+      } else {
+        was is none and before.role(film, tx.user_id) == :elder
+      }
+    })
+
+    tx.guard_rule("a ruling is given by an elder, and stays as long as its film", by_elders)
+
     few_rulings =
       rulings.all_changes(before.rulings, ((film, _), _, _) => rulings.count_under(film) <= 10_000)
     tx.guard_rule(

@@ -42,6 +42,7 @@ test "a film is listed and shown only to its crew, until it's deleted" {
     expect ann.get("/films").text_at("films.0.role") == "owner"
     expect bo.get("/films").int_at("films.size") == 0
     expect bo.get(film).status() == 404 and bo.delete(film).status() == 404
+    expect bo.patch(film, `{"title":"Mine"}`).status() == 404
 
     expect ann.delete(film).status() == 204
     expect ann.get(film).status() == 404 and ann.get("/films").int_at("films.size") == 0

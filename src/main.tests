@@ -1,0 +1,74 @@
+// Tests of the whole server: who may use each route, and what's kept when something fails.
+import tasks
+import server/access_test { Customer }
+import server/request_search
+import server/scenarios { anonymous }
+import server/two_worlds
+import ./clients {
+  Interview, add_film, add_passage, add_to_crew, book_sitting, doubt, reword, rule, sign_up,
+  with_server,
+}
+
+with scenarios
+
+test "whatever fails, a ruling is saved whole or not at all, and a retry doesn't repeat it" {
+  with_server(() => {
+    Interview { owner, elder, elder_id, film, passages, occurrences } = Interview()
+    sitting = book_sitting(owner, film, elder_id)
+    keyed = elder.with_header("idempotency-key", "k")
+    reply = simulate(() => rule(keyed, sitting, "wisdom", occurrences))
+
+    saved = owner.get("{film}/rulings").int_at("rulings.size")
+    if reply.end is :status(201) { expect saved == 1 }
+    expect passages.all(passage => owner.get(passage).contains("wisdom") == (saved == 1))
+
+    expect rule(keyed, sitting, "wisdom", occurrences).status() == 201
+    expect owner.get("{film}/rulings").int_at("rulings.size") == 1
+  })
+}
+
+// A collective with one film, which has been through each step once.
+fn set_up_customer(name: Str) -> Customer {
+  Interview { owner, elder, elder_id, film, passages, occurrences } = Interview(name)
+  (translator, spare) = (sign_up("{name}_translator"), sign_up("{name}_spare"))
+  _ = add_to_crew(owner, film, "{name}_translator", "translator")
+  spare_id = add_to_crew(owner, film, "{name}_spare", "translator")
+  limits = `"limits":{"min_duration_ms":1,"max_duration_ms":7000}`
+  _ = owner.post("/films", "\{\"title\":\"Next by {name}\",{limits}}")
+  _ = owner.patch(film, "\{\"shot_changes_ms\":[3000],{limits}}")
+  _ = rule(elder, book_sitting(owner, film, elder_id, minutes: 2), "wisdom of {name}", [
+    occurrences[0],
+  ])
+  _ = reword(translator, passages[0], 2, "wisdom of {name}")
+  Customer {
+    people: [owner, translator, elder],
+    leavers: [(spare, owner.new_request("DELETE", "{film}/crew/{spare_id}", ""))],
+  }
+}
+
+test "each route keeps collectives apart" {
+  set_time_limit(5m)
+
+  // An owner may add any member to a crew by name, since an elder may help several collectives.
+  access_test.run(with_server, set_up_customer, [:shared_input("POST /films/:film/crew", "name")])
+}
+
+test "no sequence of requests breaks a rule" (seed: request_search.Seed) {
+  request_search.run(with_server, seed, set_up_customer)
+}
+
+test "nobody outside the crew can tell what a film has" {
+  set_time_limit(5m)
+  two_worlds.run(with_server, worlds => {
+    (ann, bo) = (sign_up("ann"), sign_up("bo"))
+    film = add_film(ann)
+    _ = worlds.secretly(
+      owner: ann,
+      outsiders: [bo, anonymous()],
+      () => ann.post(
+        "{film}/passages",
+        `{"passages":[{"start_ms":0,"end_ms":900,"speech":"nanuq"}]}`,
+      ),
+    )
+  })
+}

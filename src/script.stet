@@ -1,8 +1,12 @@
 // A film's passages, each with its subtitles. These are worked out for each request and never
 // stored, so they can't fall behind a change to the text, the shot changes or the limits.
+import server/http
 import ./passage { Passage }
 import ./state { Film }
 import ./subtitles { Layout, Source, Subtitle }
+
+// For the routes that lay a film out. The largest one allowed can have a million subtitles.
+pub const route_options = http.Options { memory: 1_200_000_000, slow: :finish }
 
 pub data Entry { id: Text, passage: Passage, layout: Layout }
 

@@ -7,8 +7,10 @@ import ./script { Entry }
 import ./state { database }
 
 pub fn add_routes(edit router: http.Router<Text>) {
-  router.read("GET /films/:film/subtitles", as_json)
-  router.read("GET /films/:film/subtitles.vtt", as_webvtt)
+  router.with(script.route_options, group => {
+    group.read("GET /films/:film/subtitles", as_json)
+    group.read("GET /films/:film/subtitles.vtt", as_webvtt)
+  })
 }
 
 data SubtitleView {

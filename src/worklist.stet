@@ -9,7 +9,9 @@ import ./script { Entry }
 import ./state { database }
 import ./views { PassageView }
 
-pub fn add_routes(edit router: http.Router<Text>) { router.read("GET /films/:film/tasks", list) }
+pub fn add_routes(edit router: http.Router<Text>) {
+  router.with(script.route_options, group => group.read("GET /films/:film/tasks", list))
+}
 
 // In the order in which they're best done, since each can change what the later ones have to fit.
 table Job   | advice: Str {

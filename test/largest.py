@@ -1,0 +1,115 @@
+#!/usr/bin/env python3
+"""Takes a feature film, and the largest films allowed, through every route of the built server."""
+import json, os, random, subprocess, time, urllib.error, urllib.request
+
+URL = os.environ["URL"]
+
+
+def start():
+    server = subprocess.Popen([os.environ["PROGRAM"]], stdout=subprocess.PIPE)
+    assert server.stdout.readline(), "the server didn't start"
+    return server
+
+
+def call(token, method, path, body=None, status=200):
+    headers = {"content-type": "application/json"}
+    if token:
+        headers["authorization"] = "Bearer " + token
+    data = None if body is None else json.dumps(body, ensure_ascii=False).encode()
+    began = time.time()
+    try:
+        reply = urllib.request.urlopen(urllib.request.Request(URL + path, data, headers, method=method))
+    except urllib.error.HTTPError as refusal:
+        reply = refusal
+    text = reply.read()
+    print(f"{time.time() - began:6.2f} s {len(text):9} bytes {method} {path.split('/')[-1]}", flush=True)
+    assert reply.status == status, (method, path, reply.status, text[:300])
+    return json.loads(text) if text.startswith(b"{") else text.decode()
+
+
+def join(name):
+    return call(None, "POST", "/join", {"name": name, "password": "a long password"})["token"]
+
+
+def check_subtitles(subtitles, passages, limits):
+    shown, free_from = {}, 0
+    for subtitle in subtitles:
+        start, end, lines = subtitle["start_ms"], subtitle["end_ms"], subtitle["lines"]
+        assert free_from <= start < end, subtitle
+        free_from = end
+        text = " ".join(lines)
+        is_readable = (
+            len(lines) <= limits["max_lines"]
+            and max(map(len, lines)) <= limits["line_length"]
+            and limits["min_duration_ms"] <= end - start <= limits["max_duration_ms"]
+            and len(text) * 1000 <= limits["characters_per_second"] * (end - start)
+        )
+        assert is_readable or set(subtitle["flags"]) - {"cross_talk", "in_doubt", "reopened"}, subtitle
+        shown.setdefault(subtitle["passage"], []).extend(text.split())
+    assert shown == {passage["id"]: passage["translation"].split() for passage in passages}
+
+
+def subtitle_a_film(title, limits, cuts, passages):
+    print(title)
+    film = call(owner, "POST", "/films", {"title": title, "limits": limits, "shot_changes_ms": cuts}, 201)
+    path = "/films/" + film["id"]
+    elder_id = call(owner, "POST", path + "/crew", {"name": "uqi", "role": "elder"}, 201)["id"]
+    saved = call(owner, "POST", path + "/passages", {"passages": passages}, 201)["passages"]
+    call(owner, "POST", path + "/doubts", {"expression": "sila"})
+    sitting = call(owner, "POST", path + "/sittings", {"elder": elder_id, "minutes": 120}, 201)
+    selected = [context["occurrence"]["id"] for context in sitting["topics"][0]["contexts"]]
+    ruling = {"meaning": "m" * 2000, "occurrences": selected}
+    call(elder, "POST", f"{path}/sittings/{sitting['id']}/rulings", ruling, 201)
+    for route in ["passages", "doubts", "tasks", "sittings", "rulings", "subtitles.vtt"]:
+        call(owner, "GET", f"{path}/{route}")
+    call(owner, "DELETE", path + "/doubts?expression=sila", status=204)
+    check_subtitles(call(owner, "GET", path + "/subtitles")["subtitles"], saved, film["limits"])
+    return path
+
+
+def passage(start, length, speech, translation):
+    return {"start_ms": start, "end_ms": start + length, "speech": speech, "translation": translation}
+
+
+def prose(count):
+    return " ".join(random.choices("we went out on the ice, and waited. ᓯᓚ hunting".split(), k=count))
+
+
+random.seed(1)
+server = start()
+try:
+    owner, elder = join("ann"), join("uqi")
+    feature = subtitle_a_film(
+        "Three hours of interviews",
+        {},
+        random.sample(range(10_800_000), 2_000),
+        [passage(i * 5_400, random.randint(500, 6_000), "sila ᓯᑯ", prose(random.randint(1, 22))) for i in range(2_000)],
+    )
+    most = subtitle_a_film(
+        "The most passages, shot changes and doubts, and a subtitle for each letter",
+        {"line_length": 1, "max_lines": 1},
+        list(range(0, 86_400_000, 4_320)),
+        [passage(i * 8_000, 7_000, "sila" if i < 9_800 else "siku", "a " * 98) for i in range(10_000)],
+    )
+    call(owner, "POST", most + "/passages", {"passages": [passage(0, 1, "ii", "")]}, 409)
+    call(owner, "DELETE", most, status=204)
+    subtitle_a_film(
+        "The most ways to divide the text",
+        {"line_length": 120, "max_lines": 4, "characters_per_second": 100, "max_duration_ms": 60_000},
+        [],
+        [passage(i * 60_000, 50_000, "sila", "a " * 2_000) for i in range(499)],
+    )
+    subtitle_a_film(
+        "The most speech to search", {}, [], [passage(i, 9, "sila " + "A " * 1_995, "Yes") for i in range(500)]
+    )
+
+    before = call(owner, "GET", feature + "/subtitles.vtt")
+    print(*[line for line in open(f"/proc/{server.pid}/status") if "VmHWM" in line])
+    server.kill()
+    server.wait()
+    server = start()
+    assert call(owner, "GET", feature + "/subtitles.vtt") == before, "the film didn't outlast a kill"
+    server.terminate()
+    assert server.wait(20) == 0, "the server didn't stop cleanly"
+finally:
+    server.kill()

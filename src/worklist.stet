@@ -17,6 +17,7 @@ pub fn add_routes(edit router: http.Router<Text>) {
 table Job   | advice: Str {
   review    | "An elder has ruled on this. Save its translation again, changed or not."
   translate | "Translate this passage."
+  untangle  | "This is talked over, and is shown after it's said. Split the other passage here."
   retime    | "No subtitle could be read in this time. Retime it, or join it to a neighbor."
   reword    | "These words are too long for a subtitle, and are never split for you."
   shorten   | "This won't fit, even with time from the pauses. Say it in fewer characters."
@@ -52,6 +53,9 @@ fn tasks_for(entry: Entry, limits: Limits) -> List<Task> {
 
   var found = List<Task>()
   if entry.passage.translation.is_blank() { found.push(Task(:translate, entry)) }
+
+  is_late = entry.layout.window.start >= entry.passage.time.end
+  if is_late and not entry.layout.subtitles.is_empty() { found.push(Task(:untangle, entry)) }
 
   words = lines.words_of(entry.passage.subtitle_text())
   longest = min(limits.line_length, limits.characters_in(limits.max_duration_ms))

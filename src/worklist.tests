@@ -43,9 +43,22 @@ test "what shortening can't mend gets a job of its own" with scenarios {
   })
 }
 
+test "a remark that's talked over is raised, but a slight overlap isn't" with scenarios {
+  with_server(() => {
+    ann = sign_up("ann")
+    film = add_film(ann)
+    _ = add_passage(ann, film, 0, 6_000, "utaqqijugut", "We waited.")
+    _ = add_passage(ann, film, 5_800, 8_000, "qanga", "When?")
+    expect jobs(ann, film) == []
+
+    _ = add_passage(ann, film, 1_000, 1_500, "ii", "Yes.")
+    expect jobs(ann, film) == ["untangle"]
+  })
+}
+
 type Small = Int where 0 <= it <= 7
 
-test "a passage has a task just when one of its subtitles misses a limit" (
+test "a passage has a task about the limits just when one of its subtitles misses one" (
   speeches: List<(Small, Small, List<Small>)>,
   limits: Limits,
 ) {
@@ -61,7 +74,7 @@ test "a passage has a task just when one of its subtitles misses a limit" (
 
   for entry in script.lay_out(Film { title: "Sila", limits, shot_changes: [] }, passages) {
     is_flagged = entry.layout.subtitles.any(subtitle => not subtitle.flags.is_empty())
-    found = tasks_for(entry, limits)
+    found = tasks_for(entry, limits).filter(task => task.job != :untangle)
     expect is_flagged == not found.is_empty()
     expect found.all(task => task.room_for != 0)
   }

@@ -16,3 +16,32 @@
 5. An elder's ruling applies to the occurrences that the elder selected, and to no others.
 6. A ruling reopens the passages that it touches, until a translator has seen it and answered.
 7. Nobody outside a film's crew can see or change it.
+
+## Other rules
+- A word is what lies between ASCII spaces, tabs or line breaks. A hyphen or a no-break space isn't
+  a place to break, and a line break in a translation is just a space.
+- A character is what a viewer sees as one. Spaces count, and for reading time so does a line break.
+- Only a passage is timed, so its words are taken to be spoken at an even pace. A subtitle changes
+  on a shot change within half a second of a word's start, where both sides can still be read.
+- A passage borrows the pause after it first. If two need the same pause, the earlier one gets it,
+  unless it couldn't fit anyway.
+- A film has no length. Enter its end as a shot change to keep the last subtitle inside it.
+- The gap between subtitles is given up only where a subtitle has less time than the gap itself.
+- A passage with no translation has no subtitle, and its speech isn't lent as a pause.
+- `room_for` is an estimate for a passage of several subtitles.
+- A reopened passage's only task is `review`. Saving its translation settles it, even unchanged.
+  Until then its ruled occurrence can't be withdrawn, though the whole passage can be deleted.
+- Speech can't be corrected while it has marked occurrences. Withdrawing them keeps their rulings in
+  the film's list.
+- Expressions are searched for in the speech, ignoring case and the punctuation around words. Speech
+  that's added later isn't marked until the doubt is sent again, and inherits no ruling.
+- A sitting allows a minute for each expression, and half a minute for each occurrence. The
+  commonest come first, and what that elder has left unanswered before comes last.
+- An occurrence is in at most one open sitting. While that's open, a new ruling on it replaces the
+  last. A sitting closes if its elder leaves the crew.
+- Anyone may sign up, and an owner adds members without asking them. A film's owner can't leave or
+  be replaced, and accounts can't be deleted.
+- A member owns at most 100 films. A film has at most 24 hours, 20,000 shot changes, 10,000 passages,
+  2 MB of text, 200 crew, 1,000 sittings, 10,000 rulings, and 4 MB of doubts with their speech (about
+  8,000 short ones). A passage's speech, translation and short form may have 4,000 bytes each.
+- A line may be set to at most 120 characters, and a subtitle to 4 lines.

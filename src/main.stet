@@ -1,4 +1,5 @@
 // A service that times a film's subtitles, and gathers doubtful expressions for a fluent elder.
+// NOTES.md lists the rules that must always hold, and README.md says what checks each of them.
 import cores
 import settings
 import system

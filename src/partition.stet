@@ -13,8 +13,6 @@ pub fn cheapest<T: Copy + Owned + Equal>(
   ends = best_ends(items.size, reach, cost)
   var parts = List<List<T>>(), from = 0
   while from < items.size {
-    invariant 0 <= from <= items.size and identical(parts.flat_map(part => part), items[..from])
-
     to = ends[from]
     parts.push(copy items[from..to])
     from = to

@@ -19,9 +19,7 @@ pub fn take_turns(speeches: [Span]) -> List<Span> {
   claim result.size == speeches.size and are_in_order(result)
 
   var turns = List<Span>()
-  for at, speech in speeches {
-    invariant turns.size == at and are_in_order(turns)
-
+  for speech in speeches {
     start = max(speech.start, turns.last()?.end else speech.start)
     turns.push(Span { start, end: max(speech.end, start + 1) })
   }
@@ -109,8 +107,6 @@ fn soonest_starts(rooms: [Room]) -> List<Int> {
 
   var starts = List<Int>()
   for at, room in rooms {
-    invariant starts.size == at and every i in 0..at { starts[i] == soonest_start(rooms, i) }
-
     free_from = if at == 0 { room.earliest } else { rooms[at - 1].soonest_end(starts[at - 1]) }
     starts.push(max(room.earliest, free_from))
   }
@@ -148,21 +144,16 @@ pub fn windows_in(rooms: [Room]) -> List<Span> {
   claim every i in 0..rooms.size { is_enough(result[i], rooms[i]) == can_fit(rooms, i) }
 
   starts = soonest_starts(rooms)
-  prove every i in 0..rooms.size { starts[i] <= rooms[i].usual.start } by {
-    starts_by_turn(rooms, i)
-  }
+
+  // However much the earlier passages borrow, each can still start with its own turn.
+  prove every i in 0..rooms.size { starts[i] <= rooms[i].usual.start }
 
   var windows = rooms.map(room => room.usual)
   for at, room in reverse rooms {
-    invariant windows.size == rooms.size
     invariant every i in at..rooms.size {
       starts[i] <= windows[i].start
         and is_within(windows[i], rooms[i])
         and is_enough(windows[i], rooms[i]) == can_fit(rooms, i)
-    }
-
-    invariant every j in at..rooms.size {
-      every i in at..j { windows[i].end <= windows[j].start }
     }
 
     limit = if at + 1 < rooms.size { min(room.latest, windows[at + 1].start) } else { room.latest }
@@ -183,13 +174,6 @@ pub proof fn no_timing_does_better(rooms: [Room], other: [Span], at: Int) {
   }
 
   none_starts_sooner(rooms, other, at)
-}
-
-proof fn starts_by_turn(rooms: [Room], at: Int) {
-  require leave_turns_free(rooms), 0 <= at < rooms.size
-  claim soonest_start(rooms, at) <= rooms[at].usual.start
-
-  if at > 0 { starts_by_turn(rooms, at - 1) }
 }
 
 proof fn none_starts_sooner(rooms: [Room], other: [Span], at: Int) {

@@ -35,12 +35,14 @@ data Task is Json {
   passage: PassageView,
 }
 
-// About how many characters can be read in a window, in as many subtitles as they would take.
+// About how many characters can be read in a window: as many full subtitles as it has time for,
+// and one more if the time that's left is enough for any.
 fn room_in(window: Int, limits: Limits) -> Int {
   capacity = limits.line_length * limits.max_lines
-  most_subtitles = window / (limits.min_duration_ms + limits.gap_ms)
-  count = min(limits.characters_in(window).ceil_div(capacity), most_subtitles)
-  min(limits.characters_in(window - count * limits.gap_ms), count * capacity)
+  full_slot = limits.reading_time(capacity) + limits.gap_ms
+  time_left = window % full_slot - limits.gap_ms
+  in_last = if time_left >= limits.min_duration_ms { limits.characters_in(time_left) } else { 0 }
+  window / full_slot * capacity + in_last
 }
 
 fn Task.new(job: Job, entry: Entry) -> Task {

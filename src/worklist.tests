@@ -56,6 +56,22 @@ test "a remark that's talked over is raised, but a slight overlap isn't" with sc
   })
 }
 
+test "the room in a window allows for the gaps between its subtitles" {
+  expect room_in(10_000, Limits {}) == 84 + 83
+
+  // A generated test found that long gaps left room for nothing.
+  limits = Limits {
+    line_length: 1,
+    max_lines: 1,
+    characters_per_second: 2,
+    min_duration_ms: 1,
+    max_duration_ms: 1,
+    gap_ms: 486,
+  }
+
+  expect room_in(1_000, limits) == 1
+}
+
 type Small = Int where 0 <= it <= 7
 
 test "a passage has a task about the limits just when one of its subtitles misses one" (

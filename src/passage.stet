@@ -34,6 +34,8 @@ pub data Occurrence {
   awaits_review: Bool = false,  // No translator has saved the passage since the answer came.
 }
 
+fn Occurrence.is_unanswered(self) -> Bool { @answer is none and not @awaits_review }
+
 pub data Passage {
   time: Span,
   speaker: Speaker,
@@ -59,6 +61,11 @@ pub fn Passage.is_in_doubt(self) -> Bool { @occurrences.any(each => each.answer 
 
 pub fn Passage.is_reopened(self) -> Bool { @occurrences.any(each => each.awaits_review) }
 
+// Each occurrence that awaited review is still there as it was, so the passage is still reopened.
+spec fn stays_reopened(was: Passage, now: Passage) -> Bool {
+  every each in was.occurrences { not each.awaits_review or now.occurrences.has(each) }
+}
+
 pub type Refusal = stale_revision | speech_is_marked | no_such_occurrence | awaits_review
 
 // `revision` is the one that the translator was looking at, so that nobody saves over something
@@ -66,6 +73,17 @@ pub type Refusal = stale_revision | speech_is_marked | no_such_occurrence | awai
 pub fn Passage.translate(edit self, revision: Int, take translation: Prose, take shortened: Prose) {
   claim fails == (revision != old @revision)
   claim if fails { self == old self } else { @occurrences.all(each => not each.awaits_review) }
+
+  // The wording is saved as it was given, and each occurrence keeps its answer.
+  claim if succeeds {
+    self == Passage {
+      ..old self,
+      translation: old translation,
+      shortened: old shortened,
+      occurrences: (old @occurrences).map(each => Occurrence { ..each, awaits_review: false }),
+      revision: old @revision + 1,
+    }
+  }
 
   if revision != @revision { fail Refusal.stale_revision }
   @translation = translation
@@ -76,6 +94,10 @@ pub fn Passage.translate(edit self, revision: Int, take translation: Prose, take
 }
 
 pub fn Passage.correct(edit self, time: Span, take speaker: Speaker, take speech: Prose) {
+  claim stays_reopened(old self, self)
+  claim fails == (old speech != old @speech and not (old @occurrences).is_empty())
+  claim @occurrences == old @occurrences and @revision >= old @revision
+
   // An occurrence would come to point at other words than those that the elder was asked about.
   if speech != @speech and not @occurrences.is_empty() { fail Refusal.speech_is_marked }
   @time = time
@@ -87,9 +109,16 @@ pub fn Passage.correct(edit self, time: Span, take speaker: Speaker, take speech
 // Returns the occurrence as it's stored. If that place is already marked for that expression, it
 // only takes the new question, and only while it has no answer.
 pub fn Passage.mark(edit self, new: Occurrence) -> Occurrence {
+  claim stays_reopened(old self, self)
+
+  // No occurrence gains an answer, and nor does a new one inherit any.
+  claim every each in @occurrences {
+    each == new or each.answer is none or (old @occurrences).has(each)
+  }
+
   for edit marked in @occurrences {
     if marked.place == new.place and marked.expression == new.expression {
-      if marked.answer is none and not new.question.is_empty() { marked.question = new.question }
+      if marked.is_unanswered() and not new.question.is_empty() { marked.question = new.question }
       return marked
     }
   }
@@ -99,6 +128,11 @@ pub fn Passage.mark(edit self, new: Occurrence) -> Occurrence {
 }
 
 pub fn Passage.withdraw(edit self, id: Str) {
+  claim stays_reopened(old self, self)
+  claim if not (old self).is_reopened() {
+    succeeds == (old @occurrences).any(each => each.id == id)
+  }
+
   at = @occurrences.find_where(occurrence => occurrence.id == id)
     else fail Refusal.no_such_occurrence
   if @occurrences[at].awaits_review { fail Refusal.awaits_review }
@@ -107,9 +141,9 @@ pub fn Passage.withdraw(edit self, id: Str) {
 
 // This keeps the occurrences that have been answered.
 pub fn Passage.withdraw_expression(edit self, expression: Str) {
-  @occurrences.retain(
-    occurrence => occurrence.expression != expression or occurrence.answer is not none
-  )
+  claim stays_reopened(old self, self)
+
+  @occurrences.retain(each => each.expression != expression or not each.is_unanswered())
 }
 
 // Gives one occurrence an elder's answer, in place of any earlier one, and reopens the passage.

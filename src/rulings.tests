@@ -107,3 +107,22 @@ test "a ruling can't be lost unseen, even to a save that comes at the same time"
     expect owner.get(passages[0]).json_at("occurrences.0.awaits_review") == "true"
   })
 }
+
+test "nothing but saving its translation settles a reopened passage" {
+  with_server(() => {
+    Interview { owner, elder, elder_id, film, passages, occurrences } = Interview()
+    other_word = doubt(owner, film, "0")[0]
+    _ = rule(elder, book_sitting(owner, film, elder_id), "wisdom", [occurrences[0]])
+
+    expect owner.patch(passages[0], `{"end_ms":3500}`).status() == 200
+    expect owner.patch(passages[0], `{}`).status() == 200
+    expect owner.post("{film}/doubts", `{"expression":"sila","question":"Air?"}`).status() == 200
+    expect owner.delete("{passages[0]}/occurrences/{other_word}").status() == 200
+    expect owner.delete("{film}/doubts?expression=sila").status() == 204
+    expect reword(elder, passages[0], 4, "Wisdom").status() == 403
+    expect owner.get("{film}/tasks").text_at("tasks.0.job") == "review"
+
+    expect reword(owner, passages[0], 4, "Wisdom").status() == 200
+    expect owner.get("{film}/tasks").json_at("is_finished") == "true"
+  })
+}

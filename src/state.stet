@@ -5,6 +5,7 @@ import server/private_rows { Private }
 import server/saved_state { Tx }
 import server/store
 import ./agenda { Topic }
+import ./changes
 import ./limits { Limits }
 import ./passage { Meaning, Passage }
 
@@ -158,6 +159,22 @@ pub State is saved_state.Stored {
     tx.guard_rule(
       "an occurrence gets only a ruling that selected it, and is then reopened",
       as_selected,
+    )
+
+    until_answered = passages.all_changes(before.passages, ((film, _), was, now) => {
+      (some(old_row), some(row)) = (was, now) else return true
+      reader = private_rows.read_as(film)
+      old_passage = old_row.read(reader) else return false
+      passage = row.read(reader) else return false
+      is_settled =
+        before.lets_edit(film, tx.user_id) and changes.saves_translation(old_passage, passage)
+      changes.revises_for_answers(old_passage, passage)
+        and (is_settled or changes.stays_reopened(old_passage, passage))
+    })
+
+    tx.guard_rule(
+      "a reopened passage stays so until a translator who has seen it saves it",
+      until_answered,
     )
 
     by_elders = rulings.all_changes(before.rulings, ((film, _), was, now) => {

@@ -26,6 +26,13 @@ fn marked_passage() -> Passage {
   }
 }
 
+// The same, once the earlier ruling has reached its second occurrence.
+fn reopened_passage() -> Passage {
+  var reopened = marked_passage()
+  _ = reopened.take_answer("o1", Answer { id: "earlier", meaning: "yes" })
+  reopened
+}
+
 // Whether the rules let a member make this edit, to a film that Ann owns, Bo translates and Uqi is
 // the elder of.
 fn is_allowed(member: Str, make_edit: fn(edit State)) -> Bool {
@@ -35,6 +42,7 @@ fn is_allowed(member: Str, make_edit: fn(edit State)) -> Bool {
   before.crew.put(("f", "bo"), :translator)
   before.crew.put(("f", "uqi"), :elder)
   before.save_passage("f", "p", marked_passage())
+  before.save_passage("f", "reopened", reopened_passage())
   add_ruling(edit before, "earlier", "o1")
 
   var after = copy before, tx = saved_state.fake_tx(member, Moment.epoch())
@@ -55,12 +63,46 @@ fn add_ruling(edit state: State, id: Str, selected: Str) {
   state.rulings.put(("f", id), Private("f", ruling))
 }
 
-fn rule_on(edit state: State, selected: Str, answered: Size, awaits_review: Bool = true) {
+fn rule_on(
+  edit state: State,
+  selected: Str,
+  answered: Size,
+  awaits_review: Bool = true,
+  revision: Int = 2,
+) {
   add_ruling(edit state, "r", selected)
   var changed = marked_passage()
   changed.occurrences[answered].answer = Answer { id: "r", meaning: "yes" }
   changed.occurrences[answered].awaits_review = awaits_review
+  changed.revision = revision
   state.save_passage("f", "p", changed)
+}
+
+fn may_change_reopened(member: Str, make_edit: fn(edit Passage)) -> Bool {
+  var changed = reopened_passage()
+  make_edit(edit changed)
+  is_allowed(member, state => state.save_passage("f", "reopened", changed))
+}
+
+test "only a translator settles a reopened passage, and only by saving its translation" {
+  member = each("ann", "bo", "uqi")
+  expect may_change_reopened(member, it => it.translate(2, "Yes", "") catch _ {})
+    == (member != "uqi")
+  expect not may_change_reopened(member, it => it.occurrences[1].awaits_review = false)
+  expect not may_change_reopened(member, it => {
+    it.occurrences[1].awaits_review = false
+    it.correct(Span { start: 0, end: 950 }, "", "ii ii") catch _ {}
+  })
+
+  expect not may_change_reopened(member, it => {
+    _ = it.occurrences.pop()
+    it.revision += 1
+  })
+}
+
+test "an answer raises the revision, which never falls" {
+  expect not may_change_reopened("ann", it => it.revision -= 1)
+  expect not is_allowed("uqi", state => rule_on(edit state, "o0", 0, revision: 1))
 }
 
 test "an occurrence gets only a ruling that selected it, and is then reopened" {
@@ -105,7 +147,7 @@ test "a film's quotas hold, and can be reached" {
   plain = Passage { ..marked_passage(), occurrences: [] }
   expect is_allowed(
     "ann",
-    state => for at in 1..10_000 + over { state.save_passage("f", "{at}", plain) },
+    state => for at in 2..10_000 + over { state.save_passage("f", "{at}", plain) },
   ) == (over == 0)
   long = Passage { ..plain, translation: "a".repeat(3_995) }
   expect is_allowed(

@@ -1,0 +1,26 @@
+// What a change may do to a row, as `State.rules` judges it. This calls none of the code that makes
+// the changes, so that a slip there isn't repeated here.
+import ./passage { Occurrence, Passage }
+
+// Each occurrence that awaited review still does, though it may have a newer answer.
+pub fn stays_reopened(was: Passage, now: Passage) -> Bool {
+  was.occurrences.all(earlier => {
+    not earlier.awaits_review
+      or now.occurrences.any(each => each.id == earlier.id and each.awaits_review)
+  })
+}
+
+// The translation was saved, as a new revision. Nothing else changed, except that it's settled.
+pub fn saves_translation(was: Passage, now: Passage) -> Bool {
+  now.revision > was.revision
+    and (now.time, now.speaker, now.speech) == (was.time, was.speaker, was.speech)
+    and now.occurrences == was.occurrences.map(each => Occurrence { ..each, awaits_review: false })
+}
+
+// A translation is refused unless it's saved from the latest revision. So this keeps it from
+// settling an answer that came after the translator looked.
+pub fn revises_for_answers(was: Passage, now: Passage) -> Bool {
+  now.revision > was.revision
+    or now.revision == was.revision
+      and now.occurrences.all(each => not each.awaits_review or was.occurrences.has(each))
+}

@@ -1,6 +1,7 @@
 // What a change may do to a row, as `State.rules` judges it. This calls none of the code that makes
 // the changes, so that a slip there isn't repeated here.
-import ./passage { Occurrence, Passage }
+import ./passage { Answer, Occurrence, Passage }
+import ./state { Sitting }
 
 // Each occurrence that awaited review still does, though it may have a newer answer.
 pub fn stays_reopened(was: Passage, now: Passage) -> Bool {
@@ -23,4 +24,14 @@ pub fn revises_for_answers(was: Passage, now: Passage) -> Bool {
   now.revision > was.revision
     or now.revision == was.revision
       and now.occurrences.all(each => not each.awaits_review or was.occurrences.has(each))
+}
+
+// A sitting is what its elder was shown, so nothing else about it changes, and it never reopens.
+pub fn only_closes(was: Sitting, now: Sitting) -> Bool { now == Sitting { ..was, is_open: false } }
+
+// Whether this occurrence has the answer, and has reopened its passage.
+pub fn has_answer(passage: Passage, occurrence: Str, answer: Answer) -> Bool {
+  passage.occurrences.any(
+    each => each.id == occurrence and each.answer == some(answer) and each.awaits_review
+  )
 }

@@ -7,7 +7,7 @@ import server/store
 import ./agenda { Topic }
 import ./changes
 import ./limits { Limits }
-import ./passage { Meaning, Passage }
+import ./passage { Answer, Meaning, Passage }
 
 pub type Title = Text where 1 <= it.size <= 400
 
@@ -187,6 +187,40 @@ pub State is saved_state.Stored {
 
     tx.guard_rule("a ruling is given by an elder, and stays as long as its film", by_elders)
 
+    in_sitting = rulings.all_changes(before.rulings, ((film, _), _, now) => {
+      reader = private_rows.read_as(film)
+      ruling = (now else return true).read(reader) else return false
+      ruling.elder == tx.user_id
+        and before.sittings.get((film, ruling.sitting)) is some(stored)
+        and stored.read(reader) is some(sitting)
+        and sitting.is_open
+        and sitting.elder == tx.user_id
+    })
+
+    tx.guard_rule("a ruling comes from its sitting's elder, while that's open", in_sitting)
+
+    reaches_selected = rulings.all_changes(before.rulings, ((film, id), _, now) => {
+      reader = private_rows.read_as(film)
+      ruling = (now else return true).read(reader) else return false
+      stored = before.sittings.get((film, ruling.sitting)) else return false
+      sitting = stored.read(reader) else return false
+      answer = Answer { id, meaning: ruling.meaning }
+      sitting.topics.any(topic => {
+        topic.expression == ruling.expression
+          and ruling.occurrences.all(selected => topic.spots.any(spot => {
+            spot.occurrence == selected
+              and passages.get((film, spot.passage)) is some(row)
+              and row.read(reader) is some(passage)
+              and changes.has_answer(passage, selected, answer)
+          }))
+      })
+    })
+
+    tx.guard_rule(
+      "a ruling selects occurrences of one expression in its sitting, and reaches them all",
+      reaches_selected,
+    )
+
     few_rulings =
       rulings.all_changes(before.rulings, ((film, _), _, _) => rulings.count_under(film) <= 10_000)
     tx.guard_rule(
@@ -215,6 +249,18 @@ pub State is saved_state.Stored {
       ((film, _), _, _) => before.role(film, tx.user_id) is not none,
     )
     tx.guard_rule("only a film's crew changes its sittings", by_crew)
+
+    as_booked = sittings.all_changes(before.sittings, ((film, _), was, now) => {
+      reader = private_rows.read_as(film)
+      sitting = (now else return not films.has(film)).read(reader) else return false
+      is_editor = before.lets_edit(film, tx.user_id)
+      old_row = was else return is_editor and before.role(film, sitting.elder) == :elder
+      old_row.read(reader) is some(old_sitting)
+        and changes.only_closes(old_sitting, sitting)
+        and (is_editor or sitting.elder == tx.user_id)
+    })
+
+    tx.guard_rule("a sitting is booked for an elder, and after that it's only closed", as_booked)
 
     few_sittings = sittings.all_changes(
       before.sittings,

@@ -1,11 +1,30 @@
 // These tests break the rules in `State.rules` on purpose. The routes never do, so nothing else
 // would notice if one were weakened or removed.
+import ./agenda { Spot }
 import ./expressions { Place }
 import ./passage { Answer, Occurrence }
 import ./timing { Span }
 
 const film = Film { title: "Sila", limits: Limits {}, shot_changes: [] }
-const sitting = Sitting { elder: "uqi", topics: [] }
+
+// It asks about both occurrences in the passage "p".
+const sitting = Sitting {
+  elder: "uqi",
+  topics: [
+    Topic {
+      expression: "ii",
+      spots: [Spot { passage: "p", occurrence: "o0" }, Spot { passage: "p", occurrence: "o1" }],
+    },
+  ],
+}
+
+const ruling = Ruling {
+  sitting: "s",
+  elder: "uqi",
+  expression: "ii",
+  meaning: "yes",
+  occurrences: ["o0"],
+}
 
 fn marked_passage() -> Passage {
   occurrences = List.filled_by(2, at => {
@@ -33,48 +52,53 @@ fn reopened_passage() -> Passage {
   reopened
 }
 
-// Whether the rules let a member make this edit, to a film that Ann owns, Bo translates and Uqi is
-// the elder of.
-fn is_allowed(member: Str, make_edit: fn(edit State)) -> Bool {
-  var before = State {}
-  before.films.put("f", Private("f", film))
-  before.crew.put(("f", "ann"), :owner)
-  before.crew.put(("f", "bo"), :translator)
-  before.crew.put(("f", "uqi"), :elder)
-  before.save_passage("f", "p", marked_passage())
-  before.save_passage("f", "reopened", reopened_passage())
-  add_ruling(edit before, "earlier", "o1")
+// A film that Ann owns and Bo translates. Its elders are Uqi and Iqa, and Uqi has an open sitting.
+fn film_state() -> State {
+  var state = State {}
+  state.films.put("f", Private("f", film))
+  state.crew.put(("f", "ann"), :owner)
+  state.crew.put(("f", "bo"), :translator)
+  state.crew.put(("f", "uqi"), :elder)
+  state.crew.put(("f", "iqa"), :elder)
+  state.save_passage("f", "p", marked_passage())
+  state.save_passage("f", "reopened", reopened_passage())
+  state.save_sitting("f", "s", sitting)
+  state.save_sitting("f", "closed", Sitting { ..sitting, is_open: false })
+  add_ruling(edit state, "earlier", Ruling { ..ruling, occurrences: ["o1"] })
+  state
+}
 
+fn is_allowed_in(before: State, member: Str, make_edit: fn(edit State)) -> Bool {
   var after = copy before, tx = saved_state.fake_tx(member, Moment.epoch())
   make_edit(edit after)
   saved_state.run_rules(before, after, edit tx)
   tx.broken_rule is none
 }
 
-fn add_ruling(edit state: State, id: Str, selected: Str) {
-  ruling = Ruling {
-    sitting: "s",
-    elder: "uqi",
-    expression: "ii",
-    meaning: "yes",
-    occurrences: [selected],
-  }
-
-  state.rulings.put(("f", id), Private("f", ruling))
+// Whether the rules let a member make this edit to that film.
+fn is_allowed(member: Str, make_edit: fn(edit State)) -> Bool {
+  is_allowed_in(film_state(), member, make_edit)
 }
 
+fn add_ruling(edit state: State, id: Str, given: Ruling) {
+  state.rulings.put(("f", id), Private("f", given))
+}
+
+// Saves a ruling, and gives its answer to the occurrences at these positions in "p".
 fn rule_on(
   edit state: State,
-  selected: Str,
-  answered: Size,
+  given: Ruling,
+  answered: [Size],
   awaits_review: Bool = true,
   revision: Int = 2,
 ) {
-  add_ruling(edit state, "r", selected)
-  var changed = marked_passage()
-  changed.occurrences[answered].answer = Answer { id: "r", meaning: "yes" }
-  changed.occurrences[answered].awaits_review = awaits_review
-  changed.revision = revision
+  add_ruling(edit state, "r", given)
+  var changed = Passage { ..marked_passage(), revision }
+  for at in answered {
+    changed.occurrences[at].answer = Answer { id: "r", meaning: "yes" }
+    changed.occurrences[at].awaits_review = awaits_review
+  }
+
   state.save_passage("f", "p", changed)
 }
 
@@ -102,18 +126,78 @@ test "only a translator settles a reopened passage, and only by saving its trans
 
 test "an answer raises the revision, which never falls" {
   expect not may_change_reopened("ann", it => it.revision -= 1)
-  expect not is_allowed("uqi", state => rule_on(edit state, "o0", 0, revision: 1))
+  expect not is_allowed("uqi", state => rule_on(edit state, ruling, [0], revision: 1))
 }
 
 test "an occurrence gets only a ruling that selected it, and is then reopened" {
-  expect is_allowed("uqi", state => rule_on(edit state, "o0", 0))
-  expect not is_allowed("uqi", state => rule_on(edit state, "o0", 1))
-  expect not is_allowed("uqi", state => rule_on(edit state, "o0", 0, awaits_review: false))
+  expect is_allowed("uqi", state => rule_on(edit state, ruling, [0]))
+  expect not is_allowed("uqi", state => rule_on(edit state, ruling, [1]))
+  expect not is_allowed("uqi", state => rule_on(edit state, ruling, [0, 1]))
+  expect not is_allowed("uqi", state => rule_on(edit state, ruling, [0], awaits_review: false))
+}
+
+test "a ruling reaches every occurrence that it selects" {
+  both = Ruling { ..ruling, occurrences: ["o0", "o1"] }
+  expect is_allowed("uqi", state => rule_on(edit state, both, [0, 1]))
+  expect not is_allowed("uqi", state => rule_on(edit state, both, [0]))
+  expect not is_allowed("uqi", state => add_ruling(edit state, "r", ruling))
+}
+
+test "a ruling comes from its sitting's elder, while that's open" {
+  expect not is_allowed("iqa", state => rule_on(edit state, ruling, [0]))
+  expect not is_allowed(
+    each("iqa", "uqi"),
+    state => rule_on(edit state, Ruling { ..ruling, elder: "iqa" }, [0]),
+  )
+  expect not is_allowed(
+    "uqi",
+    state => rule_on(edit state, Ruling { ..ruling, sitting: each("closed", "none") }, [0]),
+  )
+}
+
+test "a ruling is about what its sitting has" {
+  expect not is_allowed(
+    "uqi",
+    state => rule_on(edit state, Ruling { ..ruling, expression: "aakka" }, [0]),
+  )
+
+  var before = film_state(), shorter = copy sitting
+  _ = shorter.topics[0].spots.remove(0)
+  before.save_sitting("f", "s", shorter)
+  expect not is_allowed_in(before, "uqi", state => rule_on(edit state, ruling, [0]))
+}
+
+test "a sitting is booked for an elder, and after that it's only closed" {
+  member = each("ann", "bo", "uqi", "iqa")
+  expect is_allowed(member, state => state.save_sitting("f", "new", sitting))
+    == (member is "ann" | "bo")
+  expect is_allowed(member, state => state.save_sitting("f", "s", Sitting {
+    ..sitting,
+    is_open: false,
+  })) == (member != "iqa")
+
+  expect not is_allowed(member, state => state.save_sitting("f", "new", Sitting {
+    ..sitting,
+    elder: "bo",
+  }))
+
+  expect not is_allowed(member, state => state.save_sitting("f", "s", Sitting {
+    ..sitting,
+    elder: "iqa",
+  }))
+
+  expect not is_allowed(member, state => state.save_sitting("f", "s", Sitting {
+    ..sitting,
+    topics: [],
+  }))
+
+  expect not is_allowed(member, state => state.save_sitting("f", "closed", sitting))
+  expect not is_allowed(member, state => state.sittings.remove(("f", "s")))
 }
 
 test "a ruling is given by an elder, and stays as long as its film" {
-  expect not is_allowed("ann", state => rule_on(edit state, "o0", 0))
-  expect not is_allowed("uqi", state => add_ruling(edit state, "earlier", "o0"))
+  expect not is_allowed("ann", state => rule_on(edit state, ruling, [0]))
+  expect not is_allowed("uqi", state => add_ruling(edit state, "earlier", ruling))
   expect not is_allowed("ann", state => state.rulings.remove(("f", "earlier")))
   expect is_allowed("ann", state => state.remove_film("f"))
 }
@@ -136,7 +220,7 @@ test "only the owner or a translator changes a film or its text" {
 
 test "only the crew changes a sitting, and only the owner chooses the crew" {
   member = each("ann", "bo", "stranger")
-  expect is_allowed(member, state => state.save_sitting("f", "s", sitting))
+  expect is_allowed(member, state => state.save_sitting("f", "new", sitting))
     == (member != "stranger")
   expect is_allowed(member, state => state.crew.put(("f", "stranger"), :elder)) == (member == "ann")
   expect is_allowed(member, state => state.crew.remove(("f", "bo"))) == (member != "stranger")
@@ -156,14 +240,15 @@ test "a film's quotas hold, and can be reached" {
   ) == (over == 0)
   expect is_allowed(
     "ann",
-    state => for at in 0..1_000 + over { state.save_sitting("f", "{at}", sitting) },
-  ) == (over == 0)
-  expect is_allowed(
-    "uqi",
-    state => for at in 1..10_000 + over { add_ruling(edit state, "{at}", "o0") },
+    state => for at in 2..1_000 + over { state.save_sitting("f", "{at}", sitting) },
   ) == (over == 0)
   expect is_allowed(
     "ann",
-    state => for at in 3..200 + over { state.crew.put(("f", "{at}"), :elder) },
+    state => for at in 4..200 + over { state.crew.put(("f", "{at}"), :elder) },
   ) == (over == 0)
+
+  var before = film_state()
+  for at in 2..10_000 + over { add_ruling(edit before, "{at}", ruling) }
+
+  expect is_allowed_in(before, "uqi", state => rule_on(edit state, ruling, [0])) == (over == 0)
 }

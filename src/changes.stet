@@ -26,6 +26,34 @@ pub fn revises_for_answers(was: Passage, now: Passage) -> Bool {
       and now.occurrences.all(each => not each.awaits_review or was.occurrences.has(each))
 }
 
+// No occurrence comes to point at other words, which would take its ruling along.
+pub fn keeps_marked_words(was: Passage, now: Passage) -> Bool {
+  now.occurrences.all(each => {
+    was.occurrences.all(earlier => earlier.id != each.id)
+      or now.speech == was.speech and was.occurrences.any(earlier => {
+        earlier.id == each.id
+          and earlier.place == each.place
+          and earlier.expression == each.expression
+      })
+  })
+}
+
+// The occurrence has the answer that it had, or else it's new and has none.
+pub fn keeps_answer(earlier: [Occurrence], now: Occurrence) -> Bool {
+  earlier.any(each => each.id == now.id and each.answer == now.answer)
+    or now.answer is none and earlier.all(each => each.id != now.id)
+}
+
+fn without_answer(occurrence: Occurrence) -> Occurrence {
+  Occurrence { ..occurrence, answer: none, awaits_review: false }
+}
+
+// The text, the times and the doubts are as they were, whatever the answers are.
+pub fn only_answers(was: Passage, now: Passage) -> Bool {
+  now == Passage { ..was, occurrences: now.occurrences, revision: now.revision }
+    and now.occurrences.map(without_answer) == was.occurrences.map(without_answer)
+}
+
 // A sitting is what its elder was shown, so nothing else about it changes, and it never reopens.
 pub fn only_closes(was: Sitting, now: Sitting) -> Bool { now == Sitting { ..was, is_open: false } }
 

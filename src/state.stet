@@ -127,11 +127,13 @@ pub State is saved_state.Stored {
         and old_row.read(reader) is some(old_passage)
         and now is some(row)
         and row.read(reader) is some(passage)
-        and passage
-          == Passage { ..old_passage, occurrences: passage.occurrences, revision: passage.revision }
+        and changes.only_answers(old_passage, passage)
     })
 
-    tx.guard_rule("only a film's owner or a translator changes its text and times", by_translators)
+    tx.guard_rule(
+      "only a film's owner or a translator changes its text, times and doubts",
+      by_translators,
+    )
 
     as_selected = passages.all_changes(before.passages, ((film, _), was, now) => {
       reader = private_rows.read_as(film)
@@ -143,12 +145,11 @@ pub State is saved_state.Stored {
       }
 
       passage.occurrences.all(occurrence => {
-        if occurrence.answer == earlier.first_where(each => each.id == occurrence.id)?.answer {
-          return true
-        }
+        if changes.keeps_answer(earlier, occurrence) { return true }
 
         occurrence.awaits_review
           and occurrence.answer is some(answer)
+          and not before.rulings.has((film, answer.id))
           and rulings.get((film, answer.id)) is some(stored)
           and stored.read(reader) is some(ruling)
           and ruling.meaning == answer.meaning
@@ -157,9 +158,19 @@ pub State is saved_state.Stored {
     })
 
     tx.guard_rule(
-      "an occurrence gets only a ruling that selected it, and is then reopened",
+      "an occurrence gets only a new ruling that selected it, and is then reopened",
       as_selected,
     )
+
+    on_same_words = passages.all_changes(before.passages, ((film, _), was, now) => {
+      (some(old_row), some(row)) = (was, now) else return true
+      reader = private_rows.read_as(film)
+      old_row.read(reader) is some(old_passage)
+        and row.read(reader) is some(passage)
+        and changes.keeps_marked_words(old_passage, passage)
+    })
+
+    tx.guard_rule("an occurrence stays on the words that were marked", on_same_words)
 
     until_answered = passages.all_changes(before.passages, ((film, _), was, now) => {
       (some(old_row), some(row)) = (was, now) else return true

@@ -136,6 +136,36 @@ test "an occurrence gets only a ruling that selected it, and is then reopened" {
   expect not is_allowed("uqi", state => rule_on(edit state, ruling, [0], awaits_review: false))
 }
 
+test "an earlier ruling isn't given again, and no answer is wiped" {
+  expect not is_allowed(
+    each("ann", "uqi"),
+    state => state.save_passage("f", "p", reopened_passage()),
+  )
+  expect not may_change_reopened("ann", it => {
+    it.occurrences[1].answer = none
+    it.revision += 1
+  })
+}
+
+test "an occurrence stays on the words that were marked" {
+  expect may_change_reopened("ann", it => it.occurrences[0].question = "Yes?")
+  expect not may_change_reopened("ann", it => it.speech = "ai ai")
+  expect not may_change_reopened("ann", it => it.occurrences[0].expression = "ai")
+  expect not may_change_reopened("ann", it => {
+    it.occurrences[1].place = it.occurrences[0].place
+    it.revision += 1
+  })
+}
+
+test "an elder doesn't mark or withdraw a doubt" {
+  member = each("bo", "uqi")
+  expect may_change_reopened(member, it => _ = it.occurrences.remove(0)) == (member == "bo")
+  expect may_change_reopened(member, it => it.occurrences.push(Occurrence {
+    ..it.occurrences[0],
+    id: "o2",
+  })) == (member == "bo")
+}
+
 test "a ruling reaches every occurrence that it selects" {
   both = Ruling { ..ruling, occurrences: ["o0", "o1"] }
   expect is_allowed("uqi", state => rule_on(edit state, both, [0, 1]))

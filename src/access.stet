@@ -2,6 +2,7 @@
 import error
 import server/http { SignedIn }
 import server/private_rows { Private, Reader }
+import server/saved_state { Tx }
 import ./passage { Passage }
 import ./state { Film, Role, Sitting, State }
 
@@ -19,12 +20,11 @@ table may(role: Role, action: Action) -> Bool {
 pub check Viewer { reader: Reader }
 
 // Outsiders get 404, as if the film didn't exist.
-pub fn admit(state: State, caller: SignedIn<Text>, film: Str, action: Action) -> Viewer {
-  claim if succeeds {
-    state.role(result.reader.owner, caller.id) is some(role) and may(role, action)
-  }
+fn admit_member(state: State, member: Str, film: Str, action: Action) -> Viewer {
+  claim succeeds == (state.role(film, member) is some(role) and may(role, action))
+  claim if succeeds { result.reader.owner == film }
 
-  role = error.found(state.role(film, caller.id))
+  role = error.found(state.role(film, member))
   if not may(role, action) {
     fail error.forbidden("your role doesn't allow that", code: "not_allowed")
   }
@@ -32,9 +32,18 @@ pub fn admit(state: State, caller: SignedIn<Text>, film: Str, action: Action) ->
   Viewer { reader: private_rows.read_as(film) }
 }
 
+pub fn admit_to_see(state: State, caller: SignedIn<Text>, film: Str) -> Viewer {
+  admit_member(state, caller.id, film, :see)
+}
+
+// This admits the member that the change is made for, who is the one that `State.rules` judges.
+pub fn admit(state: State, tx: Tx, film: Str, action: Action) -> Viewer {
+  admit_member(state, tx.user_id, film, action)
+}
+
 // Anyone may leave a crew, but only the owner may remove someone else.
-pub fn admit_to_remove(state: State, caller: SignedIn<Text>, film: Str, member: Str) -> Viewer {
-  admit(state, caller, film, if member == caller.id { :see } else { :manage })
+pub fn admit_to_remove(state: State, tx: Tx, film: Str, member: Str) -> Viewer {
+  admit(state, tx, film, if member == tx.user_id { :see } else { :manage })
 }
 
 pub fn Viewer.film_id(self) -> Str { @reader.owner }
@@ -76,16 +85,16 @@ pub fn Viewer.sittings(self, state: State) -> List<(Text, Sitting)> {
 }
 
 // A sitting is closed by its own elder, or by anyone who may book one.
-pub fn sitting_to_close(state: State, caller: SignedIn<Text>, film: Str, id: Str) -> Sitting {
-  sitting = admit(state, caller, film, :see).sitting(state, id)
-  if sitting.elder != caller.id { _ = admit(state, caller, film, :translate) }
+pub fn sitting_to_close(state: State, tx: Tx, film: Str, id: Str) -> Sitting {
+  sitting = admit(state, tx, film, :see).sitting(state, id)
+  if sitting.elder != tx.user_id { _ = admit(state, tx, film, :translate) }
   sitting
 }
 
 // Only the elder whose sitting it is may answer in it.
-pub fn admit_to_rule(state: State, caller: SignedIn<Text>, film: Str, sitting: Str) -> Viewer {
-  viewer = admit(state, caller, film, :rule)
-  if viewer.sitting(state, sitting).elder != caller.id {
+pub fn admit_to_rule(state: State, tx: Tx, film: Str, sitting: Str) -> Viewer {
+  viewer = admit(state, tx, film, :rule)
+  if viewer.sitting(state, sitting).elder != tx.user_id {
     fail error.forbidden("that's another elder's sitting", code: "not_allowed")
   }
 

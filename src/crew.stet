@@ -17,7 +17,7 @@ data CrewView is Json { crew: List<Seat> }
 
 fn list(caller: SignedIn<Text>, request: Request, film: Str) -> CrewView {
   seats = database.read(request, state => {
-    _ = access.admit(state, caller, film, :see)
+    _ = access.admit_to_see(state, caller, film)
     state.crew.all().under(film).to_list()
   })
 
@@ -34,7 +34,7 @@ data NewSeat is Json { name: Text, role: Role } where role != :owner, "a film ha
 
 fn add(caller: SignedIn<Text>, request: Request, film: Str, new: NewSeat) -> Response {
   database.write(request, caller, (state, tx) => {
-    _ = access.admit(state, caller, film, :manage)
+    _ = access.admit(state, tx, film, :manage)
     member = tx.members.by_name(new.name)
       else fail error.bad_request("nobody has that name", code: "unknown_member")
     if state.role(film, member.id) is not none {
@@ -48,7 +48,7 @@ fn add(caller: SignedIn<Text>, request: Request, film: Str, new: NewSeat) -> Res
 
 fn remove(caller: SignedIn<Text>, request: Request, film: Str, member: Str) -> Response {
   database.write(request, caller, (state, tx) => {
-    viewer = access.admit_to_remove(state, caller, film, member)
+    viewer = access.admit_to_remove(state, tx, film, member)
     if error.found(state.role(film, member)) is :owner {
       fail error.conflict("a film's owner can't leave it", code: "is_owner")
     }

@@ -35,7 +35,7 @@ data Doubt is Json { expression: Text, occurrences: List<OccurrenceView> }
 fn mark(caller: SignedIn<Text>, request: Request, film: Str, new: NewDoubt) -> Response {
   expression = expressions.key_of(new.expression)
   database.write(request, caller, (state, tx) => {
-    viewer = access.admit(state, caller, film, :translate)
+    viewer = access.admit(state, tx, film, :translate)
     searched = if new.passages is some(ids) {
       Set.of(ids).keys().map(id => (id, viewer.passage(state, id)))
     } else {
@@ -75,7 +75,7 @@ data DoubtList is Json { doubts: List<Doubt> }
 fn list(caller: SignedIn<Text>, request: Request, film: Str) -> DoubtList {
   database.read(request, state => {
     var groups = Map<Text, List<OccurrenceView>>()
-    for (id, passage) in access.admit(state, caller, film, :see).script(state) {
+    for (id, passage) in access.admit_to_see(state, caller, film).script(state) {
       for occurrence in passage.occurrences {
         groups.get_or_insert(occurrence.expression, [])
           .push(OccurrenceView(id, passage, occurrence))
@@ -90,8 +90,8 @@ data Named is http.Query { expression: Expression }
 
 fn withdraw_all(caller: SignedIn<Text>, request: Request, film: Str, named: Named) -> Response {
   expression = expressions.key_of(named.expression)
-  database.write(request, caller, (state, _) => {
-    for (id, found) in access.admit(state, caller, film, :translate).script(state) {
+  database.write(request, caller, (state, tx) => {
+    for (id, found) in access.admit(state, tx, film, :translate).script(state) {
       var passage = copy found
       passage.withdraw_expression(expression)
       if passage != found { state.save_passage(film, id, passage) }

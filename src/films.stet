@@ -52,7 +52,7 @@ fn list(caller: SignedIn<Text>, request: Request, wanted: Wanted) -> FilmPage {
   database.read(request, state => {
     seats = state.crew.all_with_key(it => it.member, caller.id)
     page = seats.page(wanted.from, 100, ((id, _), role) => {
-      FilmSummary { id, title: access.admit(state, caller, id, :see).film(state).title, role }
+      FilmSummary { id, title: access.admit_to_see(state, caller, id).film(state).title, role }
     })
 
     FilmPage { films: page.items, next: page.next }
@@ -62,7 +62,7 @@ fn list(caller: SignedIn<Text>, request: Request, wanted: Wanted) -> FilmPage {
 fn show(caller: SignedIn<Text>, request: Request, film: Str) -> FilmView {
   database.read(
     request,
-    state => FilmView(film, access.admit(state, caller, film, :see).film(state)),
+    state => FilmView(film, access.admit_to_see(state, caller, film).film(state)),
   )
 }
 
@@ -72,8 +72,8 @@ fn change(
   film: Str,
   patch: http.Patch<FilmInput>,
 ) -> Response {
-  database.write(request, caller, (state, _) => {
-    Film { title, limits, shot_changes } = access.admit(state, caller, film, :translate).film(state)
+  database.write(request, caller, (state, tx) => {
+    Film { title, limits, shot_changes } = access.admit(state, tx, film, :translate).film(state)
     changed = patch.applied_to(FilmInput { title, limits, shot_changes_ms: shot_changes }).to_film()
     state.films.put(film, Private(film, changed))
     http.json_of(200, FilmView(film, changed))
@@ -81,8 +81,8 @@ fn change(
 }
 
 fn delete(caller: SignedIn<Text>, request: Request, film: Str) -> Response {
-  database.write(request, caller, (state, _) => {
-    _ = access.admit(state, caller, film, :manage)
+  database.write(request, caller, (state, tx) => {
+    _ = access.admit(state, tx, film, :manage)
     state.remove_film(film)
     http.empty(204)
   })

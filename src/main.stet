@@ -22,7 +22,7 @@ import ./rulings
 import ./state { database }
 
 // A film's rows can only be opened for a member of its crew, or to check a change to them.
-claim never uses private_rows.read_as except [access.admit, state.State.rules]
+claim never uses private_rows.read_as except [access.admit_member, state.State.rules]
 
 fn add_routes(edit router: http.Router<Text>) {
   accounts.add_routes(edit router)

@@ -35,7 +35,7 @@ data PassageList is Json { passages: List<PassageView> }
 
 fn add(caller: SignedIn<Text>, request: Request, film: Str, new: NewPassages) -> Response {
   database.write(request, caller, (state, tx) => {
-    _ = access.admit(state, caller, film, :translate)
+    _ = access.admit(state, tx, film, :translate)
     var added = List<PassageView>()
     for NewPassage { start_ms, end_ms, speaker, speech, translation } in new.passages {
       id = tx.new_id()
@@ -56,14 +56,14 @@ fn add(caller: SignedIn<Text>, request: Request, film: Str, new: NewPassages) ->
 
 fn list(caller: SignedIn<Text>, request: Request, film: Str) -> PassageList {
   database.read(request, state => {
-    script = access.admit(state, caller, film, :see).script(state)
+    script = access.admit_to_see(state, caller, film).script(state)
     PassageList { passages: script.map(((id, passage)) => PassageView(id, passage)) }
   })
 }
 
 fn show(caller: SignedIn<Text>, request: Request, film: Str, id: Str) -> PassageView {
   database.read(request, state => {
-    PassageView(id, access.admit(state, caller, film, :see).passage(state, id))
+    PassageView(id, access.admit_to_see(state, caller, film).passage(state, id))
   })
 }
 
@@ -89,8 +89,8 @@ fn update(
   id: Str,
   change: fn(edit Passage) fails error.Error | Refusal,
 ) -> Response {
-  database.write(request, caller, (state, _) => {
-    var passage = access.admit(state, caller, film, :translate).passage(state, id)
+  database.write(request, caller, (state, tx) => {
+    var passage = access.admit(state, tx, film, :translate).passage(state, id)
     change(edit passage) catch Refusal(refusal) { fail error_for(refusal) }
     state.save_passage(film, id, passage)
     http.json_of(200, PassageView(id, passage))
@@ -140,8 +140,8 @@ fn withdraw(
 }
 
 fn delete(caller: SignedIn<Text>, request: Request, film: Str, id: Str) -> Response {
-  database.write(request, caller, (state, _) => {
-    _ = access.admit(state, caller, film, :translate).passage(state, id)
+  database.write(request, caller, (state, tx) => {
+    _ = access.admit(state, tx, film, :translate).passage(state, id)
     state.passages.remove((film, id))
     http.empty(204)
   })

@@ -46,7 +46,7 @@ fn topic_of(sitting: Sitting, selected: Set<Text>) -> Topic {
 fn give(caller: SignedIn<Text>, request: Request, film: Str, id: Str, new: NewRuling) -> Response {
   selected = Set.of(new.occurrences)
   database.write(request, caller, (state, tx) => {
-    viewer = access.admit_to_rule(state, caller, film, id)
+    viewer = access.admit_to_rule(state, tx, film, id)
     sitting = viewer.sitting(state, id)
     if not sitting.is_open {
       fail error.conflict("the sitting is over", code: "sitting_closed")
@@ -83,7 +83,7 @@ data RulingPage is Json { rulings: List<RulingView>, next: Text? }
 
 fn list(caller: SignedIn<Text>, request: Request, film: Str, wanted: Wanted) -> RulingPage {
   database.read(request, state => {
-    viewer = access.admit(state, caller, film, :see)
+    viewer = access.admit_to_see(state, caller, film)
     rows = state.rulings.all().under(film)
     page = rows.page(wanted.from, 100, ((_, id), stored) => RulingView(id, viewer.open(stored)))
     RulingPage { rulings: page.items, next: page.next }

@@ -89,7 +89,7 @@ data Booking is Json { elder: Text, minutes: Minutes = 15 }
 
 fn book(caller: SignedIn<Text>, request: Request, film: Str, booking: Booking) -> Response {
   database.write(request, caller, (state, tx) => {
-    viewer = access.admit(state, caller, film, :translate)
+    viewer = access.admit(state, tx, film, :translate)
     if state.role(film, booking.elder) != :elder {
       fail error.bad_request("that isn't the id of one of this film's elders", code: "not_an_elder")
     }
@@ -107,7 +107,7 @@ fn book(caller: SignedIn<Text>, request: Request, film: Str, booking: Booking) -
 
 fn show(caller: SignedIn<Text>, request: Request, film: Str, id: Str) -> SittingView {
   database.read(request, state => {
-    viewer = access.admit(state, caller, film, :see)
+    viewer = access.admit_to_see(state, caller, film)
     SittingView(state, viewer, id, viewer.sitting(state, id))
   })
 }
@@ -117,7 +117,7 @@ data SittingList is Json { sittings: List<SittingSummary> }
 
 fn list(caller: SignedIn<Text>, request: Request, film: Str) -> SittingList {
   database.read(request, state => {
-    sittings = access.admit(state, caller, film, :see).sittings(state).map(((id, sitting)) => {
+    sittings = access.admit_to_see(state, caller, film).sittings(state).map(((id, sitting)) => {
       expressions = sitting.topics.map(topic => topic.expression)
       SittingSummary { id, elder: sitting.elder, is_open: sitting.is_open, expressions }
     })
@@ -128,8 +128,8 @@ fn list(caller: SignedIn<Text>, request: Request, film: Str) -> SittingList {
 
 // What's left unanswered then waits for another sitting.
 fn close(caller: SignedIn<Text>, request: Request, film: Str, id: Str) -> Response {
-  database.write(request, caller, (state, _) => {
-    sitting = access.sitting_to_close(state, caller, film, id)
+  database.write(request, caller, (state, tx) => {
+    sitting = access.sitting_to_close(state, tx, film, id)
     state.save_sitting(film, id, Sitting { ..sitting, is_open: false })
     http.empty(204)
   })

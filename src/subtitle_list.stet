@@ -35,7 +35,7 @@ fn views_of(entries: [Entry]) -> List<SubtitleView> {
 
 fn as_json(caller: SignedIn<Text>, request: Request, film: Str) -> Response {
   http.json(200, database.read(request, state => {
-    viewer = access.admit(state, caller, film, :see)
+    viewer = access.admit_to_see(state, caller, film)
     entries = script.lay_out(viewer.film(state), viewer.script(state))
     json.encode(SubtitleList { subtitles: views_of(entries) })
   }))
@@ -68,7 +68,7 @@ fn webvtt(list: [SubtitleView]) -> Text {
 
 fn as_webvtt(caller: SignedIn<Text>, request: Request, film: Str) -> Response {
   file = database.read(request, state => {
-    viewer = access.admit(state, caller, film, :see)
+    viewer = access.admit_to_see(state, caller, film)
     webvtt(views_of(script.lay_out(viewer.film(state), viewer.script(state))))
   })
 

@@ -83,7 +83,7 @@ data Worklist is Json { is_finished: Bool, tasks: List<Task> }
 
 fn list(caller: SignedIn<Text>, request: Request, film: Str) -> Response {
   body = database.read(request, state => {
-    viewer = access.admit(state, caller, film, :see)
+    viewer = access.admit_to_see(state, caller, film)
     settings = viewer.film(state)
     entries = script.lay_out(settings, viewer.script(state))
     var tasks = entries.flat_map(entry => tasks_for(entry, settings.limits))

@@ -4,7 +4,7 @@ import server/http { SignedIn }
 import server/private_rows { Private, Reader }
 import server/saved_state { Tx }
 import ./passage { Passage }
-import ./state { Film, Role, Sitting, State }
+import ./state { Film, Role, Ruling, Sitting, State }
 
 pub type Action = see | translate | rule | manage
 
@@ -56,16 +56,54 @@ pub fn Viewer.film(self, state: State) -> Film {
   @open(state.films.get(@film_id()) else panic("a crew has a film"))
 }
 
+pub spec fn Viewer.stored_passage(self, state: State, id: Str) -> Passage? {
+  (try state.passages.row((@film_id(), id))).read(@reader)
+}
+
+pub spec fn Viewer.stored_sitting(self, state: State, id: Str) -> Sitting? {
+  (try state.sittings.row((@film_id(), id))).read(@reader)
+}
+
+pub spec fn Viewer.sees_reached(
+  self,
+  state: State,
+  sitting: Sitting,
+  id: Str,
+  ruling: Ruling,
+) -> Bool {
+  state.is_reached(@reader, sitting, id, ruling)
+}
+
+// Only this film's passages differ, and each differs in a way that's allowed.
+pub spec fn Viewer.edits_passages(
+  self,
+  before: State,
+  after: State,
+  is_allowed: fn(Passage, Passage) -> Bool,
+) -> Bool {
+  every key: (Text, Text) {
+    identical(after.passages.row(key), before.passages.row(key))
+      or key.0 == @film_id()
+        and @stored_passage(before, key.1) is some(was)
+        and @stored_passage(after, key.1) is some(now)
+        and is_allowed(was, now)
+  }
+}
+
 pub fn Viewer.find_passage(self, state: State, id: Str) -> Passage? {
   @open(try state.passages.get((@film_id(), id)))
 }
 
 pub fn Viewer.passage(self, state: State, id: Str) -> Passage {
+  claim if succeeds { @stored_passage(state, id) == some(result) }
+
   error.found(@find_passage(state, id))
 }
 
 // The film's passages and their ids, in the order in which they're spoken.
 pub fn Viewer.script(self, state: State) -> List<(Text, Passage)> {
+  claim every (id, passage) in result { @stored_passage(state, id) == some(passage) }
+
   var script = List<(Text, Passage)>()
   for row in state.passages.all().under(@film_id()) {
     script.push((row.key().1, @open(row.value())))
@@ -81,6 +119,8 @@ pub fn Viewer.sitting(self, state: State, id: Str) -> Sitting {
 
 // The film's sittings and their ids, oldest first.
 pub fn Viewer.sittings(self, state: State) -> List<(Text, Sitting)> {
+  claim every (id, sitting) in result { @stored_sitting(state, id) == some(sitting) }
+
   state.sittings.all().under(@film_id()).to_list().map((((_, id), stored)) => (id, @open(stored)))
 }
 

@@ -44,6 +44,14 @@ pub fn keeps_answer(earlier: [Occurrence], now: Occurrence) -> Bool {
     or now.answer is none and earlier.all(each => each.id != now.id)
 }
 
+// Any occurrence whose answer changed is a selected one, and awaits review of this answer.
+pub fn answers_only(selected: [Text], answer: Answer, earlier: [Occurrence], now: Passage) -> Bool {
+  now.occurrences.all(each => {
+    keeps_answer(earlier, each)
+      or selected.has(each.id) and each.answer == some(answer) and each.awaits_review
+  })
+}
+
 fn without_answer(occurrence: Occurrence) -> Occurrence {
   Occurrence { ..occurrence, answer: none, awaits_review: false }
 }

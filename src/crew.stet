@@ -3,8 +3,8 @@ import error
 import json { Json }
 import server/http { Created, Reply, Request, Response, SignedIn }
 import server/verbs { Verbs }
-import ./access
-import ./state { database, Role, Sitting }
+import ./access { Viewer }
+import ./state { database, Role, Sitting, State }
 
 pub fn add_routes(edit router: http.Router<Text>) {
   router.read("GET /films/:film/crew", list)
@@ -46,6 +46,31 @@ fn add(caller: SignedIn<Text>, request: Request, film: Str, new: NewSeat) -> Res
   })
 }
 
+// Nobody else can answer at an elder's sitting, so it would hold its doubts back.
+fn close_sittings_of(edit state: State, viewer: Viewer, elder: Str) {
+  claim closes_only(old state, state, viewer, elder)
+
+  spec before = state
+  for (id, sitting) in viewer.sittings(state) {
+    invariant closes_only(before, state, viewer, elder)
+
+    if sitting.elder == elder and sitting.is_open {
+      state.save_sitting(viewer.film_id(), id, Sitting { ..sitting, is_open: false })
+    }
+  }
+}
+
+spec fn closes_only(before: State, after: State, viewer: Viewer, elder: Str) -> Bool {
+  every key: (Text, Text) {
+    identical(after.sittings.row(key), before.sittings.row(key))
+      or key.0 == viewer.film_id()
+        and viewer.stored_sitting(before, key.1) is some(was)
+        and viewer.stored_sitting(after, key.1) is some(now)
+        and was.elder == elder
+        and now == Sitting { ..was, is_open: false }
+  }
+}
+
 fn remove(caller: SignedIn<Text>, request: Request, film: Str, member: Str) -> Response {
   database.write(request, caller, (state, tx) => {
     viewer = access.admit_to_remove(state, tx, film, member)
@@ -53,13 +78,7 @@ fn remove(caller: SignedIn<Text>, request: Request, film: Str, member: Str) -> R
       fail error.conflict("a film's owner can't leave it", code: "is_owner")
     }
 
-    // Nobody else can answer at an elder's sitting, so it would hold its doubts back.
-    for (id, sitting) in viewer.sittings(state) {
-      if sitting.elder == member and sitting.is_open {
-        state.save_sitting(film, id, Sitting { ..sitting, is_open: false })
-      }
-    }
-
+    close_sittings_of(edit state, viewer, member)
     state.crew.remove((film, member))
     tx.withhold_stored_responses(member)
     http.empty(204)

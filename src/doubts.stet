@@ -3,10 +3,10 @@ import error
 import json { Json }
 import server/http { Request, Response, SignedIn }
 import server/verbs { Verbs }
-import ./access
+import ./access { Viewer }
 import ./expressions
-import ./passage { Occurrence, Question }
-import ./state { database }
+import ./passage { is_only_marked, is_only_withdrawn, Occurrence, Passage, Question }
+import ./state { database, State }
 import ./views { OccurrenceView }
 
 pub fn add_routes(edit router: http.Router<Text>) {
@@ -32,29 +32,44 @@ data NewDoubt is Json {
 
 data Doubt is Json { expression: Text, occurrences: List<OccurrenceView> }
 
+fn passages_to_search(state: State, viewer: Viewer, ids: List<Text>?) -> List<(Text, Passage)> {
+  claim if succeeds {
+    every (id, passage) in result { viewer.stored_passage(state, id) == some(passage) }
+  }
+
+  var chosen = List<(Text, Passage)>()
+  for id in Set.of(ids else return viewer.script(state)) {
+    chosen.push((id, viewer.passage(state, id)))
+  }
+
+  chosen
+}
+
 fn mark(caller: SignedIn<Text>, request: Request, film: Str, new: NewDoubt) -> Response {
   expression = expressions.key_of(new.expression)
   database.write(request, caller, (state, tx) => {
     viewer = access.admit(state, tx, film, :translate)
-    searched = if new.passages is some(ids) {
-      Set.of(ids).keys().map(id => (id, viewer.passage(state, id)))
-    } else {
-      viewer.script(state)
-    }
-
+    searched = passages_to_search(state, viewer, new.passages)
     var marked = List<OccurrenceView>()
+    spec before = state
     for (id, found) in searched {
+      invariant viewer.edits_passages(before, state, is_only_marked)
+
       places = expressions.find(expression, found.speech, new.within_words)
       if places.is_empty() { continue }
 
       var passage = copy found
       for place in places {
+        invariant is_only_marked(found, passage)
+
         occurrence =
           passage.mark(Occurrence { id: tx.new_id(), expression, place, question: new.question })
         marked.push(OccurrenceView(id, passage, occurrence))
       }
 
+      prove viewer.stored_passage(before, id) == some(found) and is_only_marked(found, passage)
       state.save_passage(film, id, passage)
+      prove viewer.stored_passage(state, id) == some(passage)
 
       // The store's rule would refuse this too, but only after a common word had filled the memory.
       if not state.has_room_for_doubts(film) {
@@ -91,7 +106,11 @@ data Named is http.Query { expression: Expression }
 fn withdraw_all(caller: SignedIn<Text>, request: Request, film: Str, named: Named) -> Response {
   expression = expressions.key_of(named.expression)
   database.write(request, caller, (state, tx) => {
-    for (id, found) in access.admit(state, tx, film, :translate).script(state) {
+    viewer = access.admit(state, tx, film, :translate)
+    spec before = state
+    for (id, found) in viewer.script(state) {
+      invariant viewer.edits_passages(before, state, is_only_withdrawn)
+
       var passage = copy found
       passage.withdraw_expression(expression)
       if passage != found { state.save_passage(film, id, passage) }

@@ -106,15 +106,26 @@ pub fn Passage.correct(edit self, time: Span, take speaker: Speaker, take speech
   @revision += 1
 }
 
+// Nothing has changed, except that there may be new occurrences, and new questions about those that
+// are unanswered.
+pub spec fn is_only_marked(was: Passage, now: Passage) -> Bool {
+  now == Passage { ..was, occurrences: now.occurrences }
+    and was.occurrences.size <= now.occurrences.size
+    and every at, each in now.occurrences {
+      if was.occurrences.get(at) is some(earlier) {
+        each == earlier
+          or earlier.is_unanswered() and each == Occurrence { ..earlier, question: each.question }
+      } else {
+        each.is_unanswered() and every other in was.occurrences { other.id != each.id }
+      }
+    }
+}
+
 // Returns the occurrence as it's stored. If that place is already marked for that expression, it
 // only takes the new question, and only while it has no answer.
 pub fn Passage.mark(edit self, new: Occurrence) -> Occurrence {
-  claim stays_reopened(old self, self)
-
-  // No occurrence gains an answer, and nor does a new one inherit any.
-  claim every each in @occurrences {
-    each == new or each.answer is none or (old @occurrences).has(each)
-  }
+  require new.is_unanswered(), @occurrences.all(each => each.id != new.id)
+  claim stays_reopened(old self, self) and is_only_marked(old self, self)
 
   for edit marked in @occurrences {
     if marked.place == new.place and marked.expression == new.expression {
@@ -139,11 +150,36 @@ pub fn Passage.withdraw(edit self, id: Str) {
   _ = @occurrences.remove(at)
 }
 
+// Nothing has changed, except that some unanswered occurrences may have gone.
+pub spec fn is_only_withdrawn(was: Passage, now: Passage) -> Bool {
+  now == Passage { ..was, occurrences: now.occurrences }
+    and (every each in now.occurrences { was.occurrences.has(each) })
+    and every each in was.occurrences { each.is_unanswered() or now.occurrences.has(each) }
+}
+
 // This keeps the occurrences that have been answered.
 pub fn Passage.withdraw_expression(edit self, expression: Str) {
-  claim stays_reopened(old self, self)
+  claim stays_reopened(old self, self) and is_only_withdrawn(old self, self)
 
   @occurrences.retain(each => each.expression != expression or not each.is_unanswered())
+}
+
+// Nothing has changed, except that some of the selected occurrences have this answer.
+pub spec fn is_only_answered(
+  was: Passage,
+  now: Passage,
+  selected: Set<Text>,
+  answer: Answer,
+) -> Bool {
+  now == Passage { ..was, occurrences: now.occurrences, revision: now.revision }
+    and now.revision >= was.revision
+    and now.occurrences.size == was.occurrences.size
+    and every at, earlier in was.occurrences {
+      now.occurrences[at] == earlier
+        or selected.has(earlier.id)
+          and now.revision > was.revision
+          and now.occurrences[at] == Occurrence { ..earlier, answer, awaits_review: true }
+    }
 }
 
 // Gives one occurrence an elder's answer, in place of any earlier one, and reopens the passage.
@@ -159,7 +195,12 @@ pub fn Passage.take_answer(edit self, occurrence: Str, answer: Answer) -> Bool {
 
   // No other occurrence changes, and nor does any of the text.
   claim @occurrences.size == (old @occurrences).size
-  claim every at, each in old @occurrences { each.id == occurrence or @occurrences[at] == each }
+  claim every at, each in old @occurrences {
+    @occurrences[at] == each
+      or each.id == occurrence
+        and @occurrences[at] == Occurrence { ..each, answer, awaits_review: true }
+  }
+
   claim self == Passage { ..old self, occurrences: @occurrences, revision: @revision }
 
   at = @occurrences.find_where(each => each.id == occurrence) else return false

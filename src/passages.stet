@@ -3,9 +3,9 @@ import error
 import json { Json }
 import server/http { Created, Reply, Request, Response, SignedIn }
 import server/verbs { Verbs }
-import ./access
+import ./access { Viewer }
 import ./passage { Passage, Prose, Refusal, Speaker }
-import ./state { database, Millis }
+import ./state { database, Millis, State }
 import ./timing { Span }
 import ./views { PassageView }
 
@@ -33,11 +33,24 @@ type Batch = List<NewPassage> where it.size <= 10_000
 data NewPassages is Json { passages: Batch }
 data PassageList is Json { passages: List<PassageView> }
 
+spec fn adds_only_unmarked(before: State, after: State, viewer: Viewer) -> Bool {
+  every key: (Text, Text) {
+    identical(after.passages.row(key), before.passages.row(key))
+      or key.0 == viewer.film_id()
+        and before.passages.row(key) is none
+        and viewer.stored_passage(after, key.1) is some(added)
+        and added.occurrences.size == 0
+  }
+}
+
 fn add(caller: SignedIn<Text>, request: Request, film: Str, new: NewPassages) -> Response {
   database.write(request, caller, (state, tx) => {
-    _ = access.admit(state, tx, film, :translate)
+    viewer = access.admit(state, tx, film, :translate)
     var added = List<PassageView>()
+    spec before = state
     for NewPassage { start_ms, end_ms, speaker, speech, translation } in new.passages {
+      invariant adds_only_unmarked(before, state, viewer)
+
       id = tx.new_id()
       passage = Passage {
         time: Span { start: start_ms, end: end_ms },
@@ -46,10 +59,11 @@ fn add(caller: SignedIn<Text>, request: Request, film: Str, new: NewPassages) ->
         translation,
       }
 
-      state.save_passage(film, id, passage)
+      state.add_passage(film, id, passage)
       added.push(PassageView(id, passage))
     }
 
+    prove adds_only_unmarked(before, state, viewer)
     Created(PassageList { passages: added }).respond()
   })
 }

@@ -4,10 +4,11 @@ import json { Json }
 import server/http { Created, Reply, Request, Response, SignedIn }
 import server/private_rows { Private }
 import server/verbs { Verbs }
-import ./access
-import ./agenda { Topic }
-import ./passage { Answer, Meaning }
-import ./state { database, Ruling, Sitting }
+import ./access { Viewer }
+import ./agenda { Spot, Topic }
+import ./changes
+import ./passage { Answer, is_only_answered, Meaning }
+import ./state { database, Ruling, Sitting, State }
 
 pub fn add_routes(edit router: http.Router<Text>) {
   router.read("GET /films/:film/rulings", list)
@@ -34,13 +35,73 @@ fn RulingView.new(id: Str, ruling: Ruling) -> RulingView {
 
 // The topic that has all of the selected occurrences.
 fn topic_of(sitting: Sitting, selected: Set<Text>) -> Topic {
+  claim if succeeds {
+    sitting.topics.has(result) and every id in selected {
+      any spot in result.spots { spot.occurrence == id }
+    }
+  }
+
   sitting.topics.first_where(
-    topic => topic.spots.count(spot => selected.has(spot.occurrence)) == selected.size
+    topic => selected.all(id => topic.spots.any(spot => spot.occurrence == id))
   )
     else fail error.bad_request(
       "select occurrences of one expression in this sitting",
       code: "bad_selection",
     )
+}
+
+// Gives the answer to the occurrence at each spot that's selected.
+fn answer_selected(
+  edit state: State,
+  viewer: Viewer,
+  spots: [Spot],
+  selected: Set<Text>,
+  answer: Answer,
+) {
+  claim if succeeds { reaches_selected(state, viewer, spots, selected, answer) }
+  claim reaches_no_others(old state, state, viewer, selected, answer)
+
+  spec before = state
+  for at, spot in spots {
+    invariant reaches_selected(state, viewer, spots[..at], selected, answer)
+    invariant reaches_no_others(before, state, viewer, selected, answer)
+
+    if not selected.has(spot.occurrence) { continue }
+    var passage = viewer.find_passage(state, spot.passage) else fail withdrawn()
+    spec found = passage
+    if not passage.take_answer(spot.occurrence, answer) { fail withdrawn() }
+    prove is_only_answered(found, passage, selected, answer)
+    prove viewer.stored_passage(before, spot.passage) is some(was)
+      and is_only_answered(was, found, selected, answer)
+    prove viewer.stored_passage(before, spot.passage) is some(was)
+      and is_only_answered(was, passage, selected, answer)
+    state.save_passage(viewer.film_id(), spot.passage, passage)
+  }
+}
+
+spec fn reaches_selected(
+  state: State,
+  viewer: Viewer,
+  spots: [Spot],
+  selected: Set<Text>,
+  answer: Answer,
+) -> Bool {
+  every spot in spots {
+    if selected.has(spot.occurrence) {
+      viewer.stored_passage(state, spot.passage) is some(passage)
+        and changes.has_answer(passage, spot.occurrence, answer)
+    }
+  }
+}
+
+spec fn reaches_no_others(
+  before: State,
+  after: State,
+  viewer: Viewer,
+  selected: Set<Text>,
+  answer: Answer,
+) -> Bool {
+  viewer.edits_passages(before, after, (was, now) => is_only_answered(was, now, selected, answer))
 }
 
 fn give(caller: SignedIn<Text>, request: Request, film: Str, id: Str, new: NewRuling) -> Response {
@@ -54,12 +115,8 @@ fn give(caller: SignedIn<Text>, request: Request, film: Str, id: Str, new: NewRu
 
     topic = topic_of(sitting, selected)
     answer = Answer { id: tx.new_id(), meaning: new.meaning }
-    for spot in topic.spots {
-      if not selected.has(spot.occurrence) { continue }
-      var passage = viewer.find_passage(state, spot.passage) else fail withdrawn()
-      if not passage.take_answer(spot.occurrence, answer) { fail withdrawn() }
-      state.save_passage(film, spot.passage, passage)
-    }
+    spec before = state
+    answer_selected(edit state, viewer, topic.spots, selected, answer)
 
     ruling = Ruling {
       sitting: id,
@@ -70,6 +127,14 @@ fn give(caller: SignedIn<Text>, request: Request, film: Str, id: Str, new: NewRu
     }
 
     state.rulings.insert((film, answer.id), Private(film, ruling))
+    prove every each in ruling.occurrences { selected.has(each) }
+    prove every each in selected { ruling.occurrences.has(each) }
+    prove viewer.sees_reached(state, sitting, answer.id, ruling)
+    prove viewer.edits_passages(
+      before,
+      state,
+      (was, now) => changes.answers_only(ruling.occurrences, answer, was.occurrences, now),
+    )
     Created(RulingView(answer.id, ruling)).respond()
   })
 }

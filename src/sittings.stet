@@ -100,7 +100,7 @@ fn book(caller: SignedIn<Text>, request: Request, film: Str, booking: Booking) -
     }
 
     (id, sitting) = (tx.new_id(), Sitting { elder: booking.elder, topics })
-    state.save_sitting(film, id, sitting)
+    state.add_sitting(film, id, sitting)
     Created(SittingView(state, viewer, id, sitting)).respond()
   })
 }

@@ -1,7 +1,7 @@
 // The stored data, and the rules that every change to it follows. The key of each of a film's rows
 // begins with the film's id, and a `Private` row is owned by that id.
 import json { Json }
-import server/private_rows { Private }
+import server/private_rows { Private, Reader }
 import server/saved_state { Tx }
 import server/store
 import ./agenda { Topic }
@@ -69,8 +69,16 @@ pub const database = saved_state.Database<State>.new()
 
 pub fn State.role(self, film: Str, member: Str) -> Role? { @crew.get((film, member)) }
 
+pub fn State.add_passage(edit self, film: Str, id: Str, passage: Passage) {
+  @passages.insert((film, id), Private(film, passage))
+}
+
 pub fn State.save_passage(edit self, film: Str, id: Str, passage: Passage) {
   @passages.put((film, id), Private(film, passage))
+}
+
+pub fn State.add_sitting(edit self, film: Str, id: Str, sitting: Sitting) {
+  @sittings.insert((film, id), Private(film, sitting))
 }
 
 pub fn State.save_sitting(edit self, film: Str, id: Str, sitting: Sitting) {
@@ -95,6 +103,43 @@ fn State.lets_edit(self, film: Str, member: Str) -> Bool {
   @role(film, member) is some(:owner | :translator)
 }
 
+// Each occurrence that the ruling selected is in one topic of the sitting, and has its answer.
+pub spec fn State.is_reached(
+  self,
+  reader: Reader,
+  sitting: Sitting,
+  id: Str,
+  ruling: Ruling,
+) -> Bool {
+  opaque
+
+  any topic in sitting.topics {
+    topic.expression == ruling.expression and every selected in ruling.occurrences {
+      any spot in topic.spots {
+        spot.occurrence == selected
+          and @passages.row((reader.owner, spot.passage)) is some(row)
+          and row.read(reader) is some(passage)
+          and changes.has_answer(passage, selected, Answer { id, meaning: ruling.meaning })
+      }
+    }
+  }
+}
+
+fn State.has_reached(self, reader: Reader, sitting: Sitting, id: Str, ruling: Ruling) -> Bool {
+  claim result == @is_reached(reader, sitting, id, ruling)
+
+  answer = Answer { id, meaning: ruling.meaning }
+  sitting.topics.any(topic => {
+    topic.expression == ruling.expression
+      and ruling.occurrences.all(selected => topic.spots.any(spot => {
+        spot.occurrence == selected
+          and @passages.get((reader.owner, spot.passage)) is some(row)
+          and row.read(reader) is some(passage)
+          and changes.has_answer(passage, selected, answer)
+      }))
+  })
+}
+
 pub State is saved_state.Stored {
   keeps_members = true
 
@@ -110,14 +155,16 @@ pub State is saved_state.Stored {
       }
     })
 
-    tx.guard_rule("only its owner or a translator changes a film", by_editors)
+    kept_by_editors = tx.keeps_rule("only its owner or a translator changes a film", by_editors)
+    proved require kept_by_editors
 
     by_owner = crew.all_changes(before.crew, ((film, member), _, now) => {
       is_leaving_or_founding = member == tx.user_id and (now is none or not before.films.has(film))
       is_leaving_or_founding or before.role(film, tx.user_id) == :owner
     })
 
-    tx.guard_rule("only a film's owner chooses its crew", by_owner)
+    kept_by_owner = tx.keeps_rule("only a film's owner chooses its crew", by_owner)
+    proved require kept_by_owner
 
     by_translators = passages.all_changes(before.passages, ((film, _), was, now) => {
       if before.lets_edit(film, tx.user_id) { return true }
@@ -130,10 +177,11 @@ pub State is saved_state.Stored {
         and changes.only_answers(old_passage, passage)
     })
 
-    tx.guard_rule(
+    kept_by_translators = tx.keeps_rule(
       "only a film's owner or a translator changes its text, times and doubts",
       by_translators,
     )
+    proved require kept_by_translators
 
     as_selected = passages.all_changes(before.passages, ((film, _), was, now) => {
       reader = private_rows.read_as(film)
@@ -144,23 +192,21 @@ pub State is saved_state.Stored {
         []
       }
 
-      passage.occurrences.all(occurrence => {
-        if changes.keeps_answer(earlier, occurrence) { return true }
-
-        occurrence.awaits_review
-          and occurrence.answer is some(answer)
-          and not before.rulings.has((film, answer.id))
-          and rulings.get((film, answer.id)) is some(stored)
-          and stored.read(reader) is some(ruling)
-          and ruling.meaning == answer.meaning
-          and ruling.occurrences.has(occurrence.id)
-      })
+      changed = passage.occurrences.first_where(each => not changes.keeps_answer(earlier, each))
+        else return true
+      changed.answer is some(answer)
+        and not before.rulings.has((film, answer.id))
+        and rulings.get((film, answer.id)) is some(stored)
+        and stored.read(reader) is some(ruling)
+        and ruling.meaning == answer.meaning
+        and changes.answers_only(ruling.occurrences, answer, earlier, passage)
     })
 
-    tx.guard_rule(
+    kept_as_selected = tx.keeps_rule(
       "an occurrence gets only a new ruling that selected it, and is then reopened",
       as_selected,
     )
+    proved require kept_as_selected
 
     on_same_words = passages.all_changes(before.passages, ((film, _), was, now) => {
       (some(old_row), some(row)) = (was, now) else return true
@@ -170,7 +216,9 @@ pub State is saved_state.Stored {
         and changes.keeps_marked_words(old_passage, passage)
     })
 
-    tx.guard_rule("an occurrence stays on the words that were marked", on_same_words)
+    kept_on_same_words =
+      tx.keeps_rule("an occurrence stays on the words that were marked", on_same_words)
+    proved require kept_on_same_words
 
     until_answered = passages.all_changes(before.passages, ((film, _), was, now) => {
       (some(old_row), some(row)) = (was, now) else return true
@@ -183,10 +231,11 @@ pub State is saved_state.Stored {
         and (is_settled or changes.stays_reopened(old_passage, passage))
     })
 
-    tx.guard_rule(
+    kept_until_answered = tx.keeps_rule(
       "a reopened passage stays so until a translator who has seen it saves it",
       until_answered,
     )
+    proved require kept_until_answered
 
     by_elders = rulings.all_changes(before.rulings, ((film, _), was, now) => {
       if now is none {
@@ -196,7 +245,9 @@ pub State is saved_state.Stored {
       }
     })
 
-    tx.guard_rule("a ruling is given by an elder, and stays as long as its film", by_elders)
+    kept_by_elders =
+      tx.keeps_rule("a ruling is given by an elder, and stays as long as its film", by_elders)
+    proved require kept_by_elders
 
     in_sitting = rulings.all_changes(before.rulings, ((film, _), _, now) => {
       reader = private_rows.read_as(film)
@@ -208,29 +259,23 @@ pub State is saved_state.Stored {
         and sitting.elder == tx.user_id
     })
 
-    tx.guard_rule("a ruling comes from its sitting's elder, while that's open", in_sitting)
+    kept_in_sitting =
+      tx.keeps_rule("a ruling comes from its sitting's elder, while that's open", in_sitting)
+    proved require kept_in_sitting
 
     reaches_selected = rulings.all_changes(before.rulings, ((film, id), _, now) => {
       reader = private_rows.read_as(film)
       ruling = (now else return true).read(reader) else return false
       stored = before.sittings.get((film, ruling.sitting)) else return false
       sitting = stored.read(reader) else return false
-      answer = Answer { id, meaning: ruling.meaning }
-      sitting.topics.any(topic => {
-        topic.expression == ruling.expression
-          and ruling.occurrences.all(selected => topic.spots.any(spot => {
-            spot.occurrence == selected
-              and passages.get((film, spot.passage)) is some(row)
-              and row.read(reader) is some(passage)
-              and changes.has_answer(passage, selected, answer)
-          }))
-      })
+      after.has_reached(reader, sitting, id, ruling)
     })
 
-    tx.guard_rule(
+    kept_reaches_selected = tx.keeps_rule(
       "a ruling selects occurrences of one expression in its sitting, and reaches them all",
       reaches_selected,
     )
+    proved require kept_reaches_selected
 
     few_rulings =
       rulings.all_changes(before.rulings, ((film, _), _, _) => rulings.count_under(film) <= 10_000)
@@ -259,7 +304,8 @@ pub State is saved_state.Stored {
       before.sittings,
       ((film, _), _, _) => before.role(film, tx.user_id) is not none,
     )
-    tx.guard_rule("only a film's crew changes its sittings", by_crew)
+    kept_by_crew = tx.keeps_rule("only a film's crew changes its sittings", by_crew)
+    proved require kept_by_crew
 
     as_booked = sittings.all_changes(before.sittings, ((film, _), was, now) => {
       reader = private_rows.read_as(film)
@@ -271,7 +317,9 @@ pub State is saved_state.Stored {
         and (is_editor or sitting.elder == tx.user_id)
     })
 
-    tx.guard_rule("a sitting is booked for an elder, and after that it's only closed", as_booked)
+    kept_as_booked =
+      tx.keeps_rule("a sitting is booked for an elder, and after that it's only closed", as_booked)
+    proved require kept_as_booked
 
     few_sittings = sittings.all_changes(
       before.sittings,

@@ -1,6 +1,6 @@
 // Turns a film's timed text into subtitles, and flags those that miss a limit.
 import ./division { Draft }
-import ./limits { Limits }
+import ./limits { Limits, Margin }
 import ./lines { Line, Word }
 import ./timing { Demand, Span }
 
@@ -69,9 +69,10 @@ fn show(lines: [Line], slot: Span, limits: Limits) -> Subtitle {
 fn total_need(drafts: [Draft]) -> Int { drafts.sum(draft => draft.need) }
 
 // Cuts a window into a slot for each draft. If there's time for all of them, each begins as near
-// to its cue as that allows. Otherwise they all fall short in proportion.
-fn slots_for(drafts: [Draft], window: Span) -> List<Span> {
-  require drafts.size <= window.end - window.start
+// to its cue as that allows. Otherwise they all fall short in proportion. None
+// begins in the window's last `gap`, which may lie past a shot change.
+fn slots_for(drafts: [Draft], window: Span, gap: Margin) -> List<Span> {
+  require drafts.size <= window.end - gap - window.start
   claim result.size == drafts.size and timing.are_in_order(result)
   claim every slot in result { window.start <= slot.start and slot.end <= window.end }
 
@@ -79,20 +80,23 @@ fn slots_for(drafts: [Draft], window: Span) -> List<Span> {
   var slots = List<Span>(), start = window.start, still_needed = total
   for at, draft in drafts {
     invariant slots.size == at and timing.are_in_order(slots)
-    invariant window.start <= start <= window.end - (drafts.size - at)
+    invariant window.start <= start <= window.end
+    invariant if at < drafts.size { start <= window.end - gap - (drafts.size - at) }
     invariant every slot in slots { window.start <= slot.start and slot.end <= start }
 
     still_needed -= draft.need
-    best_end = if at + 1 == drafts.size {
-      window.end
-    } else if total <= available {
-      drafts[at + 1].cue.clamp(start + draft.need, window.end - still_needed)
-    } else {
-      window.end - available * still_needed / total
+    var end = window.end
+    if at + 1 < drafts.size {
+      best_end = if total <= available {
+        drafts[at + 1].cue.clamp(start + draft.need, window.end - still_needed)
+      } else {
+        window.end - available * still_needed / total
+      }
+
+      // Every slot gets at least a millisecond.
+      end = best_end.clamp(start + 1, window.end - gap - (drafts.size - at - 1))
     }
 
-    // Every slot gets at least a millisecond.
-    end = best_end.clamp(start + 1, window.end - (drafts.size - at - 1))
     slots.push(Span { start, end })
     start = end
   }
@@ -104,12 +108,14 @@ fn place(drafts: [Draft], window: Span, limits: Limits) -> List<Subtitle> {
   claim words_shown(result) == division.words_in(drafts)
   claim take_turns_in(result, window) and are_flagged_rightly(result, limits)
 
+  if drafts.is_empty() { return [] }
+
   // No word may be dropped, even if there isn't a millisecond for each subtitle.
-  if drafts.size > window.end - window.start {
+  if drafts.size > window.end - limits.gap_ms - window.start {
     return [show(drafts.flat_map(draft => draft.lines), window, limits)]
   }
 
-  slots = slots_for(drafts, window)
+  slots = slots_for(drafts, window, limits.gap_ms)
   subtitles = List.filled_by(drafts.size, at => show(drafts[at].lines, slots[at], limits))
   proof flat_map_same(
     subtitles,

@@ -42,6 +42,14 @@ test "no word is dropped, even from a millisecond of speech" {
   }) == ["5-6 a/b/c !too_many_lines !too_fast !too_brief"]
 }
 
+test "the gap after a passage has no subtitle in it, however crowded that is" {
+  limits = Limits { line_length: 4, max_lines: 1, gap_ms: 400 }
+  crowded = lay_out([source(1_000, 2_000, "aaaa bbbb cccc dddd eeee")], [1_000, 2_000], limits)[0]
+  expect crowded.subtitles.map(subtitle => subtitle.time.start)
+    == [1_000, 1_280, 1_560, 1_840, 1_999]
+  expect crowded.subtitles.all(subtitle => subtitle.time.end <= 2_000)
+}
+
 type Small = Int where 0 <= it <= 7
 data Utterance { pause: Small, length: Small, word_lengths: [Small; 7], word_count: Small }
 

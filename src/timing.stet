@@ -44,7 +44,7 @@ pub spec fn leave_turns_free(rooms: [Room]) -> Bool {
   every i in 1..rooms.size { rooms[i - 1].latest <= rooms[i].usual.start }
 }
 
-// Borrowing stops at a shot change, at the next passage's turn, and at the film's limits on it.
+// Borrowing stops at a shot change, at another passage's turn, and at the film's limits on it.
 // The three lists have an item for each passage, and `shot_changes` is sorted.
 pub fn rooms_for(
   speeches: [Span],
@@ -61,6 +61,10 @@ pub fn rooms_for(
     if shot_changes[..shot_changes.partition_point(cut => cut <= speech.start)].last()
         is some(cut) {
       earliest = max(earliest, cut)
+    }
+
+    if at > 0 {
+      earliest = max(earliest, min(turns[at - 1].end, speech.start))
     }
 
     var latest = turn.end + limits.max_linger_ms + limits.gap_ms

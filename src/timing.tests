@@ -50,6 +50,11 @@ test "the first of two speakers keeps the screen, unless the second needs it" {
   expect windows([(0, 9_000, 8_000), (3_000, 3_500, 800)]) == [(0, 9_000), (9_000, 9_800)]
 }
 
+test "a remark during someone's speech doesn't make the rest of that speech a pause" {
+  expect windows([(0, 9_000, 1_000), (3_000, 3_500, 800), (9_200, 10_000, 2_300)])[2]
+    == (9_001, 11_000)
+}
+
 // The most of these passages that could fit, from trying every window that the README's rules on
 // borrowing allow. The screen is free from `free_from`.
 fn most_that_fit(passages: [(Int, Int, Int)], free_from: Int, cut: Int) -> Int {

@@ -22,10 +22,15 @@ pub fn lay_out(film: Film, passages: [(Text, Passage)]) -> List<Entry> {
   })
 }
 
+// It waited for another speaker, or else it's talked over to its end, and so is timed from theirs.
+fn Entry.has_cross_talk(self) -> Bool {
+  @layout.window.start > @passage.time.start or @layout.turn.end > @passage.time.end
+}
+
 // The limits that one of this passage's subtitles misses, and any other reason to look at it.
 pub fn Entry.flags(self, subtitle: Subtitle) -> List<Text> {
   var flags: List<Text> = subtitle.flags.map(flag => copy flag.name)
-  if @layout.window.start > @passage.time.start { flags.push("cross_talk") }
+  if @has_cross_talk() { flags.push("cross_talk") }
   if @passage.is_in_doubt() { flags.push("in_doubt") }
   if @passage.is_reopened() { flags.push("reopened") }
   flags

@@ -46,3 +46,24 @@ test "WebVTT shows every word as it was written, and keeps the flags" {
       """
   })
 }
+
+test "a remark that's talked over is flagged, even if its subtitle starts on time" {
+  with_server(() => {
+    ann = sign_up("ann")
+    film = add_film(ann)
+    _ = add_passage(ann, film, 0, 6_000, "utaqqijugut", "We waited.")
+    _ = add_passage(
+      ann,
+      film,
+      4_501,
+      5_500,
+      "qanga",
+      "That was the year the ice came so late to our cove.",
+    )
+
+    // It stays for longer than a subtitle may linger after its own speech.
+    expect ann.get("{film}/subtitles").int_at("subtitles.1.start_ms") == 4_501
+    expect ann.get("{film}/subtitles").int_at("subtitles.1.end_ms") == 7_501
+    expect ann.get("{film}/subtitles").json_at("subtitles.1.flags") == `["cross_talk"]`
+  })
+}

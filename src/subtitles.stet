@@ -12,6 +12,7 @@ pub data Source { speech: Span, text: Text }
 
 pub data Layout {
   subtitles: List<Subtitle>,
+  turn: Span,    // its speech, less what an earlier speaker talks over
   window: Span,  // the screen time that it was given
   need: Int,     // the least screen time in which it could be read
 }
@@ -143,10 +144,10 @@ fn Divisions.demand(self) -> Demand {
 }
 
 // The natural division is given up only if that's what makes the passage fit.
-fn Divisions.lay_out(self, window: Span, limits: Limits) -> Layout {
+fn Divisions.lay_out(self, turn: Span, window: Span, limits: Limits) -> Layout {
   Demand { need, wish } = @demand()
   drafts = if need <= window.end - window.start < wish { @quickest } else { @natural }
-  Layout { subtitles: place(drafts, window, limits), window, need }
+  Layout { subtitles: place(drafts, window, limits), turn, window, need }
 }
 
 // Returns a layout for each source. The sources are in order of their starts, and `shot_changes` is
@@ -173,5 +174,5 @@ pub fn lay_out(sources: [Source], shot_changes: [Int], limits: Limits) -> List<L
     List.filled_by(sources.size, at => Divisions(sources[at].text, turns[at], shot_changes, limits))
   demands = divisions.map(each => each.demand())
   windows = timing.windows_in(timing.rooms_for(speeches, turns, demands, shot_changes, limits))
-  List.filled_by(sources.size, at => divisions[at].lay_out(windows[at], limits))
+  List.filled_by(sources.size, at => divisions[at].lay_out(turns[at], windows[at], limits))
 }

@@ -103,6 +103,9 @@ pub fn Viewer.passage(self, state: State, id: Str) -> Passage {
 // The film's passages and their ids, in the order in which they're spoken.
 pub fn Viewer.script(self, state: State) -> List<(Text, Passage)> {
   claim every (id, passage) in result { @stored_passage(state, id) == some(passage) }
+  claim every j in 0..result.size {
+    every i in 0..j { result[i].1.time.start <= result[j].1.time.start }
+  }
 
   var script = List<(Text, Passage)>()
   for row in state.passages.all().under(@film_id()) {

@@ -73,7 +73,6 @@ pub spec fn words_in(drafts: [Draft]) -> [Word] {
   drafts.flat_map(draft => draft.lines.flat_map(line => line.words))
 }
 
-// `shot_changes` is sorted.
 pub fn divide(
   words: [Word],
   turn: Span,
@@ -81,6 +80,7 @@ pub fn divide(
   limits: Limits,
   aim: Aim,
 ) -> List<Draft> {
+  proved require shot_changes.is_sorted()
   claim words_in(result) == words
 
   if words.is_empty() { return [] }

@@ -4,17 +4,24 @@ import server/http
 import ./passage { Passage }
 import ./state { Film }
 import ./subtitles { Layout, Source, Subtitle }
+import ./timing { Span }
 
 // For the routes that lay a film out. The largest one allowed can have a million subtitles.
 pub const route_options = http.Options { memory: 1_200_000_000, slow: :finish }
 
 pub data Entry { id: Text, passage: Passage, layout: Layout }
 
-// The passages are in the order in which they're spoken.
+pub spec fn speeches_of(passages: [(Text, Passage)]) -> [Span] {
+  passages.map(((_, passage)) => passage.time)
+}
+
 pub fn lay_out(film: Film, passages: [(Text, Passage)]) -> List<Entry> {
+  proved require timing.start_in_order(speeches_of(passages))
+
   sources =
     passages.map(((_, passage)) => Source { speech: passage.time, text: passage.subtitle_text() })
-  layouts = subtitles.lay_out(sources, film.shot_changes.map(cut => Int(cut)), film.limits)
+  shot_changes = film.shot_changes.map(cut => Int(cut)).sorted()
+  layouts = subtitles.lay_out(sources, shot_changes, film.limits)
   List.filled_by(passages.size, at => Entry {
     id: passages[at].0,
     passage: passages[at].1,

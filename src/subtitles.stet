@@ -131,6 +131,8 @@ fn place(drafts: [Draft], window: Span, limits: Limits) -> List<Subtitle> {
 data Divisions { natural: List<Draft>, quickest: List<Draft> }
 
 fn Divisions.new(text: Str, turn: Span, shot_changes: [Int], limits: Limits) -> Divisions {
+  proved require shot_changes.is_sorted()
+
   words = lines.words_of(text)
   Divisions {
     natural: division.divide(words, turn, shot_changes, limits, :natural),
@@ -150,9 +152,10 @@ fn Divisions.lay_out(self, turn: Span, window: Span, limits: Limits) -> Layout {
   Layout { subtitles: place(drafts, window, limits), turn, window, need }
 }
 
-// Returns a layout for each source. The sources are in order of their starts, and `shot_changes` is
-// sorted.
+// Returns a layout for each source.
 pub fn lay_out(sources: [Source], shot_changes: [Int], limits: Limits) -> List<Layout> {
+  proved require timing.start_in_order(sources.map(source => source.speech))
+  proved require shot_changes.is_sorted()
   claim result.size == sources.size
 
   // No word is dropped, split, changed or moved.

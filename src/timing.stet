@@ -12,10 +12,16 @@ pub spec fn are_in_order(spans: [Span]) -> Bool {
   }
 }
 
+pub spec fn start_in_order(speeches: [Span]) -> Bool {
+  every j in 0..speeches.size {
+    every i in 0..j { speeches[i].start <= speeches[j].start }
+  }
+}
+
 // A passage's turn is its speech, less whatever an earlier speaker is still talking over. One
-// that's talked over to its end gets an instant after that. The speeches are in order of their
-// starts.
+// that's talked over to its end gets an instant after that.
 pub fn take_turns(speeches: [Span]) -> List<Span> {
+  proved require start_in_order(speeches)
   claim result.size == speeches.size and are_in_order(result)
 
   var turns = List<Span>()
@@ -45,7 +51,7 @@ pub spec fn leave_turns_free(rooms: [Room]) -> Bool {
 }
 
 // Borrowing stops at a shot change, at another passage's turn, and at the film's limits on it.
-// The three lists have an item for each passage, and `shot_changes` is sorted.
+// The three lists have an item for each passage.
 pub fn rooms_for(
   speeches: [Span],
   turns: [Span],
@@ -53,6 +59,7 @@ pub fn rooms_for(
   shot_changes: [Int],
   limits: Limits,
 ) -> List<Room> {
+  proved require shot_changes.is_sorted()
   claim result.size == speeches.size and leave_turns_free(result)
 
   List.filled_by(speeches.size, at => {

@@ -1,4 +1,5 @@
 // Turns a film's timed text into subtitles, and flags those that miss a limit.
+import ./borrowing { Track }
 import ./division { Draft }
 import ./limits { Limits, Margin }
 import ./lines { Line, Word }
@@ -45,6 +46,13 @@ spec fn take_turns_in(subtitles: [Subtitle], window: Span) -> Bool {
     }
 }
 
+// No subtitle is in the gap that ends a window, unless the window has no other time.
+spec fn leave_gap_free(subtitles: [Subtitle], window: Span, limits: Limits) -> Bool {
+  every subtitle in subtitles {
+    subtitle.time.end <= max(window.end - limits.gap_ms, window.start + 1)
+  }
+}
+
 // A break between two lines is read as the space that it replaces.
 fn character_count(lines: [Line]) -> Int { lines.sum(line => line.length) + lines.size - 1 }
 
@@ -60,6 +68,7 @@ fn flags_for(lines: [Line], duration: Int, limits: Limits) -> List<Flag> {
 // Shows lines from the start of a slot until the gap before its end.
 fn show(lines: [Line], slot: Span, limits: Limits) -> Subtitle {
   claim result.lines == lines and result.time.start == slot.start and result.time.end <= slot.end
+  claim result.time.end <= max(slot.end - limits.gap_ms, slot.start + 1)
   claim (result.flags.size == 0) == is_readable(result, limits)
 
   duration = (slot.end - slot.start - limits.gap_ms).clamp(1, limits.max_duration_ms)
@@ -75,7 +84,9 @@ fn total_need(drafts: [Draft]) -> Int { drafts.sum(draft => draft.need) }
 fn slots_for(drafts: [Draft], window: Span, gap: Margin) -> List<Span> {
   require drafts.size <= window.end - gap - window.start
   claim result.size == drafts.size and timing.are_in_order(result)
-  claim every slot in result { window.start <= slot.start and slot.end <= window.end }
+  claim every slot in result {
+    window.start <= slot.start < window.end - gap and slot.end <= window.end
+  }
 
   (total, available) = (total_need(drafts), window.end - window.start)
   var slots = List<Span>(), start = window.start, still_needed = total
@@ -83,7 +94,9 @@ fn slots_for(drafts: [Draft], window: Span, gap: Margin) -> List<Span> {
     invariant slots.size == at and timing.are_in_order(slots)
     invariant window.start <= start <= window.end
     invariant if at < drafts.size { start <= window.end - gap - (drafts.size - at) }
-    invariant every slot in slots { window.start <= slot.start and slot.end <= start }
+    invariant every slot in slots {
+      window.start <= slot.start < window.end - gap and slot.end <= start
+    }
 
     still_needed -= draft.need
     var end = window.end
@@ -108,6 +121,7 @@ fn slots_for(drafts: [Draft], window: Span, gap: Margin) -> List<Span> {
 fn place(drafts: [Draft], window: Span, limits: Limits) -> List<Subtitle> {
   claim words_shown(result) == division.words_in(drafts)
   claim take_turns_in(result, window) and are_flagged_rightly(result, limits)
+  claim leave_gap_free(result, window, limits)
 
   if drafts.is_empty() { return [] }
 
@@ -152,6 +166,20 @@ fn Divisions.lay_out(self, turn: Span, window: Span, limits: Limits) -> Layout {
   Layout { subtitles: place(drafts, window, limits), turn, window, need }
 }
 
+pub spec fn track_of(
+  sources: [Source],
+  layouts: [Layout],
+  shot_changes: [Int],
+  limits: Limits,
+) -> Track {
+  Track {
+    speeches: sources.map(source => source.speech),
+    turns: layouts.map(layout => layout.turn),
+    shot_changes,
+    limits,
+  }
+}
+
 // Returns a layout for each source.
 pub fn lay_out(sources: [Source], shot_changes: [Int], limits: Limits) -> List<Layout> {
   proved require timing.start_in_order(sources.map(source => source.speech))
@@ -171,11 +199,29 @@ pub fn lay_out(sources: [Source], shot_changes: [Int], limits: Limits) -> List<L
     every i in 0..j { result[i].window.end <= result[j].window.start }
   }
 
+  // No subtitle borrows time that it may not.
+  spec track = track_of(sources, result, shot_changes, limits)
+  claim borrowing.are_turns(track.turns, track.speeches)
+  claim if timing.are_in_order(track.speeches) { track.turns == track.speeches }
+  claim every at, layout in result {
+    every subtitle in layout.subtitles { track.borrows_fairly(at, subtitle.time) }
+  }
+
   speeches = sources.map(source => source.speech)
   turns = timing.take_turns(speeches)
   divisions =
     List.filled_by(sources.size, at => Divisions(sources[at].text, turns[at], shot_changes, limits))
   demands = divisions.map(each => each.demand())
   windows = timing.windows_in(timing.rooms_for(speeches, turns, demands, shot_changes, limits))
-  List.filled_by(sources.size, at => divisions[at].lay_out(turns[at], windows[at], limits))
+  layouts =
+    List.filled_by(sources.size, at => divisions[at].lay_out(turns[at], windows[at], limits))
+  spec given = Track { speeches, turns, shot_changes, limits }
+  prove identical(track_of(sources, layouts, shot_changes, limits), given)
+  prove every at, layout in layouts {
+    every subtitle in layout.subtitles { given.borrows_fairly(at, subtitle.time) }
+  } by {
+    borrowing.window_is_fair(given, at, layout.window, subtitle.time)
+  }
+
+  layouts
 }

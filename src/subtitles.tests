@@ -68,14 +68,16 @@ fn sources_of(utterances: [Utterance]) -> List<Source> {
   sources.sorted_by(each => each.speech.start)
 }
 
-fn limits_of(picks: [Small; 5]) -> Limits {
+fn limits_of(picks: [Small; 8]) -> Limits {
   Limits {
     line_length: 6 + picks[0] * 2,
     max_lines: 1 + picks[1] % 3,
     characters_per_second: 4 + picks[2] * 3,
     min_duration_ms: 1 + picks[3] * 200,
     max_duration_ms: 3_000,
-    gap_ms: picks[4] * 20,
+    gap_ms: picks[4] * if picks[5] < 4 { 20 } else { 150 },
+    max_lead_ms: picks[6] * 250,
+    max_linger_ms: picks[7] * 250,
   }
 }
 
@@ -96,14 +98,28 @@ fn least_time(words: [Str], limits: Limits) -> Int {
   least
 }
 
-test "any film keeps the rules" (utterances: List<Utterance>, cuts: List<u16>, picks: [Small; 5]) {
+// The time that's borrowed is `start..end`, and `edge` is where that meets its own speech.
+fn may_borrow(start: Int, end: Int, edge: Int, sources: [Source], shot_changes: [Int]) -> Bool {
+  start >= end
+    or sources.all(other => other.speech.end <= start or end <= other.speech.start)
+      and shot_changes.all(cut => cut != edge and not start < cut < end)
+}
+
+test "any film keeps the rules" (utterances: List<Utterance>, cuts: List<u16>, picks: [Small; 8]) {
   (sources, limits) = (sources_of(utterances), limits_of(picks))
+  shot_changes = cuts.map(cut => Int(cut) % 40 * 300).sorted()
   var free_from = 0
-  for at, layout in lay_out(sources, cuts.map(cut => Int(cut) % 40 * 300).sorted(), limits) {
+  for at, layout in lay_out(sources, shot_changes, limits) {
     var texts = List<Text>(), is_hurried = false
     for subtitle in layout.subtitles {
       expect free_from <= subtitle.time.start
       free_from = subtitle.time.end
+
+      (Span { start, end }, speech) = (subtitle.time, sources[at].speech)
+      expect speech.start - limits.max_lead_ms <= start
+        and end <= layout.turn.end + limits.max_linger_ms
+      expect may_borrow(start, speech.start, speech.start, sources, shot_changes)
+      expect may_borrow(layout.turn.end, end, layout.turn.end, sources, shot_changes)
 
       duration = subtitle.time.end - subtitle.time.start
       text = subtitle.lines.map(line => line.text).join(" ")

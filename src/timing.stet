@@ -2,6 +2,7 @@
 //
 // Times are milliseconds from the film's start. A window includes the gap after its last subtitle,
 // so one window may begin just where another ends.
+import ./borrowing { Track }
 import ./limits { Limits }
 
 pub data Span { start: Int, end: Int } where start < end
@@ -22,7 +23,7 @@ pub spec fn start_in_order(speeches: [Span]) -> Bool {
 // that's talked over to its end gets an instant after that.
 pub fn take_turns(speeches: [Span]) -> List<Span> {
   proved require start_in_order(speeches)
-  claim result.size == speeches.size and are_in_order(result)
+  claim borrowing.are_turns(result, speeches) and are_in_order(result)
 
   var turns = List<Span>()
   for speech in speeches {
@@ -50,6 +51,16 @@ pub spec fn leave_turns_free(rooms: [Room]) -> Bool {
   every i in 1..rooms.size { rooms[i - 1].latest <= rooms[i].usual.start }
 }
 
+// Each room has all the time that the rules on borrowing allow, and no more.
+spec fn are_rooms_of(rooms: [Room], track: Track) -> Bool {
+  every at, room in rooms {
+    track.may_appear(at, room.earliest)
+      and not track.may_appear(at, room.earliest - 1)
+      and track.may_stay(at, room.latest - track.limits.gap_ms)
+      and not track.may_stay(at, room.latest - track.limits.gap_ms + 1)
+  }
+}
+
 // Borrowing stops at a shot change, at another passage's turn, and at the film's limits on it.
 // The three lists have an item for each passage.
 pub fn rooms_for(
@@ -59,8 +70,12 @@ pub fn rooms_for(
   shot_changes: [Int],
   limits: Limits,
 ) -> List<Room> {
-  proved require shot_changes.is_sorted()
+  proved require shot_changes.is_sorted(), borrowing.are_turns(turns, speeches)
   claim result.size == speeches.size and leave_turns_free(result)
+  claim are_rooms_of(result, Track { speeches, turns, shot_changes, limits })
+  claim every at, room in result {
+    room.usual.start == turns[at].start and room.demand == demands[at]
+  }
 
   List.filled_by(speeches.size, at => {
     (speech, turn) = (speeches[at], turns[at])
@@ -152,6 +167,7 @@ spec fn is_enough(window: Span, room: Room) -> Bool {
 pub fn windows_in(rooms: [Room]) -> List<Span> {
   proved require leave_turns_free(rooms)
   claim is_timing(result, rooms)
+  claim every i in 0..rooms.size { result[i].start <= rooms[i].usual.start }
   claim every i in 0..rooms.size { is_enough(result[i], rooms[i]) == can_fit(rooms, i) }
 
   starts = soonest_starts(rooms)
@@ -162,7 +178,7 @@ pub fn windows_in(rooms: [Room]) -> List<Span> {
   var windows = rooms.map(room => room.usual)
   for at, room in reverse rooms {
     invariant every i in at..rooms.size {
-      starts[i] <= windows[i].start
+      starts[i] <= windows[i].start <= rooms[i].usual.start
         and is_within(windows[i], rooms[i])
         and is_enough(windows[i], rooms[i]) == can_fit(rooms, i)
     }

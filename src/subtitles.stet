@@ -8,6 +8,8 @@ import ./timing { Demand, Span }
 pub type Flag = line_too_long | too_many_lines | too_fast | too_brief
 pub data Subtitle { time: Span, lines: List<Line>, flags: List<Flag> }
 
+pub fn Subtitle.is_hurried(self) -> Bool { @flags.has(:too_fast) or @flags.has(:too_brief) }
+
 // A passage's speech, and the text to show for it.
 pub data Source { speech: Span, text: Text }
 

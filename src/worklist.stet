@@ -64,8 +64,9 @@ fn tasks_for(entry: Entry, limits: Limits) -> List<Task> {
   too_long = words.filter(word => word.length > longest).map(word => word.text)
   if not too_long.is_empty() { found.push(Task { ..Task(:reword, entry), words: too_long }) }
 
+  // The need is counted word by word, which is a little high if an accent has joined a space.
   window = entry.layout.window.end - entry.layout.window.start
-  if window < entry.layout.need {
+  if window < entry.layout.need and entry.layout.subtitles.any(subtitle => subtitle.is_hurried()) {
     if window < limits.reading_time(1) + limits.gap_ms {
       found.push(Task(:retime, entry))
     } else {

@@ -30,6 +30,17 @@ test "the translator is asked to shorten only what borrowing can't save" with sc
   })
 }
 
+test "a passage that just fits isn't sent back, even if an accent sits on a space" with scenarios {
+  with_server(() => {
+    ann = sign_up("ann")
+    film = add_film(ann)
+    _ = ann.patch(film, `{"shot_changes_ms":[1000,3000]}`)
+    _ = add_passage(ann, film, 1_000, 2_000, "tumit", "We followed the tracks all \u{301}morning")
+    expect ann.get("{film}/subtitles").json_at("subtitles.0.flags") == "[]"
+    expect jobs(ann, film) == []
+  })
+}
+
 test "what shortening can't mend gets a job of its own" with scenarios {
   with_server(() => {
     ann = sign_up("ann")

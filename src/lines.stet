@@ -1,19 +1,33 @@
 // Words, and how a subtitle's words are broken into lines.
+part lines_proofs
+
 import unicode
 import ./partition
 
 // `length` counts the characters that a viewer sees, so a syllabic or an accented letter is one.
 pub data Word { text: Text, length: Int }
 
+// What these words come to as text, for comparing with the words of another text.
+pub spec fn spelled(words: [Word]) -> [[u8]] { words.flat_map(word => word.text.word_list()) }
+
 // A no-break space joins two words into one, which lets a translator keep a name together.
 pub fn words_of(text: Str) -> List<Word> {
-  text.words().map(word => Word { text: word, length: unicode.grapheme_count(word) })
+  claim result.map(word => word.text) == text.word_list()
+  claim spelled(result) == text.word_list()
+
+  words = text.words().map(word => Word { text: word, length: unicode.grapheme_count(word) })
+  proof spells_words_of(words, text)
+  words
 }
 
 pub type Line { pub readonly words: List<Word>, pub readonly text: Text, pub readonly length: Size }
+  // The text that's served has just these words, and is what was measured.
+  claim @text.word_list() == spelled(@words)
+  claim @length == unicode.grapheme_count(@text)
 
 fn Line.new(take words: List<Word>) -> Line {
   text = words.map(word => word.text).join(" ")
+  proof joining_keeps_words(words)
   Line { words, text, length: unicode.grapheme_count(text) }
 }
 

@@ -71,3 +71,11 @@ proof fn spells_whole_words(words: [Word]) {
   require every word in words { word.text.word_list() == [word.text] }
   claim spelled(words) == words.map(word => word.text)
 }
+
+pub proof fn lines_keep_words(lines: [Line]) {
+  decreases lines.size
+  claim lines.map(line => line.text).flat_map(text => text.word_list())
+    == spelled(lines.flat_map(line => line.words))
+
+  if lines.size > 0 { lines_keep_words(lines[..lines.size - 1]) }
+}

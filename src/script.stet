@@ -36,6 +36,13 @@ fn Entry.has_cross_talk(self) -> Bool {
 
 // The limits that one of this passage's subtitles misses, and any other reason to look at it.
 pub fn Entry.flags(self, subtitle: Subtitle) -> List<Text> {
+  claim result.has("line_too_long") == subtitle.flags.has(:line_too_long)
+  claim result.has("too_many_lines") == subtitle.flags.has(:too_many_lines)
+  claim result.has("too_fast") == subtitle.flags.has(:too_fast)
+  claim result.has("too_brief") == subtitle.flags.has(:too_brief)
+  claim result.has("cross_talk") or @layout.turn.end <= @passage.time.end
+  claim result.has("reopened") == any each in @passage.occurrences { each.awaits_review }
+
   var flags: List<Text> = subtitle.flags.map(flag => copy flag.name)
   if @has_cross_talk() { flags.push("cross_talk") }
   if @passage.is_in_doubt() { flags.push("in_doubt") }

@@ -1,10 +1,16 @@
 // The routes for a film's timed subtitle list, as JSON and as WebVTT.
 import json { Json }
+import unicode
 import server/http { Request, Response, SignedIn }
 import server/verbs { Verbs }
 import ./access
+import ./limits { Limits }
+import ./lines
+import ./passage { Passage }
 import ./script { Entry }
-import ./state { database }
+import ./state { database, Film }
+import ./subtitles { Subtitle }
+import ./timing
 
 pub fn add_routes(edit router: http.Router<Text>) {
   router.with(script.route_options, group => {
@@ -23,21 +29,96 @@ data SubtitleView {
 
 data SubtitleList is Json { subtitles: List<SubtitleView> }
 
-fn views_of(entries: [Entry]) -> List<SubtitleView> {
-  entries.flat_map(entry => entry.layout.subtitles.map(subtitle => SubtitleView {
+fn SubtitleView.new(entry: Entry, subtitle: Subtitle) -> SubtitleView {
+  SubtitleView {
     passage: entry.id,
     start_ms: subtitle.time.start,
     end_ms: subtitle.time.end,
     lines: subtitle.lines.map(line => line.text),
     flags: entry.flags(subtitle),
-  }))
+  }
+}
+
+spec fn never_overlap(list: [SubtitleView]) -> Bool {
+  every j in 0..list.size {
+    list[j].start_ms < list[j].end_ms and every i in 0..j { list[i].end_ms <= list[j].start_ms }
+  }
+}
+
+// It has the flag for each limit that its text misses, and for no other.
+spec fn is_flagged_rightly(view: SubtitleView, limits: Limits) -> Bool {
+  duration = view.end_ms - view.start_ms
+  lengths = view.lines.map(line => unicode.grapheme_count(line))
+  characters = lengths.sum() + lengths.size - 1
+  view.flags.has("line_too_long") == (any length in lengths { length > limits.line_length })
+    and view.flags.has("too_many_lines") == (lengths.size > limits.max_lines)
+    and view.flags.has("too_fast") == (characters * 1_000 > limits.characters_per_second * duration)
+    and view.flags.has("too_brief") == (duration < limits.min_duration_ms)
+    and duration <= limits.max_duration_ms
+}
+
+spec fn words_served(list: [SubtitleView]) -> [[u8]] {
+  list.flat_map(view => view.lines.flat_map(line => line.word_list()))
+}
+
+// The list that both routes send.
+fn subtitles_of(film: Film, passages: [(Text, Passage)]) -> List<SubtitleView> {
+  proved require timing.start_in_order(script.speeches_of(passages))
+  claim never_overlap(result)
+  claim every view in result { is_flagged_rightly(view, film.limits) }
+  claim words_served(result)
+    == passages.flat_map(((_, passage)) => passage.subtitle_text().word_list())
+
+  entries = script.lay_out(film, passages)
+  var list = List<SubtitleView>()
+  for at, entry in entries {
+    invariant never_overlap(list)
+    invariant every view in list { at > 0 and view.end_ms <= entries[at - 1].layout.window.end }
+    invariant every view in list { is_flagged_rightly(view, film.limits) }
+    invariant words_served(list)
+      == passages[..at].flat_map(((_, passage)) => passage.subtitle_text().word_list())
+
+    list.append(views_of(entry))
+  }
+
+  list
+}
+
+fn views_of(entry: Entry) -> List<SubtitleView> {
+  claim result.size == entry.layout.subtitles.size
+  claim every at, subtitle in entry.layout.subtitles {
+    result[at].start_ms == subtitle.time.start and result[at].end_ms == subtitle.time.end
+  }
+
+  claim every limits: Limits {
+    every at, subtitle in entry.layout.subtitles {
+      if subtitles.has_right_flags(subtitle, limits) { is_flagged_rightly(result[at], limits) }
+    }
+  }
+
+  claim words_served(result) == lines.spelled(subtitles.words_shown(entry.layout.subtitles))
+
+  views = entry.layout.subtitles.map(subtitle => SubtitleView(entry, subtitle))
+  proof views_keep_words(views, entry.layout.subtitles)
+  views
+}
+
+proof fn views_keep_words(views: [SubtitleView], shown: [Subtitle]) {
+  require views.size == shown.size
+  require every at, view in views { view.lines == shown[at].lines.map(line => line.text) }
+  decreases views.size
+  claim words_served(views) == lines.spelled(subtitles.words_shown(shown))
+
+  if shown.last() is some(last) {
+    views_keep_words(views[..views.size - 1], shown[..shown.size - 1])
+    lines.lines_keep_words(last.lines)
+  }
 }
 
 fn as_json(caller: SignedIn<Text>, request: Request, film: Str) -> Response {
   http.json(200, database.read(request, state => {
     viewer = access.admit_to_see(state, caller, film)
-    entries = script.lay_out(viewer.film(state), viewer.script(state))
-    json.encode(SubtitleList { subtitles: views_of(entries) })
+    json.encode(SubtitleList { subtitles: subtitles_of(viewer.film(state), viewer.script(state)) })
   }))
 }
 
@@ -69,7 +150,7 @@ fn webvtt(list: [SubtitleView]) -> Text {
 fn as_webvtt(caller: SignedIn<Text>, request: Request, film: Str) -> Response {
   file = database.read(request, state => {
     viewer = access.admit_to_see(state, caller, film)
-    webvtt(views_of(script.lay_out(viewer.film(state), viewer.script(state))))
+    webvtt(subtitles_of(viewer.film(state), viewer.script(state)))
   })
 
   http.bytes(200, "text/vtt; charset=utf-8", file.into_bytes())

@@ -20,7 +20,7 @@ pub data Layout {
   need: Int,     // the least screen time in which it could be read
 }
 
-spec fn words_shown(subtitles: [Subtitle]) -> [Word] {
+pub spec fn words_shown(subtitles: [Subtitle]) -> [Word] {
   subtitles.flat_map(subtitle => subtitle.lines.flat_map(line => line.words))
 }
 
@@ -33,9 +33,23 @@ spec fn is_readable(subtitle: Subtitle, limits: Limits) -> Bool {
     and characters * 1_000 <= limits.characters_per_second * duration
 }
 
+pub spec fn has_right_flags(subtitle: Subtitle, limits: Limits) -> Bool {
+  Subtitle { time, lines, flags } = subtitle
+  duration = time.end - time.start
+  characters = lines.sum(line => line.length) + lines.size - 1
+  flags.has(:line_too_long) == (any line in lines { line.length > limits.line_length })
+    and flags.has(:too_many_lines) == (lines.size > limits.max_lines)
+    and flags.has(:too_fast) == (characters * 1_000 > limits.characters_per_second * duration)
+    and flags.has(:too_brief) == (duration < limits.min_duration_ms)
+    and duration <= limits.max_duration_ms
+}
+
 // Each subtitle is flagged if it misses a limit, and only then.
 spec fn are_flagged_rightly(subtitles: [Subtitle], limits: Limits) -> Bool {
-  every subtitle in subtitles { (subtitle.flags.size == 0) == is_readable(subtitle, limits) }
+  every subtitle in subtitles {
+    (subtitle.flags.size == 0) == is_readable(subtitle, limits)
+      and has_right_flags(subtitle, limits)
+  }
 }
 
 // The subtitles are shown one after another, inside the window.
@@ -71,7 +85,7 @@ fn flags_for(lines: [Line], duration: Int, limits: Limits) -> List<Flag> {
 fn show(lines: [Line], slot: Span, limits: Limits) -> Subtitle {
   claim result.lines == lines and result.time.start == slot.start and result.time.end <= slot.end
   claim result.time.end <= max(slot.end - limits.gap_ms, slot.start + 1)
-  claim (result.flags.size == 0) == is_readable(result, limits)
+  claim (result.flags.size == 0) == is_readable(result, limits) and has_right_flags(result, limits)
 
   duration = (slot.end - slot.start - limits.gap_ms).clamp(1, limits.max_duration_ms)
   time = Span { start: slot.start, end: slot.start + duration }

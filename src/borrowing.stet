@@ -42,15 +42,15 @@ spec fn Track.is_pause(self, start: Int, end: Int) -> Bool {
 
 // What a viewer can count on. Whatever time a subtitle has before its speech or after its turn is
 // a pause, within the film's limits, and in the same shot.
-pub spec fn Track.borrows_fairly(self, at: Int, shown: Span) -> Bool {
+pub spec fn Track.borrows_fairly(self, at: Int, start: Int, end: Int) -> Bool {
   speech = @speeches.get(at) else return false
   turn = @turns.get(at) else return false
-  max(speech.start - @limits.max_lead_ms, 0) <= shown.start
-    and shown.end <= turn.end + @limits.max_linger_ms
-    and @is_pause(shown.start, speech.start)
-    and @is_pause(turn.end, shown.end)
+  max(speech.start - @limits.max_lead_ms, 0) <= start
+    and end <= turn.end + @limits.max_linger_ms
+    and @is_pause(start, speech.start)
+    and @is_pause(turn.end, end)
     and every cut in @shot_changes {
-      not shown.start < cut <= speech.start and not turn.end <= cut < shown.end
+      not start < cut <= speech.start and not turn.end <= cut < end
     }
 }
 
@@ -61,5 +61,5 @@ pub proof fn window_is_fair(track: Track, at: Int, window: Span, shown: Span) {
   require track.may_appear(at, window.start), track.may_stay(at, window.end - track.limits.gap_ms)
   require window.start <= min(shown.start, track.turns[at].start)
   require shown.end <= max(window.end - track.limits.gap_ms, window.start + 1)
-  claim track.borrows_fairly(at, shown)
+  claim track.borrows_fairly(at, shown.start, shown.end)
 }

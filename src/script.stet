@@ -1,6 +1,7 @@
 // A film's passages, each with its subtitles. These are worked out for each request and never
 // stored, so they can't fall behind a change to the text, the shot changes or the limits.
 import server/http
+import ./borrowing { Track }
 import ./passage { Passage }
 import ./state { Film }
 import ./subtitles { Layout, Source, Subtitle }
@@ -15,8 +16,29 @@ pub spec fn speeches_of(passages: [(Text, Passage)]) -> [Span] {
   passages.map(((_, passage)) => passage.time)
 }
 
+// The film's track, if its passages have these turns.
+pub spec fn track_of(film: Film, passages: [(Text, Passage)], turns: [Span]) -> Track {
+  Track {
+    speeches: speeches_of(passages),
+    turns,
+    shot_changes: film.shot_changes.map(cut => Int(cut)).sorted(),
+    limits: film.limits,
+  }
+}
+
 pub fn lay_out(film: Film, passages: [(Text, Passage)]) -> List<Entry> {
   proved require timing.start_in_order(speeches_of(passages))
+  claim result.size == passages.size and every at, entry in result {
+    entry.id == passages[at].0 and entry.passage == passages[at].1
+  }
+
+  // Only a passage that's talked over to its end is timed from anything but its own speech.
+  claim every at, entry in result {
+    entry.layout.turn.end > entry.passage.time.end or every subtitle in entry.layout.subtitles {
+      track_of(film, passages, speeches_of(passages))
+        .borrows_fairly(at, subtitle.time.start, subtitle.time.end)
+    }
+  }
 
   sources =
     passages.map(((_, passage)) => Source { speech: passage.time, text: passage.subtitle_text() })

@@ -61,11 +61,22 @@ spec fn words_served(list: [SubtitleView]) -> [[u8]] {
   list.flat_map(view => view.lines.flat_map(line => line.word_list()))
 }
 
+// It borrows fairly around its passage's speech or is flagged, and says if that's reopened.
+spec fn suits_its_passage(view: SubtitleView, film: Film, passages: [(Text, Passage)]) -> Bool {
+  track = script.track_of(film, passages, script.speeches_of(passages))
+  any at, (id, passage) in passages {
+    view.passage == id
+      and (view.flags.has("cross_talk") or track.borrows_fairly(at, view.start_ms, view.end_ms))
+      and view.flags.has("reopened") == any each in passage.occurrences { each.awaits_review }
+  }
+}
+
 // The list that both routes send.
 fn subtitles_of(film: Film, passages: [(Text, Passage)]) -> List<SubtitleView> {
   proved require timing.start_in_order(script.speeches_of(passages))
   claim never_overlap(result)
   claim every view in result { is_flagged_rightly(view, film.limits) }
+  claim every view in result { suits_its_passage(view, film, passages) }
   claim words_served(result)
     == passages.flat_map(((_, passage)) => passage.subtitle_text().word_list())
 
@@ -75,6 +86,7 @@ fn subtitles_of(film: Film, passages: [(Text, Passage)]) -> List<SubtitleView> {
     invariant never_overlap(list)
     invariant every view in list { at > 0 and view.end_ms <= entries[at - 1].layout.window.end }
     invariant every view in list { is_flagged_rightly(view, film.limits) }
+    invariant every view in list { suits_its_passage(view, film, passages) }
     invariant words_served(list)
       == passages[..at].flat_map(((_, passage)) => passage.subtitle_text().word_list())
 

@@ -220,7 +220,9 @@ pub fn lay_out(sources: [Source], shot_changes: [Int], limits: Limits) -> List<L
   claim borrowing.are_turns(track.turns, track.speeches)
   claim if timing.are_in_order(track.speeches) { track.turns == track.speeches }
   claim every at, layout in result {
-    every subtitle in layout.subtitles { track.borrows_fairly(at, subtitle.time) }
+    every subtitle in layout.subtitles {
+      track.borrows_fairly(at, subtitle.time.start, subtitle.time.end)
+    }
   }
 
   speeches = sources.map(source => source.speech)
@@ -234,7 +236,9 @@ pub fn lay_out(sources: [Source], shot_changes: [Int], limits: Limits) -> List<L
   spec given = Track { speeches, turns, shot_changes, limits }
   prove identical(track_of(sources, layouts, shot_changes, limits), given)
   prove every at, layout in layouts {
-    every subtitle in layout.subtitles { given.borrows_fairly(at, subtitle.time) }
+    every subtitle in layout.subtitles {
+      given.borrows_fairly(at, subtitle.time.start, subtitle.time.end)
+    }
   } by {
     borrowing.window_is_fair(given, at, layout.window, subtitle.time)
   }

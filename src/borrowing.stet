@@ -35,6 +35,40 @@ pub spec fn Track.may_stay(self, at: Int, time: Int) -> Bool {
     and (if @turns.get(at + 1) is some(next) { time + @limits.gap_ms <= next.start })
 }
 
+// A passage's window covers the end of its own speech and the gap, until the next speaker starts.
+pub spec fn Track.holds_until(self, at: Int) -> Int {
+  speech = @speeches.get(at) else return 0
+  end = speech.end + @limits.gap_ms
+  min(end, @speeches.get(at + 1)?.start else end)
+}
+
+// Whether the passages may have these windows of screen time, each of which ends with its gap.
+pub spec fn Track.allows(self, windows: [Span]) -> Bool {
+  windows.size == @speeches.size and timing.are_in_order(windows) and every at, window in windows {
+    @may_appear(at, window.start)
+      and @may_stay(at, window.end - @limits.gap_ms)
+      and @holds_until(at) <= window.end
+  }
+}
+
+spec fn fits(windows: [Span], needs: [Int], at: Int) -> Bool {
+  windows.get(at) is some(window)
+    and needs.get(at) is some(need)
+    and need <= window.end - window.start
+}
+
+// Any allowed timing in which this passage fits takes the time from an earlier one that fits in
+// `given`.
+pub spec fn Track.cannot_fit(self, given: [Span], needs: [Int], at: Int) -> Bool {
+  opaque
+
+  every other: List<Span> {
+    if @allows(other) and fits(other, needs, at) {
+      any i in 0..at { fits(given, needs, i) and not fits(other, needs, i) }
+    }
+  }
+}
+
 // Nobody is speaking at any time from `start` until `end`.
 spec fn Track.is_pause(self, start: Int, end: Int) -> Bool {
   every speech in @speeches { min(speech.end, end) <= max(speech.start, start) }

@@ -26,10 +26,25 @@ pub spec fn track_of(film: Film, passages: [(Text, Passage)], turns: [Span]) -> 
   }
 }
 
+// No timing that the film allows would give this passage the time that it needs, except at the cost
+// of an earlier passage that now fits.
+pub spec fn cannot_fit(film: Film, passages: [(Text, Passage)], entries: [Entry], at: Int) -> Bool {
+  track = track_of(film, passages, entries.map(entry => entry.layout.turn))
+  windows = entries.map(entry => entry.layout.window)
+  borrowing.are_turns(track.turns, track.speeches)
+    and track.allows(windows)
+    and track.cannot_fit(windows, entries.map(entry => entry.layout.need), at)
+}
+
 pub fn lay_out(film: Film, passages: [(Text, Passage)]) -> List<Entry> {
   proved require timing.start_in_order(speeches_of(passages))
   claim result.size == passages.size and every at, entry in result {
     entry.id == passages[at].0 and entry.passage == passages[at].1
+  }
+
+  claim every at, entry in result {
+    entry.layout.need <= entry.layout.window.end - entry.layout.window.start
+      or cannot_fit(film, passages, result, at)
   }
 
   // Only a passage that's talked over to its end is timed from anything but its own speech.
@@ -44,11 +59,22 @@ pub fn lay_out(film: Film, passages: [(Text, Passage)]) -> List<Entry> {
     passages.map(((_, passage)) => Source { speech: passage.time, text: passage.subtitle_text() })
   shot_changes = film.shot_changes.map(cut => Int(cut)).sorted()
   layouts = subtitles.lay_out(sources, shot_changes, film.limits)
-  List.filled_by(passages.size, at => Entry {
+  entries = List.filled_by(passages.size, at => Entry {
     id: passages[at].0,
     passage: passages[at].1,
     layout: layouts[at],
   })
+
+  spec track = subtitles.track_of(sources, layouts, shot_changes, film.limits)
+  prove identical(track, track_of(film, passages, entries.map(entry => entry.layout.turn)))
+  prove entries.map(entry => entry.layout.window) == layouts.map(layout => layout.window)
+  prove entries.map(entry => entry.layout.need) == layouts.map(layout => layout.need)
+  prove identical(track_of(film, passages, speeches_of(passages)), Track {
+    ..track,
+    turns: track.speeches,
+  })
+
+  entries
 }
 
 // It waited for another speaker, or else it's talked over to its end, and so is timed from theirs.

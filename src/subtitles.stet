@@ -225,12 +225,21 @@ pub fn lay_out(sources: [Source], shot_changes: [Int], limits: Limits) -> List<L
     }
   }
 
+  // The timing is an allowed one, and a passage is short of time only if it has to be.
+  spec chosen = result.map(layout => layout.window)
+  claim track.allows(chosen)
+  claim every at, layout in result {
+    layout.need <= layout.window.end - layout.window.start
+      or track.cannot_fit(chosen, result.map(each => each.need), at)
+  }
+
   speeches = sources.map(source => source.speech)
   turns = timing.take_turns(speeches)
   divisions =
     List.filled_by(sources.size, at => Divisions(sources[at].text, turns[at], shot_changes, limits))
   demands = divisions.map(each => each.demand())
-  windows = timing.windows_in(timing.rooms_for(speeches, turns, demands, shot_changes, limits))
+  rooms = timing.rooms_for(speeches, turns, demands, shot_changes, limits)
+  windows = timing.windows_in(rooms)
   layouts =
     List.filled_by(sources.size, at => divisions[at].lay_out(turns[at], windows[at], limits))
   spec given = Track { speeches, turns, shot_changes, limits }
@@ -241,6 +250,14 @@ pub fn lay_out(sources: [Source], shot_changes: [Int], limits: Limits) -> List<L
     }
   } by {
     borrowing.window_is_fair(given, at, layout.window, subtitle.time)
+  }
+
+  spec needs = layouts.map(each => each.need)
+  prove layouts.map(layout => layout.window) == windows
+  prove every at, layout in layouts {
+    layout.need <= layout.window.end - layout.window.start or given.cannot_fit(windows, needs, at)
+  } by {
+    timing.no_allowed_timing_does_better(given, rooms, windows, needs, at)
   }
 
   layouts

@@ -52,9 +52,10 @@ pub spec fn leave_turns_free(rooms: [Room]) -> Bool {
 }
 
 // Each room has all the time that the rules on borrowing allow, and no more.
-spec fn are_rooms_of(rooms: [Room], track: Track) -> Bool {
-  every at, room in rooms {
-    track.may_appear(at, room.earliest)
+pub spec fn are_rooms_of(rooms: [Room], track: Track) -> Bool {
+  rooms.size == track.speeches.size and every at, room in rooms {
+    room.held_until == track.holds_until(at)
+      and track.may_appear(at, room.earliest)
       and not track.may_appear(at, room.earliest - 1)
       and track.may_stay(at, room.latest - track.limits.gap_ms)
       and not track.may_stay(at, room.latest - track.limits.gap_ms + 1)
@@ -201,6 +202,33 @@ pub proof fn no_timing_does_better(rooms: [Room], other: [Span], at: Int) {
   }
 
   none_starts_sooner(rooms, other, at)
+}
+
+// The same, in terms of the film's speech, shot changes and limits.
+pub proof fn no_allowed_timing_does_better(
+  track: Track,
+  rooms: [Room],
+  windows: [Span],
+  needs: [Int],
+  at: Int,
+) {
+  require are_rooms_of(rooms, track), leave_turns_free(rooms), 0 <= at < rooms.size
+  require needs == rooms.map(room => room.demand.need), windows.size == rooms.size
+  require every i in 0..rooms.size { is_enough(windows[i], rooms[i]) == can_fit(rooms, i) }
+  claim is_enough(windows[at], rooms[at]) or track.cannot_fit(windows, needs, at)
+
+  prove every other: List<Span> {
+    if track.allows(other) { is_timing(other, rooms) }
+  }
+
+  prove every other: List<Span> {
+    if track.allows(other) {
+      soonest_start(rooms, at) <= other[at].start
+        or any i in 0..at { can_fit(rooms, i) and not is_enough(other[i], rooms[i]) }
+    }
+  } by {
+    none_starts_sooner(rooms, other, at)
+  }
 }
 
 proof fn none_starts_sooner(rooms: [Room], other: [Span], at: Int) {

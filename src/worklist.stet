@@ -5,8 +5,10 @@ import server/verbs { Verbs }
 import ./access
 import ./limits { Limits }
 import ./lines
+import ./passage { Passage }
 import ./script { Entry }
-import ./state { database }
+import ./state { database, Film }
+import ./timing
 import ./views { PassageView }
 
 pub fn add_routes(edit router: http.Router<Text>) {
@@ -49,7 +51,25 @@ fn Task.new(job: Job, entry: Entry) -> Task {
   Task { job, advice: job.advice, passage: PassageView(entry.id, entry.passage) }
 }
 
+// It has less time than it needs, and one of its subtitles is flagged for that.
+spec fn is_short_of_time(entry: Entry) -> Bool {
+  entry.layout.window.end - entry.layout.window.start < entry.layout.need
+    and any subtitle in entry.layout.subtitles {
+      subtitle.flags.has(:too_fast) or subtitle.flags.has(:too_brief)
+    }
+}
+
 fn tasks_for(entry: Entry, limits: Limits) -> List<Task> {
+  claim every task in result { task.passage.id == entry.id }
+  claim if entry.passage.is_reopened() { result.size == 1 and result[0].job is :review }
+  claim if is_short_of_time(entry) and not entry.passage.is_reopened() {
+    any task in result { task.job is :shorten | :retime }
+  }
+
+  claim every task in result {
+    task.job is not :shorten | :retime or is_short_of_time(entry)
+  }
+
   // Its wording may be about to change, so other work on it would be wasted.
   if entry.passage.is_reopened() { return [Task(:review, entry)] }
 
@@ -82,14 +102,37 @@ fn tasks_for(entry: Entry, limits: Limits) -> List<Task> {
 
 data Worklist is Json { is_finished: Bool, tasks: List<Task> }
 
+fn worklist_of(film: Film, passages: [(Text, Passage)]) -> Worklist {
+  proved require timing.start_in_order(script.speeches_of(passages))
+
+  // The translator is asked to shorten or retime only what borrowing can't save.
+  spec laid_out = script.lay_out(film, passages)
+  claim every task in result.tasks {
+    task.job is not :shorten | :retime or any at, entry in laid_out {
+      task.passage.id == passages[at].0
+        and is_short_of_time(entry)
+        and script.cannot_fit(film, passages, laid_out, at)
+    }
+  }
+
+  // A reopened passage is listed for review, and the film isn't finished until then.
+  claim every (id, passage) in passages {
+    if any each in passage.occurrences { each.awaits_review } {
+      not result.is_finished
+        and any task in result.tasks { task.job is :review and task.passage.id == id }
+    }
+  }
+
+  entries = script.lay_out(film, passages)
+  var tasks = entries.flat_map(entry => tasks_for(entry, film.limits))
+  tasks.sort_by(task => Int(task.job))
+  Worklist { is_finished: tasks.is_empty() and not entries.is_empty(), tasks }
+}
+
 fn list(caller: SignedIn<Text>, request: Request, film: Str) -> Response {
   body = database.read(request, state => {
     viewer = access.admit_to_see(state, caller, film)
-    settings = viewer.film(state)
-    entries = script.lay_out(settings, viewer.script(state))
-    var tasks = entries.flat_map(entry => tasks_for(entry, settings.limits))
-    tasks.sort_by(task => Int(task.job))
-    json.encode(Worklist { is_finished: tasks.is_empty() and not entries.is_empty(), tasks })
+    json.encode(worklist_of(viewer.film(state), viewer.script(state)))
   })
 
   http.json(200, body)

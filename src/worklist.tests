@@ -1,7 +1,5 @@
 import server/scenarios { TestClient }
 import ./clients { add_film, add_passage, reword, sign_up, with_server }
-import ./passage { Passage }
-import ./state { Film }
 import ./timing { Span }
 
 fn jobs(client: TestClient, film: Str) -> List<Text> {

@@ -1,4 +1,5 @@
 // Tests of the whole server: who may use each route, and what's kept when something fails.
+import json
 import tasks
 import server/access_test { Customer }
 import server/request_search
@@ -8,6 +9,7 @@ import ./clients {
   Interview, add_film, add_passage, add_to_crew, book_sitting, doubt, reword, rule, sign_up,
   with_server,
 }
+import ./limits { Limits }
 
 with scenarios
 
@@ -35,13 +37,26 @@ fn set_up_customer(name: Str) -> Customer {
   spare_id = add_to_crew(owner, film, "{name}_spare", "translator")
   limits = `"limits":{"min_duration_ms":1,"max_duration_ms":7000}`
   _ = owner.post("/films", "\{\"title\":\"Next by {name}\",{limits}}")
-  _ = owner.patch(film, "\{\"shot_changes_ms\":[3000],{limits}}")
+
+  // The access test patches any film with these fields, so they mustn't depend on its old limits.
+  whole = json.object()
+    .put("title", "Film by {name}")
+    .put("shot_changes_ms", [3_000])
+    .put("limits", Limits {})
+  _ = owner.patch(film, whole.finish())
   _ = rule(elder, book_sitting(owner, film, elder_id, minutes: 2), "wisdom of {name}", [
     occurrences[0],
   ])
   _ = reword(translator, passages[0], 2, "wisdom of {name}")
   Customer {
     people: [owner, translator, elder],
+    refused: [
+      (owner, "POST /films/:film/sittings/:id/rulings"),
+      (translator, "POST /films/:film/sittings/:id/rulings"),
+      (translator, "POST DELETE /films/:film/crew/*"),
+      (translator, "DELETE /films/:film"),
+      (elder, "POST PUT PATCH DELETE /films/:film/* except /films/:film/sittings/:id/*"),
+    ],
     leavers: [(spare, owner.new_request("DELETE", "{film}/crew/{spare_id}", ""))],
   }
 }

@@ -3,7 +3,7 @@ import json
 import tasks
 import server/access_test { Customer }
 import server/request_search
-import server/scenarios { anonymous }
+import server/scenarios { anonymous, Reply, TestClient }
 import server/two_worlds
 import ./clients {
   Interview, add_film, add_passage, add_to_crew, book_sitting, doubt, reword, rule, sign_up,
@@ -72,18 +72,36 @@ test "no sequence of requests breaks a rule" (seed: request_search.Seed) {
   request_search.run(with_server, seed, set_up_customer)
 }
 
+// The secret is made by the film's owner, who is given the paths of the film and of its sitting.
+fn expect_hidden(make_secret: concurrent fn(TestClient, Str, Str) -> Reply) {
+  two_worlds.run(with_server, worlds => {
+    (ann, _, bo) = (sign_up("ann"), sign_up("uqi"), sign_up("bo"))
+    film = add_film(ann)
+    elder_id = add_to_crew(ann, film, "uqi", "elder")
+    _ = add_passage(ann, film, 1_000, 2_000, "sila", "")
+    _ = doubt(ann, film, "sila")
+    sitting = book_sitting(ann, film, elder_id)
+
+    outsiders = [bo, anonymous()]
+    _ = worlds.secretly(owner: ann, outsiders: outsiders, () => make_secret(ann, film, sitting))
+
+    // These need several ids that agree, which the test can't find by itself.
+    for outsider in outsiders {
+      _ = outsider.post("{film}/sittings", json.object().put("elder", elder_id).finish())
+      _ = outsider.post("{sitting}/close", "")
+    }
+  })
+}
+
 test "nobody outside the crew can tell what a film has" {
   set_time_limit(5m)
-  two_worlds.run(with_server, worlds => {
-    (ann, bo) = (sign_up("ann"), sign_up("bo"))
-    film = add_film(ann)
-    _ = worlds.secretly(
-      owner: ann,
-      outsiders: [bo, anonymous()],
-      () => ann.post(
-        "{film}/passages",
-        `{"passages":[{"start_ms":0,"end_ms":900,"speech":"nanuq"}]}`,
-      ),
-    )
+  expect_hidden((owner, film, sitting) => {
+    _ = add_passage(owner, film, 0, 900, "nanuq", "")
+    owner.post("{sitting}/close", "")  // So a doubt is waiting, and a booking could succeed.
   })
+}
+
+test "nobody outside the crew can tell whether a film exists" {
+  set_time_limit(5m)
+  expect_hidden((owner, film, _) => owner.delete(film))
 }

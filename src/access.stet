@@ -23,6 +23,9 @@ pub check Viewer { reader: Reader }
 fn admit_member(state: State, member: Str, film: Str, action: Action) -> Viewer {
   claim succeeds == (state.role(film, member) is some(role) and may(role, action))
   claim if succeeds { result.reader.owner == film }
+  claim if state.role(film, member) is none {
+    fails refusal and identical(refusal, error.not_found())
+  }
 
   role = error.found(state.role(film, member))
   if not may(role, action) {
@@ -103,6 +106,10 @@ pub fn Viewer.passage(self, state: State, id: Str) -> Passage {
 // The film's passages and their ids, in the order in which they're spoken.
 pub fn Viewer.script(self, state: State) -> List<(Text, Passage)> {
   claim every (id, passage) in result { @stored_passage(state, id) == some(passage) }
+  claim every id: Text {
+    if @stored_passage(state, id) is some(passage) { result.has((id, passage)) }
+  }
+
   claim every j in 0..result.size {
     every i in 0..j { result[i].1.time.start <= result[j].1.time.start }
   }
@@ -110,6 +117,11 @@ pub fn Viewer.script(self, state: State) -> List<(Text, Passage)> {
   var script = List<(Text, Passage)>()
   for row in state.passages.all().under(@film_id()) {
     script.push((row.key().1, @open(row.value())))
+  }
+
+  // Stating this before the sort makes the proof much quicker.
+  prove every id: Text {
+    if @stored_passage(state, id) is some(passage) { script.has((id, passage)) }
   }
 
   script.sort_by(((_, passage)) => (passage.time.start, passage.time.end))

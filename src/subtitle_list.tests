@@ -1,5 +1,6 @@
 import server/scenarios
 import ./clients { add_film, add_passage, reword, sign_up, with_server }
+import ./timing { Span }
 
 with scenarios
 
@@ -66,4 +67,70 @@ test "a remark that's talked over is flagged, even if its subtitle starts on tim
     expect ann.get("{film}/subtitles").int_at("subtitles.1.end_ms") == 7_501
     expect ann.get("{film}/subtitles").json_at("subtitles.1.flags") == `["cross_talk"]`
   })
+}
+
+// The start, end and lines of each subtitle in a WebVTT file, as a player would read them.
+fn played(file: Str) -> List<(Int, Int, List<Text>)> {
+  var shown = List<(Int, Int, List<Text>)>()
+  for block in file.split_text("\n\n") {
+    rows = block.lines()
+    if block.starts_with("WEBVTT") or block.starts_with("NOTE ") { continue }
+    expect rows[2..].all(row => not row.contains("-->") and not row.has('<'))
+    texts =
+      rows[2..].map(row => row.replace("&lt;", "<").replace("&gt;", ">").replace("&amp;", "&"))
+    expect rows[1].size == 29 and rows[1][12..17] == " --> "
+    shown.push((ms_in(rows[1][..12]), ms_in(rows[1][17..]), texts))
+  }
+
+  shown
+}
+
+fn ms_in(time: Str) -> Int {
+  [hours, minutes, seconds, ms] = time.replace(".", ":")
+      .split(':')
+      .map(part => part.to_int() else -1)
+    else panic("a time has four parts")
+  expect 0 <= minutes < 60 and 0 <= seconds < 60
+  ((hours * 60 + minutes) * 60 + seconds) * 1_000 + ms
+}
+
+// These are what WebVTT could take for something other than text.
+const awkward: List<Text> = [
+  "-->",
+  "<b>",
+  "&amp;",
+  "&lt;",
+  "&",
+  "NOTE",
+  "1",
+  "ᓯᓚ",
+  "\u{301}",
+  "\u{a0}",
+  " ",
+  "\n\n",
+  "\r",
+  "\t",
+]
+
+test "a player reads the same subtitles in the WebVTT as the JSON list has" (
+  speeches: List<(state.Millis, u16, List<u8>)>,
+  limits: Limits,
+) {
+  passages: List<(Text, Passage)> = speeches
+    .sorted_by(speech => speech.0)
+    .map(((start, length, picks)) => {
+      translation = picks.first_items(500).map(pick => awkward[pick % awkward.size]).join("")
+      (
+        "",
+        Passage {
+          time: Span { start, end: start + 1 + length },
+          speaker: "",
+          speech: "",
+          translation,
+        },
+      )
+    })
+
+  list = subtitles_of(Film { title: "Sila", limits, shot_changes: [] }, passages)
+  expect played(webvtt(list)) == list.map(view => (view.start_ms, view.end_ms, view.lines))
 }

@@ -218,10 +218,6 @@ pub proof fn no_allowed_timing_does_better(
   claim is_enough(windows[at], rooms[at]) or track.cannot_fit(windows, needs, at)
 
   prove every other: List<Span> {
-    if track.allows(other) { is_timing(other, rooms) }
-  }
-
-  prove every other: List<Span> {
     if track.allows(other) {
       soonest_start(rooms, at) <= other[at].start
         or any i in 0..at { can_fit(rooms, i) and not is_enough(other[i], rooms[i]) }

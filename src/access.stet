@@ -116,12 +116,13 @@ pub fn Viewer.script(self, state: State) -> List<(Text, Passage)> {
 
   var script = List<(Text, Passage)>()
   for row in state.passages.all().under(@film_id()) {
-    script.push((row.key().1, @open(row.value())))
-  }
+    invariant every id: Text {
+      if @stored_passage(state, id) is some(passage) {
+        script.has((id, passage)) or _rest.rows_left().has((@film_id(), id))
+      }
+    }
 
-  // Stating this before the sort makes the proof much quicker.
-  prove every id: Text {
-    if @stored_passage(state, id) is some(passage) { script.has((id, passage)) }
+    script.push((row.key().1, @open(row.value())))
   }
 
   script.sort_by(((_, passage)) => (passage.time.start, passage.time.end))

@@ -13,6 +13,7 @@ import ./access
 import ./accounts
 import ./crew
 import ./films
+import ./passage
 import ./passages
 import ./subtitle_list
 import ./worklist
@@ -23,6 +24,9 @@ import ./state { database }
 
 // A film's rows can only be opened for a member of its crew, or to check a change to them.
 claim never uses private_rows.read_as except [access.admit_member, state.State.rules]
+
+// Only a translator's own request to save a translation settles a reopened passage.
+claim never uses passage.Passage.translate except [passages.translate]
 
 fn add_routes(edit router: http.Router<Text>) {
   accounts.add_routes(edit router)

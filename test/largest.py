@@ -102,6 +102,7 @@ try:
     subtitle_a_film(
         "The most speech to search", {}, [], [passage(i, 9, "sila " + "A " * 1_995, "Yes") for i in range(500)]
     )
+    subtitle_a_film("The most doubts in one passage", {}, [], [passage(0, 9, "sila " * 800, "Yes")])
 
     before = call(owner, "GET", feature + "/subtitles.vtt")
     print(*[line for line in open(f"/proc/{server.pid}/status") if "VmHWM" in line])

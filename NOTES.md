@@ -4,7 +4,8 @@
 - Who enters an elder's answer? Here only the elder's own account can, since the spec says that the
   elder selects the occurrences. An elder who uses no computer signs in on a helper's.
 - What if two people speak at once? Subtitles can't overlap, so here the first speaker keeps the
-  screen and the other follows, with a flag.
+  screen and the other follows, with a flag. One who is talked over to their end may be shown during
+  the rest of the first speech, and past a shot change in it.
 - May a subtitle stay up across a shot change? Here borrowed time never crosses one, but speech
   that runs across one may take its subtitle along.
 
@@ -16,6 +17,8 @@
 5. An elder's ruling applies to the occurrences that the elder selected, and to no others.
 6. A ruling reopens the passages that it touches, until a translator has seen it and answered.
 7. Nobody outside a film's crew can see or change it.
+8. Unless it's flagged for cross-talk, a subtitle borrows only pauses, within the film's limits, and
+   never across a shot change.
 
 ## Other rules
 - A word is what lies between ASCII spaces, tabs or line breaks. A hyphen or a no-break space isn't
@@ -27,6 +30,8 @@
   unless it couldn't fit anyway.
 - A film has no length. Enter its end as a shot change to keep the last subtitle inside it.
 - The gap between subtitles is given up only where a subtitle has less time than the gap itself.
+- A passage that hasn't even a millisecond for each subtitle, besides the gap after its last, is
+  shown as one subtitle, with flags.
 - A passage with no translation has no subtitle, and its speech isn't lent as a pause.
 - `room_for` is an estimate for a passage of several subtitles.
 - A reopened passage's only task is `review`. Saving its translation settles it, even unchanged.

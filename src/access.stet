@@ -111,7 +111,9 @@ pub fn Viewer.script(self, state: State) -> List<(Text, Passage)> {
   }
 
   claim every j in 0..result.size {
-    every i in 0..j { result[i].1.time.start <= result[j].1.time.start }
+    every i in 0..j {
+      result[i].0 != result[j].0 and result[i].1.time.start <= result[j].1.time.start
+    }
   }
 
   var script = List<(Text, Passage)>()
@@ -120,6 +122,11 @@ pub fn Viewer.script(self, state: State) -> List<(Text, Passage)> {
       if @stored_passage(state, id) is some(passage) {
         script.has((id, passage)) or _rest.rows_left().has((@film_id(), id))
       }
+    }
+
+    invariant every (id, _) in script { not _rest.rows_left().has((@film_id(), id)) }
+    invariant every j in 0..script.size {
+      every i in 0..j { script[i].0 != script[j].0 }
     }
 
     script.push((row.key().1, @open(row.value())))

@@ -118,6 +118,8 @@ pub fn Viewer.script(self, state: State) -> List<(Text, Passage)> {
 
   var script = List<(Text, Passage)>()
   for row in state.passages.all().under(@film_id()) {
+    // The script has just the rows that have been walked, each once.
+    invariant every (id, passage) in script { @stored_passage(state, id) == some(passage) }
     invariant every id: Text {
       if @stored_passage(state, id) is some(passage) {
         script.has((id, passage)) or _rest.rows_left().has((@film_id(), id))

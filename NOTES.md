@@ -17,8 +17,8 @@
 5. An elder's ruling applies to the occurrences that the elder selected, and to no others.
 6. A ruling reopens the passages that it touches, until a translator has seen it and answered.
 7. Nobody outside a film's crew can see or change it.
-8. Unless it's flagged for cross-talk, a subtitle borrows only pauses, within the film's limits, and
-   never across a shot change.
+8. A subtitle borrows only pauses, within the film's limits, and never across a shot change. One
+   that's talked over to its end counts from the other speaker's end, and is flagged.
 
 ## Other rules
 - A word is what lies between ASCII spaces, tabs or line breaks. A hyphen or a no-break space isn't

@@ -47,11 +47,12 @@ pub fn lay_out(film: Film, passages: [(Text, Passage)]) -> List<Entry> {
       or cannot_fit(film, passages, result, at)
   }
 
-  // Only a passage that's talked over to its end is timed from anything but its own speech.
+  // No subtitle borrows time that it may not.
+  spec turns = result.map(entry => entry.layout.turn)
+  claim borrowing.are_turns(turns, speeches_of(passages))
   claim every at, entry in result {
-    entry.layout.turn.end > entry.passage.time.end or every subtitle in entry.layout.subtitles {
-      track_of(film, passages, speeches_of(passages))
-        .borrows_fairly(at, subtitle.time.start, subtitle.time.end)
+    every subtitle in entry.layout.subtitles {
+      track_of(film, passages, turns).borrows_fairly(at, subtitle.time.start, subtitle.time.end)
     }
   }
 
@@ -69,11 +70,6 @@ pub fn lay_out(film: Film, passages: [(Text, Passage)]) -> List<Entry> {
   prove identical(track, track_of(film, passages, entries.map(entry => entry.layout.turn)))
   prove entries.map(entry => entry.layout.window) == layouts.map(layout => layout.window)
   prove entries.map(entry => entry.layout.need) == layouts.map(layout => layout.need)
-  prove identical(track_of(film, passages, speeches_of(passages)), Track {
-    ..track,
-    turns: track.speeches,
-  })
-
   entries
 }
 

@@ -4,6 +4,7 @@ import unicode
 import server/http { Request, Response, SignedIn }
 import server/verbs { Verbs }
 import ./access
+import ./borrowing { Track }
 import ./limits { Limits }
 import ./lines
 import ./passage { Passage }
@@ -61,12 +62,13 @@ spec fn words_served(list: [SubtitleView]) -> [[u8]] {
   list.flat_map(view => view.lines.flat_map(line => line.word_list()))
 }
 
-// It borrows fairly around its passage's speech or is flagged, and says if that's reopened.
-spec fn suits_its_passage(view: SubtitleView, film: Film, passages: [(Text, Passage)]) -> Bool {
-  track = script.track_of(film, passages, script.speeches_of(passages))
+// It borrows fairly around its passage's turn, is flagged if that ends later than the speech, and
+// says if the passage is reopened.
+spec fn suits_its_passage(view: SubtitleView, track: Track, passages: [(Text, Passage)]) -> Bool {
   any at, (id, passage) in passages {
     view.passage == id
-      and (view.flags.has("cross_talk") or track.borrows_fairly(at, view.start_ms, view.end_ms))
+      and track.borrows_fairly(at, view.start_ms, view.end_ms)
+      and (view.flags.has("cross_talk") or track.turns.get(at)?.end == passage.time.end)
       and view.flags.has("reopened") == any each in passage.occurrences { each.awaits_review }
   }
 }
@@ -76,9 +78,13 @@ fn subtitles_of(film: Film, passages: [(Text, Passage)]) -> List<SubtitleView> {
   proved require timing.start_in_order(script.speeches_of(passages))
   claim never_overlap(result)
   claim every view in result { is_flagged_rightly(view, film.limits) }
-  claim every view in result { suits_its_passage(view, film, passages) }
   claim words_served(result)
     == passages.flat_map(((_, passage)) => passage.subtitle_text().word_list())
+
+  spec turns = script.lay_out(film, passages).map(entry => entry.layout.turn)
+  spec track = script.track_of(film, passages, turns)
+  claim borrowing.are_turns(track.turns, track.speeches)
+  claim every view in result { suits_its_passage(view, track, passages) }
 
   entries = script.lay_out(film, passages)
   var list = List<SubtitleView>()
@@ -86,7 +92,7 @@ fn subtitles_of(film: Film, passages: [(Text, Passage)]) -> List<SubtitleView> {
     invariant never_overlap(list)
     invariant every view in list { at > 0 and view.end_ms <= entries[at - 1].layout.window.end }
     invariant every view in list { is_flagged_rightly(view, film.limits) }
-    invariant every view in list { suits_its_passage(view, film, passages) }
+    invariant every view in list { suits_its_passage(view, track, passages) }
     invariant words_served(list)
       == passages[..at].flat_map(((_, passage)) => passage.subtitle_text().word_list())
 

@@ -69,6 +69,27 @@ test "a remark that's talked over is flagged, even if its subtitle starts on tim
   })
 }
 
+test "a speaker who loses the screen to an interruption is flagged" {
+  with_server(() => {
+    ann = sign_up("ann")
+    film = add_film(ann)
+    _ = add_passage(ann, film, 0, 6_000, "utaqqijugut", "We waited.")
+    _ = add_passage(
+      ann,
+      film,
+      3_588,
+      6_500,
+      "siku",
+      "That was the year the ice came so late to our cove, and we all went hungry.",
+    )
+
+    // The first speaker goes on for 2.4 s under the second one's subtitle.
+    list = ann.get("{film}/subtitles")
+    expect list.int_at("subtitles.1.start_ms") == 3_588
+    expect list.json_at("subtitles.0.flags") == `["cross_talk"]`
+  })
+}
+
 // The start, end and lines of each subtitle in a WebVTT file, as a player would read them.
 fn played(file: Str) -> List<(Int, Int, List<Text>)> {
   var shown = List<(Int, Int, List<Text>)>()

@@ -73,6 +73,10 @@ pub fn lay_out(film: Film, passages: [(Text, Passage)]) -> List<Entry> {
   entries
 }
 
+pub spec fn Entry.covers_its_speech(self) -> Bool {
+  @layout.window.start <= @passage.time.start and @passage.time.end <= @layout.window.end
+}
+
 // It waited for another speaker, or else it's talked over to its end, and so is timed from theirs.
 fn Entry.has_cross_talk(self) -> Bool {
   @layout.window.start > @passage.time.start or @layout.turn.end > @passage.time.end
@@ -84,7 +88,7 @@ pub fn Entry.flags(self, subtitle: Subtitle) -> List<Text> {
   claim result.has("too_many_lines") == subtitle.flags.has(:too_many_lines)
   claim result.has("too_fast") == subtitle.flags.has(:too_fast)
   claim result.has("too_brief") == subtitle.flags.has(:too_brief)
-  claim result.has("cross_talk") or @layout.turn.end <= @passage.time.end
+  claim result.has("cross_talk") or @covers_its_speech() and @layout.turn.end <= @passage.time.end
   claim result.has("reopened") == any each in @passage.occurrences { each.awaits_review }
 
   var flags: List<Text> = subtitle.flags.map(flag => copy flag.name)

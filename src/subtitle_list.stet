@@ -73,11 +73,37 @@ spec fn suits_its_passage(view: SubtitleView, track: Track, passages: [(Text, Pa
   }
 }
 
+// Unless it's flagged, no other passage's subtitle is on the screen while its own is spoken.
+spec fn keeps_the_screen(
+  view: SubtitleView,
+  list: [SubtitleView],
+  passages: [(Text, Passage)],
+) -> Bool {
+  view.flags.has("cross_talk") or any (id, passage) in passages {
+    view.passage == id and every other in list {
+      other.passage == id
+        or other.end_ms <= passage.time.start
+        or passage.time.end <= other.start_ms
+    }
+  }
+}
+
+// It's inside its passage's window, and is flagged unless that covers all of the speech.
+spec fn is_in_its_window(view: SubtitleView, entries: [Entry]) -> Bool {
+  any entry in entries {
+    view.passage == entry.id
+      and entry.layout.window.start <= view.start_ms
+      and view.end_ms <= entry.layout.window.end
+      and (view.flags.has("cross_talk") or entry.covers_its_speech())
+  }
+}
+
 // The list that both routes send.
 fn subtitles_of(film: Film, passages: [(Text, Passage)]) -> List<SubtitleView> {
   proved require timing.start_in_order(script.speeches_of(passages))
   claim never_overlap(result)
   claim every view in result { is_flagged_rightly(view, film.limits) }
+  claim every view in result { keeps_the_screen(view, result, passages) }
   claim words_served(result)
     == passages.flat_map(((_, passage)) => passage.subtitle_text().word_list())
 
@@ -92,6 +118,7 @@ fn subtitles_of(film: Film, passages: [(Text, Passage)]) -> List<SubtitleView> {
     invariant never_overlap(list)
     invariant every view in list { at > 0 and view.end_ms <= entries[at - 1].layout.window.end }
     invariant every view in list { is_flagged_rightly(view, film.limits) }
+    invariant every view in list { is_in_its_window(view, entries) }
     invariant every view in list { suits_its_passage(view, track, passages) }
     invariant words_served(list)
       == passages[..at].flat_map(((_, passage)) => passage.subtitle_text().word_list())
@@ -99,7 +126,31 @@ fn subtitles_of(film: Film, passages: [(Text, Passage)]) -> List<SubtitleView> {
     list.append(views_of(entry))
   }
 
+  prove every view in list { keeps_the_screen(view, list, passages) } by {
+    window_keeps_the_screen(view, list, entries, passages)
+  }
+
   list
+}
+
+proof fn window_keeps_the_screen(
+  view: SubtitleView,
+  list: [SubtitleView],
+  entries: [Entry],
+  passages: [(Text, Passage)],
+) {
+  require entries.size == passages.size and every at, entry in entries {
+    entry.id == passages[at].0 and entry.passage == passages[at].1
+  }
+
+  require every j in 0..entries.size {
+    every i in 0..j {
+      entries[i].layout.window.end <= entries[j].layout.window.start
+    }
+  }
+
+  require is_in_its_window(view, entries), every other in list { is_in_its_window(other, entries) }
+  claim keeps_the_screen(view, list, passages)
 }
 
 fn views_of(entry: Entry) -> List<SubtitleView> {

@@ -3,9 +3,10 @@
 ## Open questions about the spec
 - Who enters an elder's answer? Here only the elder's own account can, since the spec says that the
   elder selects the occurrences. An elder who uses no computer signs in on a helper's.
-- What if two people speak at once? Subtitles can't overlap, so here the first speaker keeps the
-  screen and the other follows, with a flag. One who is talked over to their end may be shown during
-  the rest of the first speech, and past a shot change in it.
+- What if two people speak at once? Subtitles can't overlap, so here the other follows the first
+  speaker, whose subtitles come sooner if the other needs the time. Whichever passage loses the screen
+  during its speech is flagged. One who is talked over to their end may be shown during the rest of
+  the first speech, and past a shot change in it.
 - May a subtitle stay up across a shot change? Here borrowed time never crosses one, but speech
   that runs across one may take its subtitle along.
 

@@ -77,9 +77,11 @@ pub spec fn Entry.covers_its_speech(self) -> Bool {
   @layout.window.start <= @passage.time.start and @passage.time.end <= @layout.window.end
 }
 
-// It waited for another speaker, or else it's talked over to its end, and so is timed from theirs.
 fn Entry.has_cross_talk(self) -> Bool {
-  @layout.window.start > @passage.time.start or @layout.turn.end > @passage.time.end
+  has_waited = @layout.window.start > @passage.time.start
+  has_given_way = @layout.window.end < @passage.time.end
+  is_talked_over = @layout.turn.end > @passage.time.end
+  has_waited or has_given_way or is_talked_over
 }
 
 // The limits that one of this passage's subtitles misses, and any other reason to look at it.

@@ -65,6 +65,27 @@ test "a remark that's talked over is raised, but a slight overlap isn't" with sc
   })
 }
 
+test "the room for a shorter wording includes the time that it would get back" with scenarios {
+  with_server(() => {
+    ann = sign_up("ann")
+    film = add_film(ann)
+    long = "We went out on the ice and waited for a seal. "
+    first = add_passage(ann, film, 0, 600, "utaqqijugut", long)
+    _ = add_passage(ann, film, 1_100, 3_000, "nattiq", long.repeat(2))
+    expect jobs(ann, film) == ["shorten", "shorten"]
+    expect ann.get("{film}/tasks").int_at("tasks.0.room_for") == 17
+
+    _ = reword(ann, first, 1, long, "We waited for it.")
+    expect ann.get("{film}/subtitles").json_at("subtitles.0.flags") == "[]"
+
+    // These ten seconds are lent to an interruption only while the text is too long for them.
+    other = add_film(ann)
+    _ = add_passage(ann, other, 0, 10_000, "utaqqijugut", long.repeat(4))
+    _ = add_passage(ann, other, 900, 10_500, "nattiq", long.repeat(4))
+    expect ann.get("{other}/tasks").int_at("tasks.0.room_for") == 84 + 81
+  })
+}
+
 test "the room in a window allows for the gaps between its subtitles" {
   expect room_in(10_000, Limits {}) == 84 + 83
 

@@ -104,10 +104,8 @@ test "the room in a window allows for the gaps between its subtitles" {
 
 type Small = Int where 0 <= it <= 7
 
-test "a passage has a task about the limits just when one of its subtitles misses one" (
-  speeches: List<(Small, Small, List<Small>)>,
-  limits: Limits,
-) {
+// Each speech is its distance from the last one's start, its length, and the lengths of its words.
+fn passages_of(speeches: [(Small, Small, List<Small>)]) -> List<(Text, Passage)> {
   var passages = List<(Text, Passage)>(), start = 0
   for (step, length, word_lengths) in speeches {
     start += step * 500
@@ -118,10 +116,43 @@ test "a passage has a task about the limits just when one of its subtitles misse
     )
   }
 
-  for entry in script.lay_out(Film { title: "Sila", limits, shot_changes: [] }, passages) {
+  passages
+}
+
+test "a passage has a task about the limits just when one of its subtitles misses one" (
+  speeches: List<(Small, Small, List<Small>)>,
+  limits: Limits,
+) {
+  film = Film { title: "Sila", limits, shot_changes: [] }
+  for entry in script.lay_out(film, passages_of(speeches)) {
     is_flagged = entry.layout.subtitles.any(subtitle => not subtitle.flags.is_empty())
     found = tasks_for(entry, limits).filter(task => task.job != :untangle)
     expect is_flagged == not found.is_empty()
     expect found.all(task => task.room_for != 0)
+  }
+}
+
+fn fits_as_one_word(film: Film, passages: [(Text, Passage)], at: Int, length: Int) -> Bool {
+  var reworded = copy passages
+  reworded[at].1.shortened = "a".repeat(length)
+  script.lay_out(film, reworded)[at].layout.subtitles.all(subtitle => subtitle.flags.is_empty())
+}
+
+test "a short wording fits just when the task said that there was room for it" (
+  speeches: [(Small, Small, List<Small>); 4],
+  cuts: [Small; 2],
+  other_limits: Limits?,
+) {
+  (passages, limits) = (passages_of(speeches), other_limits else Limits {})
+  film = Film { title: "Sila", limits, shot_changes: cuts.map(cut => cut * 700) }
+  longest_word = min(limits.line_length, limits.characters_in(limits.max_duration_ms))
+  for at, entry in script.lay_out(film, passages) {
+    task =
+      tasks_for(entry, limits).first_where(each => each.job is :shorten | :retime) else continue
+    room = task.room_for else 0
+    for length in [1, room, room + 1] {
+      if not 1 <= length <= longest_word or length == task.characters { continue }
+      expect fits_as_one_word(film, passages, at, length) == (length <= room)
+    }
   }
 }

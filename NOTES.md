@@ -34,7 +34,8 @@
 - A passage that hasn't even a millisecond for each subtitle, besides the gap after its last, is
   shown as one subtitle, with flags.
 - A passage with no translation has no subtitle, and its speech isn't lent as a pause.
-- `room_for` is an estimate for a passage of several subtitles.
+- `room_for` counts all the time that the passage could borrow, so using all of it may leave the next
+  passage short. It's an estimate for a passage of several subtitles.
 - A reopened passage's only task is `review`. Saving its translation settles it, even unchanged.
   Until then its ruled occurrence can't be withdrawn, though the whole passage can be deleted.
 - Speech can't be corrected while it has marked occurrences. Withdrawing them keeps their rulings in

@@ -15,9 +15,10 @@ pub data Source { speech: Span, text: Text }
 
 pub data Layout {
   subtitles: List<Subtitle>,
-  turn: Span,    // its speech, less what an earlier speaker talks over
-  window: Span,  // the screen time that it was given
-  need: Int,     // the least screen time in which it could be read
+  turn: Span,      // its speech, less what an earlier speaker talks over
+  window: Span,    // the screen time that it was given
+  need: Int,       // the least screen time in which it could be read
+  most_time: Int,  // the most that it could be given, if that were enough
 }
 
 pub spec fn words_shown(subtitles: [Subtitle]) -> [Word] {
@@ -176,10 +177,10 @@ fn Divisions.demand(self) -> Demand {
 }
 
 // The natural division is given up only if that's what makes the passage fit.
-fn Divisions.lay_out(self, turn: Span, window: Span, limits: Limits) -> Layout {
+fn Divisions.lay_out(self, turn: Span, window: Span, most_time: Int, limits: Limits) -> Layout {
   Demand { need, wish } = @demand()
   drafts = if need <= window.end - window.start < wish { @quickest } else { @natural }
-  Layout { subtitles: place(drafts, window, limits), turn, window, need }
+  Layout { subtitles: place(drafts, window, limits), turn, window, need, most_time }
 }
 
 pub spec fn track_of(
@@ -240,8 +241,11 @@ pub fn lay_out(sources: [Source], shot_changes: [Int], limits: Limits) -> List<L
   demands = divisions.map(each => each.demand())
   rooms = timing.rooms_for(speeches, turns, demands, shot_changes, limits)
   windows = timing.windows_in(rooms)
-  layouts =
-    List.filled_by(sources.size, at => divisions[at].lay_out(turns[at], windows[at], limits))
+  most_times = timing.most_times(rooms)
+  layouts = List.filled_by(sources.size, at => {
+    divisions[at].lay_out(turns[at], windows[at], most_times[at], limits)
+  })
+
   spec given = Track { speeches, turns, shot_changes, limits }
   prove identical(track_of(sources, layouts, shot_changes, limits), given)
   prove every at, layout in layouts {

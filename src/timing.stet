@@ -141,6 +141,16 @@ fn soonest_starts(rooms: [Room]) -> List<Int> {
   starts
 }
 
+// The most time that each passage would be given if it needed that. One that needs even more may
+// have less, since it lays no claim to the time after it.
+pub fn most_times(rooms: [Room]) -> List<Int> {
+  claim result.size == rooms.size
+    and every i in 0..rooms.size { (rooms[i].demand.need <= result[i]) == can_fit(rooms, i) }
+
+  starts = soonest_starts(rooms)
+  List.filled_by(rooms.size, at => rooms[at].latest - starts[at])
+}
+
 // The window that keeps closest to the speech, between `soonest` and `limit`. It stays on after
 // the speech for more time, and only comes early if that isn't enough.
 fn Room.window(self, soonest: Int, limit: Int) -> Span {

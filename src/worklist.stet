@@ -87,11 +87,11 @@ fn tasks_for(entry: Entry, limits: Limits) -> List<Task> {
   // The need is counted word by word, which is a little high if an accent has joined a space.
   window = entry.layout.window.end - entry.layout.window.start
   if window < entry.layout.need and entry.layout.subtitles.any(subtitle => subtitle.is_hurried()) {
-    if window < limits.reading_time(1) + limits.gap_ms {
+    if entry.layout.most_time < limits.reading_time(1) + limits.gap_ms {
       found.push(Task(:retime, entry))
     } else {
       characters = words.sum(word => word.length + 1) - 1
-      room_for = min(room_in(window, limits), characters - 1)
+      room_for = min(room_in(entry.layout.most_time, limits), characters - 1)
       found.push(Task { ..Task(:shorten, entry), characters, room_for })
     }
   }

@@ -82,7 +82,7 @@ test "the room for a shorter wording includes the time that it would get back" w
     other = add_film(ann)
     _ = add_passage(ann, other, 0, 10_000, "utaqqijugut", long.repeat(4))
     _ = add_passage(ann, other, 900, 10_500, "nattiq", long.repeat(4))
-    expect ann.get("{other}/tasks").int_at("tasks.0.room_for") == 84 + 81
+    expect ann.get("{other}/tasks").int_at("tasks.0.room_for") == 84 + 83
   })
 }
 

@@ -39,6 +39,18 @@ test "a passage that just fits isn't sent back, even if an accent sits on a spac
   })
 }
 
+test "a translation that's only a no-break space takes no time from its neighbor" with scenarios {
+  with_server(() => {
+    ann = sign_up("ann")
+    film = add_film(ann)
+    _ = ann.patch(film, `{"shot_changes_ms":[1000,3000]}`)
+    _ = add_passage(ann, film, 1_000, 1_200, "ii", "\u{a0}")
+    _ = add_passage(ann, film, 2_100, 3_000, "tumit", "We followed the tracks")
+    expect jobs(ann, film) == ["translate"]
+    expect ann.get("{film}/subtitles").int_at("subtitles.size") == 1
+  })
+}
+
 test "what shortening can't mend gets a job of its own" with scenarios {
   with_server(() => {
     ann = sign_up("ann")

@@ -168,3 +168,22 @@ test "a short wording fits just when the task said that there was room for it" (
     }
   }
 }
+
+const blanks: List<Text> = [" ", "\n", "\u{a0}", "\u{2009}", "\u{3000}", "\u{200b}", "\u{feff}"]
+
+test "a passage that's still to be translated is laid out as one with no text" (
+  speeches: [(Small, Small, List<Small>); 3],
+  picks: [u8; 2],
+  limits: Limits,
+) {
+  film = Film { title: "Sila", limits, shot_changes: [] }
+  var passages = passages_of(speeches)
+  passages[1].1.translation = ""
+  expected = script.lay_out(film, passages).map(entry => entry.layout)
+
+  passages[1].1.translation = blanks[picks[0] % blanks.size]
+  passages[1].1.shortened = blanks[picks[1] % blanks.size]
+  entries = script.lay_out(film, passages)
+  expect entries.map(entry => entry.layout) == expected
+  expect tasks_for(entries[1], limits).map(task => task.job) == [:translate]
+}

@@ -33,7 +33,8 @@
 - The gap between subtitles is given up only where a subtitle has less time than the gap itself.
 - A passage that hasn't even a millisecond for each subtitle, besides the gap after its last, is
   shown as one subtitle, with flags.
-- A passage with no translation has no subtitle, and its speech isn't lent as a pause.
+- A passage with no translation, or only spaces of any kind, has no subtitle, and its speech isn't lent
+  as a pause.
 - `room_for` counts all the time that the passage could borrow, so using all of it may leave the next
   passage short. It's an estimate for a passage of several subtitles.
 - A reopened passage's only task is `review`. Saving its translation settles it, even unchanged.

@@ -46,8 +46,10 @@ pub data Passage {
   revision: Int = 1,
 }
 
+// A blank translation is none, even if it has a no-break space, which would count as a word.
 pub fn Passage.subtitle_text(self) -> Str {
-  if @shortened.is_blank() { @translation } else { @shortened }
+  if not @shortened.is_blank() { return @shortened }
+  if @translation.is_blank() { "" } else { @translation }
 }
 
 pub fn Passage.text_size(self) -> Size { @speech.size + @translation.size + @shortened.size }

@@ -41,6 +41,17 @@ test "a doubt can be about some passages alone, and has to be in their speech" {
   })
 }
 
+test "a byte-order mark or a soft hyphen doesn't hide an occurrence" {
+  with_server(() => {
+    ann = sign_up("ann")
+    film = add_film(ann)
+    _ = add_passage(ann, film, 0, 3_000, "\u{feff}Asijjiqtuq sila", "")
+    _ = add_passage(ann, film, 4_000, 7_000, "sila asij\u{ad}jiqtuq", "")
+    _ = add_passage(ann, film, 8_000, 9_000, "asijjiqtuq", "")
+    expect doubt(ann, film, "asijjiqtuq").size == 3
+  })
+}
+
 test "marked speech can't change under its occurrences" {
   with_server(() => {
     ann = sign_up("ann")

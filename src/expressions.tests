@@ -31,3 +31,24 @@ test "any word is found in speech that has it" (
   if key_of(word).is_empty() { return }
   expect not found(word, "{before} {word} {after}", within_words).is_empty()
 }
+
+const invisibles: List<Text> = [
+  "\u{ad}",
+  "\u{200b}",
+  "\u{200e}",
+  "\u{2060}",
+  "\u{fe0f}",
+  "\u{feff}",
+]
+
+test "a word is found by how it looks, whatever invisible character it has" (
+  before: Text,
+  after: Text,
+  pick: u8,
+  within_words: Bool,
+) {
+  (plain, pasted) = (before + after, before + invisibles[pick % invisibles.size] + after)
+  expect key_of(pasted) == key_of(plain)
+  if key_of(plain).is_empty() { return }
+  expect found(plain, pasted, within_words).size == 1
+}

@@ -41,8 +41,9 @@
   Until then its ruled occurrence can't be withdrawn, though the whole passage can be deleted.
 - Speech can't be corrected while it has marked occurrences. Withdrawing them keeps their rulings in
   the film's list.
-- Expressions are searched for in the speech, ignoring case and the punctuation around words. Speech
-  that's added later isn't marked until the doubt is sent again, and inherits no ruling.
+- Expressions are searched for in the speech, ignoring case, invisible characters such as a soft
+  hyphen, and the punctuation around words. Speech that's added later isn't marked until the doubt is
+  sent again, and inherits no ruling.
 - A sitting allows a minute for each expression, and half a minute for each occurrence. The
   commonest come first, and what that elder has left unanswered before comes last.
 - An occurrence is in at most one open sitting. While that's open, a new ruling on it replaces the

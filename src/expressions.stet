@@ -1,11 +1,17 @@
-// Finds an expression in speech, whatever its case, spacing or surrounding punctuation.
+// Finds an expression in speech, whatever its case, spacing, invisible characters or surrounding
+// punctuation.
 import unicode
 
 // Some whole words of a text, by their byte offsets.
 pub data Place { from: Size, to: Size } where from < to
 
 fn word_key(word: Str) -> Text {
-  unicode.name_key(unicode.trim_where(word, c => unicode.is_punctuation_or_symbol(c)))
+  var visible = ""
+  for c in word.chars {
+    if not unicode.is_default_ignorable(c) { visible.push_char(c) }
+  }
+
+  unicode.name_key(unicode.trim_where(visible, c => unicode.is_punctuation_or_symbol(c)))
 }
 
 fn places_of_words(text: Str) -> List<Place> {

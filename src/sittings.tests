@@ -1,7 +1,7 @@
 import json
 import tasks
 import server/scenarios { TestClient }
-import ./clients { Interview, add_to_crew, book_sitting, sign_up, with_server }
+import ./clients { Interview, add_to_crew, book_sitting, doubt, sign_up, with_server }
 
 with scenarios
 
@@ -23,6 +23,17 @@ test "an elder sees each occurrence with the speech around it" {
 
     _ = owner.delete(passages[0])
     expect elder.get(sitting).int_at("topics.0.contexts.size") == 2
+  })
+}
+
+test "a sitting doesn't announce an expression that's been withdrawn" {
+  with_server(() => {
+    Interview { owner, elder, elder_id, film, .. } = Interview()
+    _ = doubt(owner, film, "2")
+    sitting = book_sitting(owner, film, elder_id)
+    _ = owner.delete("{film}/doubts?expression=sila")
+    expect elder.get(sitting).int_at("estimated_seconds") == 90
+    expect elder.get("{film}/sittings").json_at("sittings.0.expressions") == `["2"]`
   })
 }
 

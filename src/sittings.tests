@@ -37,6 +37,35 @@ test "a sitting doesn't announce an expression that's been withdrawn" {
   })
 }
 
+test "however its doubts are withdrawn, a sitting's estimate and summary are of what's left" {
+  with_server(() => {
+    Interview { owner, elder, elder_id, film, passages, occurrences } = Interview()
+    _ = doubt(owner, film, "2")
+    sitting = book_sitting(owner, film, elder_id)
+    withdrawals = [
+      passages[0],
+      passages[2],
+      "{passages[1]}/occurrences/{occurrences[1]}",
+      "{film}/doubts?expression=sila",
+      "{film}/doubts?expression=2",
+    ]
+
+    for _ in 0..2 { _ = owner.delete(withdrawals[each(0..5)]) }
+
+    left = owner.get("{film}/doubts")
+    var seconds = 0, expressions = List<Text>()
+    for at in 0..left.int_at("doubts.size") {
+      seconds += 60 + 30 * left.int_at("doubts.{at}.occurrences.size")
+      expressions.push(left.text_at("doubts.{at}.expression"))
+    }
+
+    expect elder.get(sitting).int_at("estimated_seconds") == seconds
+    expect elder.get(sitting).int_at("topics.size") == expressions.size
+    expect elder.get("{film}/sittings").json_at("sittings.0.expressions")
+      == json.encode(expressions)
+  })
+}
+
 test "what a sitting has no time for comes first in the next" {
   with_server(() => {
     Interview { owner, elder, elder_id, film, occurrences, .. } = Interview()

@@ -46,6 +46,7 @@
   sent again, and inherits no ruling.
 - A sitting allows a minute for each expression, and half a minute for each occurrence. The
   commonest come first, and what that elder has left unanswered before comes last.
+- A sitting's page, estimate and summary leave out what's been withdrawn since it was booked.
 - An occurrence is in at most one open sitting. While that's open, a new ruling on it replaces the
   last. A sitting closes if its elder leaves the crew.
 - Anyone may sign up, and an owner adds members without asking them. A film's owner can't leave or

@@ -4,7 +4,7 @@ import json { Json }
 import server/http { Created, Reply, Request, Response, SignedIn }
 import server/verbs { Verbs }
 import ./access { Viewer }
-import ./agenda { Minutes, Spot, Waiting }
+import ./agenda { Minutes, Spot, Topic, Waiting }
 import ./passage { Passage }
 import ./state { database, Sitting, State }
 import ./views { OccurrenceView }
@@ -36,15 +36,28 @@ data SittingView is Json {
   topics: List<TopicView>,
 }
 
-// This leaves out any occurrence that has since been withdrawn.
+fn occurrence_ids(script: [(Text, Passage)]) -> Set<Text> {
+  Set.of(script.flat_map(((_, passage)) => passage.occurrences.map(each => each.id)))
+}
+
+// A sitting is stored as it was booked, so this leaves out what has since been withdrawn.
+fn topics_left(sitting: Sitting, marked: Set<Text>) -> List<Topic> {
+  sitting.topics.filter_map(topic => {
+    spots = topic.spots.filter(spot => marked.has(spot.occurrence))
+    if spots.is_empty() { none } else { Topic { expression: topic.expression, spots } }
+  })
+}
+
 fn SittingView.new(state: State, viewer: Viewer, id: Str, sitting: Sitting) -> SittingView {
   script = viewer.script(state)
   positions = Map.of_pairs(List.filled_by(script.size, at => (script[at].0, at)))
-  topics = sitting.topics.filter_map(topic => {
-    contexts = topic.spots.filter_map(spot => {
-      at = try positions.get(spot.passage)
+  left = topics_left(sitting, occurrence_ids(script))
+  topics = left.map(topic => {
+    contexts = topic.spots.map(spot => {
+      at = positions.get(spot.passage) else panic("an occurrence goes with its passage")
       passage = script[at].1
-      occurrence = try passage.occurrences.first_where(each => each.id == spot.occurrence)
+      occurrence = passage.occurrences.first_where(each => each.id == spot.occurrence)
+        else panic("an occurrence stays in its passage")
       Context {
         occurrence: OccurrenceView(spot.passage, passage, occurrence),
         previous: script.get(at - 1).map(each => Excerpt(each.1)),
@@ -53,10 +66,10 @@ fn SittingView.new(state: State, viewer: Viewer, id: Str, sitting: Sitting) -> S
       }
     })
 
-    if contexts.is_empty() { none } else { TopicView { expression: topic.expression, contexts } }
+    TopicView { expression: topic.expression, contexts }
   })
 
-  estimated_seconds = sitting.topics.sum(topic => topic.seconds())
+  estimated_seconds = left.sum(topic => topic.seconds())
   SittingView { id, elder: sitting.elder, is_open: sitting.is_open, estimated_seconds, topics }
 }
 
@@ -117,8 +130,10 @@ data SittingList is Json { sittings: List<SittingSummary> }
 
 fn list(caller: SignedIn<Text>, request: Request, film: Str) -> SittingList {
   database.read(request, state => {
-    sittings = access.admit_to_see(state, caller, film).sittings(state).map(((id, sitting)) => {
-      expressions = sitting.topics.map(topic => topic.expression)
+    viewer = access.admit_to_see(state, caller, film)
+    marked = occurrence_ids(viewer.script(state))
+    sittings = viewer.sittings(state).map(((id, sitting)) => {
+      expressions = topics_left(sitting, marked).map(topic => topic.expression)
       SittingSummary { id, elder: sitting.elder, is_open: sitting.is_open, expressions }
     })
 

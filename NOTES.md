@@ -7,6 +7,15 @@
   speaker, whose subtitles come sooner if the other needs the time. Whichever passage loses the screen
   during its speech is flagged. One who is talked over to their end may be shown during the rest of
   the first speech, and past a shot change in it.
+- May a film be finished with cross-talk in it? Here it may. Only a passage whose subtitles all come
+  after it's said has an `untangle` task, so one that outlasts the other speaker by a moment has just
+  the flag, however late it's shown.
+- Should slow speech keep a sentence together? Here words stay near when they're spoken, so four words
+  over 30 s become four subtitles.
+- Which spellings are the same expression? Here `sila` isn't found in `sila—una` or `sila...una`
+  without `within_words`, `'` and `’` differ, and `K` and `k` don't.
+- Should strangers be able to sign up? Here they can, and the quotas are for each account. One who
+  asks for the largest film's subtitles 16 times at once can hold another crew's up for 10 s.
 - May a subtitle stay up across a shot change? Here borrowed time never crosses one, but speech
   that runs across one may take its subtitle along.
 
@@ -29,6 +38,7 @@
   on a shot change within half a second of a word's start, where both sides can still be read.
 - A passage borrows the pause after it first. If two need the same pause, the earlier one gets it,
   unless it couldn't fit anyway.
+- The first `gap_ms` of a pause isn't lent to the next passage, even if no subtitle ends there.
 - A film has no length. Enter its end as a shot change to keep the last subtitle inside it.
 - The gap between subtitles is given up only where a subtitle has less time than the gap itself.
 - A passage that hasn't even a millisecond for each subtitle, besides the gap after its last, is
@@ -54,4 +64,5 @@
 - A member owns at most 100 films. A film has at most 24 hours, 20,000 shot changes, 10,000 passages,
   2 MB of text, 200 crew, 1,000 sittings, 10,000 rulings, and 4 MB of doubts with their speech (about
   8,000 short ones). A passage's speech, translation and short form may have 4,000 bytes each.
+- One doubt can name about 1,800 `passages` to search, since its request may have 64 KB.
 - A line may be set to at most 120 characters, and a subtitle to 4 lines.

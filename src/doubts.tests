@@ -1,7 +1,29 @@
-import server/scenarios
-import ./clients { add_film, add_passage, doubt, sign_up, with_server }
+import server/scenarios { TestClient }
+import ./clients {
+  add_film, add_passage, add_to_crew, book_sitting, doubt, rule, sign_up, with_server,
+}
 
 with scenarios
+
+// Returns the path of a new film, which has a passage for each speech.
+fn film_saying(owner: TestClient, speeches: [Str]) -> Text {
+  film = add_film(owner)
+  for at, speech in speeches {
+    _ = add_passage(owner, film, at * 4_000, at * 4_000 + 3_000, speech, "")
+  }
+
+  film
+}
+
+// The speech of each occurrence in one of a film's groups, with its words in brackets.
+fn marked(client: TestClient, film: Str, group: Int = 0) -> List<Text> {
+  reply = client.get("{film}/doubts")
+  List.filled_by(reply.int_at("doubts.{group}.occurrences.size"), at => {
+    path = "doubts.{group}.occurrences.{at}"
+    words = reply.text_at("{path}.words")
+    reply.text_at("{path}.before") + "[{words}]" + reply.text_at("{path}.after")
+  })
+}
 
 test "the occurrences of an expression are grouped, each in its context and only once" {
   with_server(() => {
@@ -49,6 +71,49 @@ test "a byte-order mark or a soft hyphen doesn't hide an occurrence" {
     _ = add_passage(ann, film, 4_000, 7_000, "sila asij\u{ad}jiqtuq", "")
     _ = add_passage(ann, film, 8_000, 9_000, "asijjiqtuq", "")
     expect doubt(ann, film, "asijjiqtuq").size == 3
+  })
+}
+
+test "a word is found where only a hesitation or a comma parts it from the next" {
+  with_server(() => {
+    ann = sign_up("ann")
+    film = film_saying(ann, [
+      "Sila asijjiqtuq", "sila—una", "Taimaak...sila", "sila,sila", "silami", "sila-mut",
+    ])
+    ids = doubt(ann, film, "sila")
+    expect doubt(ann, film, "sila") == ids
+    expect marked(ann, film)
+      == ["[Sila] asijjiqtuq", "[sila—]una", "Taimaak...[sila]", "[sila,]sila", "sila,[sila]"]
+  })
+}
+
+test "a hesitation parts an expression's words as a space does" {
+  with_server(() => {
+    ann = sign_up("ann")
+    film = film_saying(ann, ["sila una", "sila--una", "sila…una", "sila-una", "ᓯᓚ᙮ᐅᓇ"])
+    ids = doubt(ann, film, "sila—una")
+    expect marked(ann, film) == ["[sila una]", "[sila--una]", "[sila…una]"]
+    expect doubt(ann, film, "sila una") == ids
+
+    _ = doubt(ann, film, "ᓯᓚ")
+    expect marked(ann, film, group: 1) == ["[ᓯᓚ᙮]ᐅᓇ"]
+  })
+}
+
+test "two occurrences with no space between them are ruled on apart" {
+  with_server(() => {
+    (ann, uqi) = (sign_up("ann"), sign_up("uqi"))
+    film = add_film(ann)
+    elder_id = add_to_crew(ann, film, "uqi", "elder")
+    passage = add_passage(ann, film, 0, 3_000, "sila,sila", "The weather, the world")
+    ids = doubt(ann, film, "sila")
+    expect rule(uqi, book_sitting(ann, film, elder_id), "wisdom", [ids[1]]).status() == 201
+
+    ruled = ann.get(passage)
+    expect not ruled.json_at("occurrences.0").contains("ruling")
+    expect ruled.text_at("occurrences.1.before") == "sila,"
+    expect ruled.text_at("occurrences.1.ruling.meaning") == "wisdom"
+    expect ann.get("{film}/subtitles").json_at("subtitles.0.flags") == `["in_doubt","reopened"]`
   })
 }
 

@@ -52,3 +52,81 @@ test "a word is found by how it looks, whatever invisible character it has" (
   if key_of(plain).is_empty() { return }
   expect found(plain, pasted, within_words).size == 1
 }
+
+// What a transcriber may type between two pieces of speech.
+table Joint     | text: Str | parts_words: Bool {
+  space         | " "       | true
+  em_dash       | "—"       | true
+  en_dash       | "–"       | true
+  two_hyphens   | "--"      | true
+  three_hyphens | "---"     | true
+  ellipsis      | "…"       | true
+  period        | "."       | true
+  three_periods | "..."     | true
+  comma         | ","       | true
+  question      | "?"       | true
+  exclamation   | "!"       | true
+  full_stop     | "᙮"       | true
+  mixed_run     | "?!--…"   | true
+  run_and_space | "... "    | true
+  hyphen        | "-"       | false
+  apostrophe    | "'"       | false
+}
+
+table Piece | text: Str | plain: Str {
+  sila      | "sila"    | "sila"
+  capital   | "Sila"    | "sila"
+  uni       | "uni"     | "uni"
+}
+
+// The model of a text. Its words are known from how it was put together, and not by reading it.
+data Said { first: Piece, rest: List<(Joint, Piece)> }
+
+// `typed` has the punctuation and the space that follow the word.
+data SaidWord { typed: Text, plain: Text }
+
+fn Said.words(self) -> List<SaidWord> {
+  var words: List<SaidWord> = [SaidWord { typed: @first.text, plain: @first.plain }]
+  for (joint, piece) in @rest {
+    words[words.size - 1].typed.add(joint.text)
+    if joint.parts_words {
+      words.push(SaidWord { typed: piece.text, plain: piece.plain })
+    } else {
+      edit word = words[words.size - 1]
+      word.typed.add(piece.text)
+      word.plain.add(joint.text + piece.plain)
+    }
+  }
+
+  words
+}
+
+fn typed(words: [SaidWord]) -> Text { words.map(word => word.typed).join("") }
+fn plain(words: [SaidWord]) -> Text { words.map(word => word.plain).join(" ") }
+
+fn places_in_model(wanted: [SaidWord], speech: [SaidWord], within_words: Bool) -> List<Place> {
+  var places = List<Place>(), at = 0
+  while at + wanted.size <= speech.size {
+    here = speech[at..at + wanted.size]
+    if plain(here) == plain(wanted) or within_words and plain(here).contains(plain(wanted)) {
+      from = typed(speech[..at]).size
+      places.push(Place { from, to: from + typed(here).trim_end().size })
+      at += wanted.size
+    } else {
+      at += 1
+    }
+  }
+
+  places
+}
+
+test "an expression is found just where it's spoken, however either was typed" (
+  speech: Said,
+  first: Piece,
+  second: (Joint, Piece)?,
+  within_words: Bool,
+) {
+  wanted = Said { first, rest: if second is some(more) { [more] } else { [] } }.words()
+  expect find(key_of(typed(wanted)), typed(speech.words()), within_words)
+    == places_in_model(wanted, speech.words(), within_words)
+}

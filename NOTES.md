@@ -12,8 +12,7 @@
   the flag, however late it's shown.
 - Should slow speech keep a sentence together? Here words stay near when they're spoken, so four words
   over 30 s become four subtitles.
-- Which spellings are the same expression? Here `sila` isn't found in `sila—una` or `sila...una`
-  without `within_words`, `'` and `’` differ, and `K` and `k` don't.
+- Which spellings are the same expression? Here `'` and `’` differ, and `K` and `k` don't.
 - Should strangers be able to sign up? Here they can, and the quotas are for each account. One who
   asks for the largest film's subtitles 16 times at once can hold another crew's up for 10 s.
 - May a subtitle stay up across a shot change? Here borrowed time never crosses one, but speech
@@ -24,15 +23,17 @@
 2. Every subtitle meets the film's limits on line length and reading time, or is flagged.
 3. The subtitles have the translator's words, whole, unchanged and in order.
 4. I'm asked to shorten a passage only if it won't fit even with the time that it can borrow.
-5. An elder's ruling applies to the occurrences that the elder selected, and to no others.
+5. An elder's ruling applies to the occurrences that the elder selected, and to no others, even if
+   two have no space between them.
 6. A ruling reopens the passages that it touches, until a translator has seen it and answered.
 7. Nobody outside a film's crew can see or change it.
 8. A subtitle borrows only pauses, within the film's limits, and never across a shot change. One
    that's talked over to its end counts from the other speaker's end, and is flagged.
+9. A doubt marks each place where its expression is spoken, once, and never changes the speech.
 
 ## Other rules
-- A word is what lies between ASCII spaces, tabs or line breaks. A hyphen or a no-break space isn't
-  a place to break, and a line break in a translation is just a space.
+- A translation's word is what lies between ASCII spaces, tabs or line breaks. A hyphen or a no-break
+  space isn't a place to break, and a line break in a translation is just a space.
 - A character is what a viewer sees as one. Spaces count, and for reading time so does a line break.
 - Only a passage is timed, so its words are taken to be spoken at an even pace. A subtitle changes
   on a shot change within half a second of a word's start, where both sides can still be read.
@@ -54,6 +55,9 @@
 - Expressions are searched for in the speech, ignoring case, invisible characters such as a soft
   hyphen, and the punctuation around words. Speech that's added later isn't marked until the doubt is
   sent again, and inherits no ruling.
+- In a search, `—`, `–`, `--`, `…`, `.`, `,`, `?`, `!` and `᙮` part two words as a space does, alone or in
+  a run. The first word's `words` go on to the last such mark before the second. A single hyphen or an
+  apostrophe parts nothing.
 - A sitting allows a minute for each expression, and half a minute for each occurrence. The
   commonest come first, and what that elder has left unanswered before comes last.
 - A sitting's page, estimate and summary leave out what's been withdrawn since it was booked.

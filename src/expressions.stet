@@ -5,22 +5,44 @@ import unicode
 // Some whole words of a text, by their byte offsets.
 pub data Place { from: Size, to: Size } where from < to
 
+fn is_punctuation(c: Char) -> Bool { unicode.is_punctuation_or_symbol(c) }
+
+// Whether `c` parts two words even with no space. One hyphen doesn't, but two are a dash.
+fn parts_words(previous: Char, c: Char) -> Bool {
+  c is '—' | '–' | '…' | '.' | ',' | '?' | '!' | '᙮' or (previous, c) == ('-', '-')
+}
+
 fn word_key(word: Str) -> Text {
   var visible = ""
   for c in word.chars {
     if not unicode.is_default_ignorable(c) { visible.push_char(c) }
   }
 
-  unicode.name_key(unicode.trim_where(visible, c => unicode.is_punctuation_or_symbol(c)))
+  unicode.name_key(unicode.trim_where(visible, c => is_punctuation(c)))
 }
 
+// A word ends at a space, or after the last mark that parts it from the next word. So it keeps the
+// punctuation around it, as in `“...sila,”`.
 fn places_of_words(text: Str) -> List<Place> {
-  var places = List<Place>(), from = 0
+  var places = List<Place>(), from = 0, has_letter = false, previous: Char = ' '
+  var parted_at: Size? = none
   for (at, c) in unicode.char_indices(text) {
+    if unicode.is_default_ignorable(c) { continue }
     if c.is_space() {
       if from < at { places.push(Place { from, to: at }) }
-      from = at + c.utf8_size()
+      (from, has_letter, parted_at) = (at + c.utf8_size(), false, none)
+    } else if not is_punctuation(c) {
+      if parted_at is some(to) {
+        places.push(Place { from, to })
+        from = to
+      }
+
+      (has_letter, parted_at) = (true, none)
+    } else if has_letter and parts_words(previous, c) {
+      parted_at = at + c.utf8_size()
     }
+
+    previous = c
   }
 
   if from < text.size { places.push(Place { from, to: text.size }) }
@@ -29,7 +51,10 @@ fn places_of_words(text: Str) -> List<Place> {
 
 // Two spellings are the same expression if their keys are equal. It's empty if there are no words.
 pub fn key_of(expression: Str) -> Text {
-  unicode.words(expression).map(word => word_key(word)).filter(key => not key.is_empty()).join(" ")
+  places_of_words(expression)
+    .map(place => word_key(expression[place.from..place.to]))
+    .filter(key => not key.is_empty())
+    .join(" ")
 }
 
 // Returns each place where the expression with this key is spoken. Inuktitut builds long words

@@ -9,6 +9,13 @@ test "case, spacing, punctuation and how an accent was typed don't matter" {
   expect found("ᓯᓚ", "ᓯᓚ᙮ ᓯᓚᒥ") == ["ᓯᓚ᙮"]
 }
 
+test "a mark parts only words, which keep the rest of their punctuation" {
+  expect found("sila", "...sila “sila,” —sila.)") == ["...sila", "“sila,”", "—sila.)"]
+  expect found("sila", "“sila?”—“sila”") == ["“sila?”—", "“sila”"]
+  expect found("sila", "sila-\u{ad}-una sila.\u{200b}") == ["sila-\u{ad}-", "sila.\u{200b}"]
+  expect found("sila", "sila;una sila:una sila/una sila-'-una") == []
+}
+
 test "a search within words gives each whole word once" {
   expect found("siku", "siku sikumi sila sikusiku", within_words: true)
     == ["siku", "sikumi", "sikusiku"]

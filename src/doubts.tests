@@ -117,6 +117,29 @@ test "two occurrences with no space between them are ruled on apart" {
   })
 }
 
+test "each keyboard's apostrophe is the same, and is shown as it was typed" {
+  with_server(() => {
+    ann = sign_up("ann")
+    film = film_saying(ann, ["Ma'na", "ma’na", "ma\u{2bc}na", "mana"])
+    _ = doubt(ann, film, "ma’na")
+    expect marked(ann, film) == ["[Ma'na]", "[ma’na]", "[ma\u{2bc}na]"]
+    expect ann.get("{film}/doubts").int_at("doubts.size") == 1
+
+    expect ann.delete("{film}/doubts?expression=ma'na").status() == 204
+    expect ann.get("{film}/doubts").int_at("doubts.size") == 0
+  })
+}
+
+test "an ampersand at the start of an expression is part of it" {
+  with_server(() => {
+    ann = sign_up("ann")
+    film = film_saying(ann, ["taku&uni", "tunik"])
+    reply = ann.post("{film}/doubts", `{"expression":"&uni","within_words":true}`)
+    expect marked(ann, film) == ["[taku&uni]"]
+    expect reply.text_at("expression") == "&uni"
+  })
+}
+
 test "marked speech can't change under its occurrences" {
   with_server(() => {
     ann = sign_up("ann")

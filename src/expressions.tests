@@ -60,6 +60,17 @@ test "a word is found by how it looks, whatever invisible character it has" (
   expect found(plain, pasted, within_words).size == 1
 }
 
+const apostrophes: List<Text> = ["'", "’", "‘", "\u{2bc}"]
+
+test "which apostrophe was typed never matters, wherever it stands" (parts: List<Text>, pick: u8) {
+  expect key_of(parts.join(apostrophes[pick % apostrophes.size])) == key_of(parts.join("'"))
+}
+
+// The letter here is one that combines with nothing, and has no capital.
+test "an ampersand is taken as any letter is, wherever it stands" (parts: List<Text>) {
+  expect key_of(parts.join("&")).replace("&", "ᖦ") == key_of(parts.join("&").replace("&", "ᖦ"))
+}
+
 // What a transcriber may type between two pieces of speech.
 table Joint     | text: Str | parts_words: Bool {
   space         | " "       | true
@@ -80,10 +91,12 @@ table Joint     | text: Str | parts_words: Bool {
   apostrophe    | "'"       | false
 }
 
-table Piece | text: Str | plain: Str {
-  sila      | "sila"    | "sila"
-  capital   | "Sila"    | "sila"
-  uni       | "uni"     | "uni"
+table Piece    | text: Str | plain: Str {
+  sila         | "sila"    | "sila"
+  capital      | "Sila"    | "sila"
+  uni          | "uni"     | "uni"
+  lateral      | "&uni"    | "&uni"
+  only_lateral | "&"       | "&"
 }
 
 // The model of a text. Its words are known from how it was put together, and not by reading it.

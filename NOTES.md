@@ -12,7 +12,6 @@
   the flag, however late it's shown.
 - Should slow speech keep a sentence together? Here words stay near when they're spoken, so four words
   over 30 s become four subtitles.
-- Which spellings are the same expression? Here `'` and `’` differ, and `K` and `k` don't.
 - Should strangers be able to sign up? Here they can, and the quotas are for each account. One who
   asks for the largest film's subtitles 16 times at once can hold another crew's up for 10 s.
 - May a subtitle stay up across a shot change? Here borrowed time never crosses one, but speech
@@ -58,6 +57,8 @@
 - In a search, `—`, `–`, `--`, `…`, `.`, `,`, `?`, `!` and `᙮` part two words as a space does, alone or in
   a run. The first word's `words` go on to the last such mark before the second. A single hyphen or an
   apostrophe parts nothing.
+- In a search, `'`, `’`, `‘` and `ʼ` (U+02BC) are one apostrophe, which is listed as `'`, and is
+  punctuation at a word's ends. `&` is a letter wherever it stands, even alone. `K` and `k` are the same.
 - A sitting allows a minute for each expression, and half a minute for each occurrence. The
   commonest come first, and what that elder has left unanswered before comes last.
 - A sitting's page, estimate and summary leave out what's been withdrawn since it was booked.

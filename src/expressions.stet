@@ -1,11 +1,16 @@
-// Finds an expression in speech, whatever its case, spacing, invisible characters or surrounding
-// punctuation.
+// Finds an expression in speech, whatever its case, spacing, apostrophes, invisible characters or
+// surrounding punctuation.
 import unicode
 
 // Some whole words of a text, by their byte offsets.
 pub data Place { from: Size, to: Size } where from < to
 
-fn is_punctuation(c: Char) -> Bool { unicode.is_punctuation_or_symbol(c) }
+fn is_apostrophe(c: Char) -> Bool { c is '\'' | '’' | '‘' | '\u{2bc}' }
+
+// `&` is how ł is typed. Unicode counts one of the apostrophes as a letter.
+fn is_punctuation(c: Char) -> Bool {
+  c != '&' and (is_apostrophe(c) or unicode.is_punctuation_or_symbol(c))
+}
 
 // Whether `c` parts two words even with no space. One hyphen doesn't, but two are a dash.
 fn parts_words(previous: Char, c: Char) -> Bool {
@@ -15,7 +20,8 @@ fn parts_words(previous: Char, c: Char) -> Bool {
 fn word_key(word: Str) -> Text {
   var visible = ""
   for c in word.chars {
-    if not unicode.is_default_ignorable(c) { visible.push_char(c) }
+    if unicode.is_default_ignorable(c) { continue }
+    visible.push_char(if is_apostrophe(c) { '\'' } else { c })
   }
 
   unicode.name_key(unicode.trim_where(visible, c => is_punctuation(c)))

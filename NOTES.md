@@ -59,6 +59,11 @@
   apostrophe parts nothing.
 - In a search, `'`, `’`, `‘` and `ʼ` (U+02BC) are one apostrophe, which is listed as `'`, and is
   punctuation at a word's ends. `&` is a letter wherever it stands, even alone. `K` and `k` are the same.
+- An occurrence that an earlier version stored keeps its words, and stays in a group of its old
+  spelling. A doubt on the same expression returns it, and a withdrawal reaches every spelling. One whose
+  words are `sila,sila` stands for both places, until it's withdrawn.
+- Where an expression repeats itself, as `ii ii` does in `ii ii ii`, a doubt adds no place that overlaps
+  the one that's marked.
 - A sitting allows a minute for each expression, and half a minute for each occurrence. The
   commonest come first, and what that elder has left unanswered before comes last.
 - A sitting's page, estimate and summary leave out what's been withdrawn since it was booked.

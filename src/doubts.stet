@@ -55,15 +55,20 @@ fn mark(caller: SignedIn<Text>, request: Request, film: Str, new: NewDoubt) -> R
     for (id, found) in searched {
       invariant viewer.edits_passages(before, state, is_only_marked)
 
-      places = expressions.find(expression, found.speech, new.within_words)
+      places = found.search(expression, new.within_words)
       if places.is_empty() { continue }
 
       var passage = copy found
-      for place in places {
+      for (key, place) in places {
         invariant is_only_marked(found, passage)
 
-        occurrence =
-          passage.mark(Occurrence { id: tx.new_id(), expression, place, question: new.question })
+        occurrence = passage.mark(Occurrence {
+          id: tx.new_id(),
+          expression: key,
+          place,
+          question: new.question,
+        })
+
         marked.push(OccurrenceView(id, passage, occurrence))
       }
 
@@ -101,18 +106,37 @@ fn list(caller: SignedIn<Text>, request: Request, film: Str) -> DoubtList {
   })
 }
 
-data Named is http.Query { expression: Expression }
+// The spellings under which a film lists this expression. An old one may be no `Expression` today,
+// but it still names its own occurrences.
+fn spellings_of(named: Str, script: [(Text, Passage)]) -> Set<Text> {
+  var listed =
+    Set.of(script.flat_map(((_, passage)) => passage.occurrences.map(each => each.expression)))
+  if not listed.has(named) {
+    _ = error.check_field(
+      "expression",
+      Expression.of(named),
+      "it must have a word, and at most 400 bytes",
+    )
+  }
+
+  key = expressions.key_of(named)
+  listed.retain(each => each == named or expressions.is_same(each, key))
+  listed
+}
+
+data Named is http.Query { expression: Text }
 
 fn withdraw_all(caller: SignedIn<Text>, request: Request, film: Str, named: Named) -> Response {
-  expression = expressions.key_of(named.expression)
   database.write(request, caller, (state, tx) => {
     viewer = access.admit(state, tx, film, :translate)
+    script = viewer.script(state)
+    spellings = spellings_of(named.expression, script)
     spec before = state
-    for (id, found) in viewer.script(state) {
+    for (id, found) in script {
       invariant viewer.edits_passages(before, state, is_only_withdrawn)
 
       var passage = copy found
-      passage.withdraw_expression(expression)
+      passage.withdraw_expression(spellings)
       if passage != found { state.save_passage(film, id, passage) }
     }
 

@@ -1,3 +1,6 @@
+import ./passage { Occurrence, Passage }
+import ./timing { Span }
+
 fn found(expression: Str, speech: Str, within_words: Bool = false) -> List<Text> {
   find(key_of(expression), speech, within_words).map(place => copy speech[place.from..place.to])
 }
@@ -149,4 +152,74 @@ test "an expression is found just where it's spoken, however either was typed" (
   wanted = Said { first, rest: if second is some(more) { [more] } else { [] } }.words()
   expect find(key_of(typed(wanted)), typed(speech.words()), within_words)
     == places_in_model(wanted, speech.words(), within_words)
+}
+
+// The search as it was when only spaces parted words, and Unicode said what's punctuation.
+fn old_words(text: Str) -> List<SaidWord> {
+  text.split(' ').map(word => SaidWord {
+    typed: "{word} ",
+    plain: unicode.name_key(unicode.trim_where(word, c => unicode.is_punctuation_or_symbol(c))),
+  })
+}
+
+fn marked_of_old(speech: Str, key: Str, places: [Place]) -> Passage {
+  occurrences =
+    places.map(place => Occurrence { id: "old {place.from}", expression: key, place, question: "" })
+  Passage { time: Span { start: 0, end: 1 }, speaker: "", speech, translation: "", occurrences }
+}
+
+// Marks an expression as the route does, and returns the ids that it would reply with.
+fn Passage.doubt(edit self, expression: Str, within_words: Bool) -> List<Text> {
+  var ids = List<Text>()
+  for (key, place) in @search(key_of(expression), within_words) {
+    ids.push(
+      @mark(Occurrence { id: "{@occurrences.size}", expression: key, place, question: "" }).id
+    )
+  }
+
+  ids
+}
+
+test "a place that was marked in part of a repetition isn't marked again, but the next one is" {
+  var repeated = marked_of_old("aa,ii ii ii", "ii ii", [Place { from: 6, to: 11 }])
+  expect repeated.doubt("ii ii", false) == ["old 6"]
+
+  var run_on = marked_of_old("sila una,sila una", "sila una", [Place { from: 0, to: 13 }])
+  expect run_on.doubt("sila una", false) == ["old 0", "1"]
+}
+
+test "after any earlier search, a doubt reaches each place, and marks none twice" (
+  said: Said,
+  first: Piece,
+  second: (Joint, Piece)?,
+  was_within: Bool,
+  within_words: Bool,
+) {
+  speech = typed(said.words()).replace("'", "’").first_bytes(4_000)
+  wanted = Said { first, rest: if second is some(more) { [more] } else { [] } }.words()
+  old_wanted = old_words(typed(wanted).replace("'", "’")).filter(word => not word.plain.is_empty())
+  if old_wanted.is_empty() { return }
+  listed = plain(old_wanted)
+  was = marked_of_old(speech, listed, places_in_model(old_wanted, old_words(speech), was_within))
+
+  var now = copy was
+  ids = now.doubt(listed, within_words)
+  expect Set.of(ids).size == ids.size and now.occurrences.starts_with(was.occurrences)
+  for place in find(key_of(listed), speech, within_words) {
+    expect now.occurrences.any(each => ids.has(each.id) and each.place.overlaps(place))
+  }
+
+  // None is inside an old one, and there are no more of them than the times that it's spoken.
+  for added in now.occurrences[was.occurrences.size..] {
+    expect not was.occurrences.any(
+      each => each.place.from <= added.place.from and added.place.to <= each.place.to
+    )
+  }
+
+  // An old one that was found by dropping an ampersand may not be such a time.
+  spoken = now.occurrences.count(
+    each => key_of(speech[each.place.from..each.place.to]).contains(key_of(listed))
+  )
+  expect spoken <= find(key_of(listed), speech, true).size
+  expect now.doubt(listed, within_words) == ids
 }

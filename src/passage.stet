@@ -27,7 +27,7 @@ pub data Answer { id: Text, meaning: Meaning }
 // One place in a passage's speech that the translator isn't sure of.
 pub data Occurrence {
   id: Text,
-  expression: Text,  // its key, by which occurrences are grouped
+  expression: Text,  // its key when it was marked, by which occurrences are grouped
   place: Place,
   question: Question,
   answer: Answer? = none,
@@ -123,6 +123,25 @@ pub spec fn is_only_marked(was: Passage, now: Passage) -> Bool {
     }
 }
 
+// Returns a key and a place to mark for each time that this expression is spoken. Where it's marked
+// already, they're that occurrence's own, however it was spelled and its words were divided.
+pub fn Passage.search(self, key: Str, within_words: Bool) -> List<(Text, Place)> {
+  require not key.is_empty()
+
+  earlier = @occurrences
+    .filter(each => expressions.is_same(each.expression, key))
+    .map(each => (each, expressions.find_inside(key, @speech, each.place)))
+
+  var found = List<(Text, Place)>()
+  for place in expressions.find(key, @speech, within_words) {
+    here = earlier.filter(((_, spoken)) => spoken.any(each => each.overlaps(place)))
+    if here.is_empty() { found.push((key, place)) }
+    for (marked, _) in here { found.push_unique((marked.expression, marked.place)) }
+  }
+
+  found
+}
+
 // Returns the occurrence as it's stored. If that place is already marked for that expression, it
 // only takes the new question, and only while it has no answer.
 pub fn Passage.mark(edit self, new: Occurrence) -> Occurrence {
@@ -160,10 +179,10 @@ pub spec fn is_only_withdrawn(was: Passage, now: Passage) -> Bool {
 }
 
 // This keeps the occurrences that have been answered.
-pub fn Passage.withdraw_expression(edit self, expression: Str) {
+pub fn Passage.withdraw_expression(edit self, spellings: Set<Text>) {
   claim stays_reopened(old self, self) and is_only_withdrawn(old self, self)
 
-  @occurrences.retain(each => each.expression != expression or not each.is_unanswered())
+  @occurrences.retain(each => not spellings.has(each.expression) or not each.is_unanswered())
 }
 
 // Nothing has changed, except that some of the selected occurrences have this answer.

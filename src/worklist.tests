@@ -77,6 +77,53 @@ test "a remark that's talked over is raised, but a slight overlap isn't" with sc
   })
 }
 
+const long_answer = "We went out with the dogs in the spring, and stayed until the ice broke up."
+
+test "a film isn't finished while a subtitle is over two seconds late" with scenarios {
+  with_server(() => {
+    ann = sign_up("ann")
+    film = add_film(ann)
+    _ = add_passage(ann, film, 0, 12_000, "qimuksiqtugut", long_answer)
+    question = add_passage(ann, film, 6_000, 12_100, "namut", "Where did you go?")
+    for start in [6_000, 9_999, 10_000] {
+      _ = ann.patch(question, json.object().put("start_ms", start).finish())
+      list = ann.get("{film}/subtitles")
+      last = "subtitles.{list.int_at("subtitles.size") - 1}"
+      expect list.int_at("{last}.start_ms") == 12_000
+      expect list.int_at("{last}.end_ms") == 13_000
+      expect list.json_at("{last}.flags") == `["cross_talk"]`
+
+      asked = ann.get("{film}/tasks")
+      if start == 10_000 {
+        expect jobs(ann, film) == [] and asked.json_at("is_finished") == "true"
+      } else {
+        expect jobs(ann, film) == ["untangle"] and asked.json_at("is_finished") == "false"
+        expect question.ends_with(asked.text_at("tasks.0.passage.id"))
+        expect asked.text_at("tasks.0.advice").contains("correct the times")
+      }
+    }
+  })
+}
+
+test "a passage is untangled once, whether it's shown late, after it's said, or both"
+    with scenarios {
+  with_server(() => {
+    ann = sign_up("ann")
+    film = add_film(ann)
+    _ = add_passage(ann, film, 0, 12_000, "qimuksiqtugut", long_answer)
+    (start, end, translation) = each(
+      (9_000, 16_000, "Where did you go that year, and who went with you?"),
+      (11_000, 11_500, "Yes."),
+      (6_000, 11_900, "Where did you go?"),
+    )
+    second = add_passage(ann, film, start, end, "namut", translation)
+    list = ann.get("{film}/subtitles")
+    expect list.int_at("subtitles.{list.int_at("subtitles.size") - 1}.start_ms") == 12_000
+    expect jobs(ann, film) == ["untangle"]
+    expect second.ends_with(ann.get("{film}/tasks").text_at("tasks.0.passage.id"))
+  })
+}
+
 test "the room for a shorter wording includes the time that it would get back" with scenarios {
   with_server(() => {
     ann = sign_up("ann")

@@ -70,6 +70,13 @@ fn tasks_for(entry: Entry, limits: Limits) -> List<Task> {
     task.job is not :shorten | :retime or is_short_of_time(entry)
   }
 
+  // It's untangled just if it's shown over two seconds late or after it's said, and only once.
+  spec is_behind = entry.layout.subtitles.first() is some(first)
+    and (first.time.start - entry.passage.time.start > 2_000
+      or first.time.start >= entry.passage.time.end)
+  claim result.count(task => task.job is :untangle)
+    == if is_behind and not entry.passage.is_reopened() { 1 } else { 0 }
+
   // Its wording may be about to change, so other work on it would be wasted.
   if entry.passage.is_reopened() { return [Task(:review, entry)] }
 
@@ -120,6 +127,16 @@ fn worklist_of(film: Film, passages: [(Text, Passage)]) -> Worklist {
     if any each in passage.occurrences { each.awaits_review } {
       not result.is_finished
         and any task in result.tasks { task.job is :review and task.passage.id == id }
+    }
+  }
+
+  // Nor is it finished while a passage's first subtitle is over two seconds behind its speech.
+  claim every at, entry in laid_out {
+    if entry.layout.subtitles.first() is some(first)
+        and first.time.start - passages[at].1.time.start > 2_000 {
+      not result.is_finished and any task in result.tasks {
+        task.job is :untangle | :review and task.passage.id == passages[at].0
+      }
     }
   }
 

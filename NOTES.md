@@ -7,9 +7,6 @@
   speaker, whose subtitles come sooner if the other needs the time. Whichever passage loses the screen
   during its speech is flagged. One who is talked over to their end may be shown during the rest of
   the first speech, and past a shot change in it.
-- May a film be finished with cross-talk in it? Here it may. Only a passage whose subtitles all come
-  after it's said has an `untangle` task, so one that outlasts the other speaker by a moment has just
-  the flag, however late it's shown.
 - Should slow speech keep a sentence together? Here words stay near when they're spoken, so four words
   over 30 s become four subtitles.
 - Should strangers be able to sign up? Here they can, and the quotas are for each account. One who
@@ -29,6 +26,8 @@
 8. A subtitle borrows only pauses, within the film's limits, and never across a shot change. One
    that's talked over to its end counts from the other speaker's end, and is flagged.
 9. A doubt marks each place where its expression is spoken, once, and never changes the speech.
+10. A film isn't finished while a passage's first subtitle appears more than two seconds after its
+    speech starts.
 
 ## Other rules
 - A translation's word is what lies between ASCII spaces, tabs or line breaks. A hyphen or a no-break

@@ -19,7 +19,7 @@ pub fn add_routes(edit router: http.Router<Text>) {
 table Job   | advice: Str {
   review    | "An elder has ruled on this. Save its translation again, changed or not."
   translate | "Translate this passage."
-  untangle  | "This is talked over, and is shown after it's said. Split the other passage here."
+  untangle  | "This is talked over, and shown late. Split the other passage, or correct the times."
   retime    | "No subtitle could be read in this time. Retime it, or join it to a neighbor."
   reword    | "These words are too long for a subtitle, and are never split for you."
   shorten   | "This won't fit, even with time from the pauses. Say it in fewer characters."
@@ -59,6 +59,15 @@ spec fn is_short_of_time(entry: Entry) -> Bool {
     }
 }
 
+// How long after its speech starts a passage's first subtitle may appear in a finished film.
+const max_delay_ms = 2_000
+
+fn is_shown_late(entry: Entry) -> Bool {
+  first = entry.layout.subtitles.first() else return false
+  speech = entry.passage.time
+  first.time.start > speech.start + max_delay_ms or first.time.start >= speech.end
+}
+
 fn tasks_for(entry: Entry, limits: Limits) -> List<Task> {
   claim every task in result { task.passage.id == entry.id }
   claim if entry.passage.is_reopened() { result.size == 1 and result[0].job is :review }
@@ -83,8 +92,7 @@ fn tasks_for(entry: Entry, limits: Limits) -> List<Task> {
   var found = List<Task>()
   if entry.passage.translation.is_blank() { found.push(Task(:translate, entry)) }
 
-  is_late = entry.layout.window.start >= entry.passage.time.end
-  if is_late and not entry.layout.subtitles.is_empty() { found.push(Task(:untangle, entry)) }
+  if is_shown_late(entry) { found.push(Task(:untangle, entry)) }
 
   words = lines.words_of(entry.passage.subtitle_text())
   longest = min(limits.line_length, limits.characters_in(limits.max_duration_ms))

@@ -1,19 +1,5 @@
 # Notes
 
-## Open questions about the spec
-- Who enters an elder's answer? Here only the elder's own account can, since the spec says that the
-  elder selects the occurrences. An elder who uses no computer signs in on a helper's.
-- What if two people speak at once? Subtitles can't overlap, so here the other follows the first
-  speaker, whose subtitles come sooner if the other needs the time. Whichever passage loses the screen
-  during its speech is flagged. One who is talked over to their end may be shown during the rest of
-  the first speech, and past a shot change in it.
-- Should slow speech keep a sentence together? Here words stay near when they're spoken, so four words
-  over 30 s become four subtitles.
-- Should strangers be able to sign up? Here they can, and the quotas are for each account. One who
-  asks for the largest film's subtitles 16 times at once can hold another crew's up for 10 s.
-- May a subtitle stay up across a shot change? Here borrowed time never crosses one, but speech
-  that runs across one may take its subtitle along.
-
 ## Rules that must always hold
 1. Two subtitles are never on the screen at once.
 2. Every subtitle meets the film's limits on line length and reading time, or is flagged.
@@ -30,11 +16,19 @@
     speech starts.
 
 ## Other rules
-- A translation's word is what lies between ASCII spaces, tabs or line breaks. A hyphen or a no-break
-  space isn't a place to break, and a line break in a translation is just a space.
+- A translation's word is what lies between ASCII spaces, tabs or line breaks. A hyphen or a
+  no-break space isn't a place to break, and a line break in a translation is just a space.
 - A character is what a viewer sees as one. Spaces count, and for reading time so does a line break.
 - Only a passage is timed, so its words are taken to be spoken at an even pace. A subtitle changes
   on a shot change within half a second of a word's start, where both sides can still be read.
+- In slow speech, words stay near when they're spoken, so four words over 30 s become four
+  subtitles.
+- Borrowed time never crosses a shot change, but speech that runs across one may take its subtitle
+  along.
+- When two people speak at once, the first keeps the screen and the other follows. The first's
+  subtitles come sooner if the other needs the time. Whichever passage loses the screen during its
+  speech is flagged. One who is talked over to their end may be shown during the rest of the first
+  speech, and past a shot change in it.
 - A passage borrows the pause after it first. If two need the same pause, the earlier one gets it,
   unless it couldn't fit anyway.
 - The first `gap_ms` of a pause isn't lent to the next passage, even if no subtitle ends there.
@@ -53,23 +47,27 @@
 - Expressions are searched for in the speech, ignoring case, invisible characters such as a soft
   hyphen, and the punctuation around words. Speech that's added later isn't marked until the doubt is
   sent again, and inherits no ruling.
-- In a search, `—`, `–`, `--`, `…`, `.`, `,`, `?`, `!` and `᙮` part two words as a space does, alone or in
-  a run. The first word's `words` go on to the last such mark before the second. A single hyphen or an
-  apostrophe parts nothing.
+- In a search, `—`, `–`, `--`, `…`, `.`, `,`, `?`, `!` and `᙮` part two words as a space does, alone
+  or in a run. The first word's `words` go on to the last such mark before the second. A single
+  hyphen or an apostrophe parts nothing.
 - In a search, `'`, `’`, `‘` and `ʼ` (U+02BC) are one apostrophe, which is listed as `'`, and is
-  punctuation at a word's ends. `&` is a letter wherever it stands, even alone. `K` and `k` are the same.
+  punctuation at a word's ends. `&` is a letter wherever it stands, even alone. `K` and `k` are the
+  same.
 - An occurrence that an earlier version stored keeps its words, and stays in a group of its old
-  spelling. A doubt on the same expression returns it, and a withdrawal reaches every spelling. One whose
-  words are `sila,sila` stands for both places, until it's withdrawn.
-- Where an expression repeats itself, as `ii ii` does in `ii ii ii`, a doubt adds no place that overlaps
-  the one that's marked.
+  spelling. A doubt on the same expression returns it, and a withdrawal reaches every spelling. One
+  whose words are `sila,sila` stands for both places, until it's withdrawn.
+- Where an expression repeats itself, as `ii ii` does in `ii ii ii`, a doubt adds no place that
+  overlaps the one that's marked.
 - A sitting allows a minute for each expression, and half a minute for each occurrence. The
   commonest come first, and what that elder has left unanswered before comes last.
 - A sitting's page, estimate and summary leave out what's been withdrawn since it was booked.
+- Only the elder's own account enters a ruling. An elder who uses no computer signs in on a
+  helper's.
 - An occurrence is in at most one open sitting. While that's open, a new ruling on it replaces the
   last. A sitting closes if its elder leaves the crew.
-- Anyone may sign up, and an owner adds members without asking them. A film's owner can't leave or
-  be replaced, and accounts can't be deleted.
+- Anyone who can reach the service may sign up, and the quotas are for each account. An owner adds
+  members without asking them. A film's owner can't leave or be replaced, and accounts can't be
+  deleted.
 - A member owns at most 100 films. A film has at most 24 hours, 20,000 shot changes, 10,000 passages,
   2 MB of text, 200 crew, 1,000 sittings, 10,000 rulings, and 4 MB of doubts with their speech (about
   8,000 short ones). A passage's speech, translation and short form may have 4,000 bytes each.

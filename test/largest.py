@@ -55,7 +55,8 @@ def subtitle_a_film(title, limits, cuts, passages):
     path = "/films/" + film["id"]
     elder_id = call(owner, "POST", path + "/crew", {"name": "uqi", "role": "elder"}, 201)["id"]
     saved = call(owner, "POST", path + "/passages", {"passages": passages}, 201)["passages"]
-    call(owner, "POST", path + "/doubts", {"expression": "sila"})
+    doubt = call(owner, "POST", path + "/doubts", {"expression": "sila"})
+    assert call(owner, "POST", path + "/doubts", {"expression": "sila"}) == doubt
     sitting = call(owner, "POST", path + "/sittings", {"elder": elder_id, "minutes": 120}, 201)
     selected = [context["occurrence"]["id"] for context in sitting["topics"][0]["contexts"]]
     ruling = {"meaning": "m" * 2000, "occurrences": selected}
@@ -101,6 +102,12 @@ try:
     )
     subtitle_a_film(
         "The most speech to search", {}, [], [passage(i, 9, "sila " + "A " * 1_995, "Yes") for i in range(500)]
+    )
+    subtitle_a_film(
+        "The most speech to search, with no spaces, and all of it talked over",
+        {},
+        [],
+        [passage(i, 9_000, "sila," + "A," * 1_995, "Yes") for i in range(500)],
     )
     subtitle_a_film("The most doubts in one passage", {}, [], [passage(0, 9, "sila " * 800, "Yes")])
 

@@ -137,7 +137,11 @@ fn withdraw_all(caller: SignedIn<Text>, request: Request, film: Str, named: Name
 
       var passage = copy found
       passage.withdraw_expression(spellings)
-      if passage != found { state.save_passage(film, id, passage) }
+      if passage == found { continue }
+
+      prove viewer.stored_passage(before, id) == some(found) and is_only_withdrawn(found, passage)
+      state.save_passage(film, id, passage)
+      prove viewer.stored_passage(state, id) == some(passage)
     }
 
     http.empty(204)

@@ -14,6 +14,10 @@
 9. A doubt marks each place where its expression is spoken, once, and never changes the speech.
 10. A film isn't finished while a passage's first subtitle appears more than two seconds after its
     speech starts.
+11. Splitting and joining never lose, repeat or change a word of the speech, the translation or the
+    subtitles.
+12. Through a split or a join, every occurrence stays on the same spoken words, once, with its id,
+    question and ruling.
 
 ## Other rules
 - A translation's word is what lies between ASCII spaces, tabs or line breaks. A hyphen or a
@@ -44,6 +48,16 @@
   Until then its ruled occurrence can't be withdrawn, though the whole passage can be deleted.
 - Speech can't be corrected while it has marked occurrences. Withdrawing them keeps their rulings in
   the film's list.
+- A split or a join happens whole or not at all, and marks, withdraws and reopens nothing. A reopened
+  passage can't be split or joined.
+- An occurrence goes with its words. Every sitting that has it, open or closed, shows it where it is
+  now, and a ruling on it reopens only that passage.
+- Speech is split where a search ends a word, and a translation or a short form only at an ASCII
+  space, tab or line break. Only those are dropped, at a split or a join. So a no-break space after
+  the first part's speech goes to the second part.
+- A split's time or text that no passage could have, such as a negative time, is `bad_split` too. That
+  comes before `splits_occurrence`.
+- A join that would take the film past its quota of text or of doubts is refused with 409.
 - Expressions are searched for in the speech, ignoring case, invisible characters such as a soft
   hyphen, and the punctuation around words. Speech that's added later isn't marked until the doubt is
   sent again, and inherits no ruling.

@@ -3,8 +3,8 @@ import error
 import server/http { SignedIn }
 import server/private_rows { Private, Reader }
 import server/saved_state { Tx }
-import ./passage { Passage }
-import ./state { Film, Role, Ruling, Sitting, State }
+import ./passage { Answer, Passage }
+import ./state { Film, is_answered, is_reached, Role, Ruling, Sitting, State }
 
 pub type Action = see | translate | rule | manage
 
@@ -69,12 +69,23 @@ pub spec fn Viewer.stored_sitting(self, state: State, id: Str) -> Sitting? {
 
 pub spec fn Viewer.sees_reached(
   self,
-  state: State,
+  before: State,
+  after: State,
   sitting: Sitting,
   id: Str,
   ruling: Ruling,
 ) -> Bool {
-  state.is_reached(@reader, sitting, id, ruling)
+  is_reached(before, after, @reader, sitting, id, ruling)
+}
+
+pub spec fn Viewer.sees_answered(
+  self,
+  before: State,
+  after: State,
+  occurrence: Str,
+  answer: Answer,
+) -> Bool {
+  is_answered(before, after, @reader, occurrence, answer)
 }
 
 // Only this film's passages differ, and each differs in a way that's allowed.
@@ -93,8 +104,16 @@ pub spec fn Viewer.edits_passages(
   }
 }
 
-pub fn Viewer.find_passage(self, state: State, id: Str) -> Passage? {
+fn Viewer.find_passage(self, state: State, id: Str) -> Passage? {
   @open(try state.passages.get((@film_id(), id)))
+}
+
+// The passage that has this occurrence now, and its id.
+pub fn Viewer.passage_with(self, state: State, occurrence: Str) -> (Text, Passage)? {
+  claim if result is some((id, passage)) { @stored_passage(state, id) == some(passage) }
+
+  ((_, id), _) = try state.passages.find(it => it.occurrence, (@film_id(), occurrence))
+  (id, @find_passage(state, id) else panic("a film's index leads to its own passages"))
 }
 
 pub fn Viewer.passage(self, state: State, id: Str) -> Passage {

@@ -1,4 +1,5 @@
 // Chooses what to bring to a sitting, so that an elder's time goes furthest.
+import server/store
 
 pub type Minutes = Int where 2 <= it <= 120
 
@@ -6,8 +7,9 @@ pub type Minutes = Int where 2 <= it <= 120
 const seconds_per_topic = 60
 const seconds_per_occurrence = 30
 
-// Names an occurrence, and the passage that has it.
-pub data Spot { passage: Text, occurrence: Text }
+// Names an occurrence by its id alone, since a split or a join can move it to another passage.
+pub data Spot { occurrence: Text }
+pub Spot is store.Row { removed = ["passage"] }
 
 pub data Topic { expression: Text, spots: List<Spot> }
 

@@ -3,11 +3,7 @@ fn planned(letters: Str, minutes: Minutes) -> List<Text> {
   waiting = List.filled_by(letters.size, at => {
     letter = letters[at..at + 1]
     expression = letter.lower_ascii()
-    Waiting {
-      expression,
-      spot: Spot { passage: "", occurrence: "{at}" },
-      was_shown: letter != expression,
-    }
+    Waiting { expression, spot: Spot { occurrence: "{at}" }, was_shown: letter != expression }
   })
 
   plan(waiting, minutes)

@@ -58,29 +58,33 @@ fn answer_selected(
   selected: Set<Text>,
   answer: Answer,
 ) {
-  claim if succeeds { reaches_selected(state, viewer, spots, selected, answer) }
+  claim if succeeds {
+    reaches_selected(old state, state, viewer, spots, selected, answer)
+  }
+
   claim reaches_no_others(old state, state, viewer, selected, answer)
 
   spec before = state
   for at, spot in spots {
-    invariant reaches_selected(state, viewer, spots[..at], selected, answer)
+    invariant reaches_selected(before, state, viewer, spots[..at], selected, answer)
     invariant reaches_no_others(before, state, viewer, selected, answer)
 
     if not selected.has(spot.occurrence) { continue }
-    var passage = viewer.find_passage(state, spot.passage) else fail withdrawn()
-    spec found = passage
+    (id, found) = viewer.passage_with(state, spot.occurrence) else fail withdrawn()
+    var passage = copy found
     if not passage.take_answer(spot.occurrence, answer) { fail withdrawn() }
     prove is_only_answered(found, passage, selected, answer)
-    prove viewer.stored_passage(before, spot.passage) is some(was)
+    prove viewer.stored_passage(before, id) is some(was)
       and is_only_answered(was, found, selected, answer)
-    prove viewer.stored_passage(before, spot.passage) is some(was)
+    prove viewer.stored_passage(before, id) is some(was)
       and is_only_answered(was, passage, selected, answer)
-    state.save_passage(viewer.film_id(), spot.passage, passage)
+    state.save_passage(viewer.film_id(), id, passage)
   }
 }
 
 spec fn reaches_selected(
-  state: State,
+  before: State,
+  after: State,
   viewer: Viewer,
   spots: [Spot],
   selected: Set<Text>,
@@ -88,8 +92,7 @@ spec fn reaches_selected(
 ) -> Bool {
   every spot in spots {
     if selected.has(spot.occurrence) {
-      viewer.stored_passage(state, spot.passage) is some(passage)
-        and changes.has_answer(passage, spot.occurrence, answer)
+      viewer.sees_answered(before, after, spot.occurrence, answer)
     }
   }
 }
@@ -129,7 +132,7 @@ fn give(caller: SignedIn<Text>, request: Request, film: Str, id: Str, new: NewRu
     state.rulings.insert((film, answer.id), Private(film, ruling))
     prove every each in ruling.occurrences { selected.has(each) }
     prove every each in selected { ruling.occurrences.has(each) }
-    prove viewer.sees_reached(state, sitting, answer.id, ruling)
+    prove viewer.sees_reached(before, state, sitting, answer.id, ruling)
     prove viewer.edits_passages(
       before,
       state,

@@ -36,12 +36,18 @@ data SittingView is Json {
   topics: List<TopicView>,
 }
 
-fn occurrence_ids(script: [(Text, Passage)]) -> Set<Text> {
-  Set.of(script.flat_map(((_, passage)) => passage.occurrences.map(each => each.id)))
+// For each occurrence's id, where in the script the passage is that has it now.
+fn occurrence_positions(script: [(Text, Passage)]) -> Map<Text, Int> {
+  var positions = Map<Text, Int>()
+  for at, (_, passage) in script {
+    for occurrence in passage.occurrences { positions[occurrence.id] = at }
+  }
+
+  positions
 }
 
 // A sitting is stored as it was booked, so this leaves out what has since been withdrawn.
-fn topics_left(sitting: Sitting, marked: Set<Text>) -> List<Topic> {
+fn topics_left(sitting: Sitting, marked: Map<Text, Int>) -> List<Topic> {
   sitting.topics.filter_map(topic => {
     spots = topic.spots.filter(spot => marked.has(spot.occurrence))
     if spots.is_empty() { none } else { Topic { expression: topic.expression, spots } }
@@ -50,16 +56,16 @@ fn topics_left(sitting: Sitting, marked: Set<Text>) -> List<Topic> {
 
 fn SittingView.new(state: State, viewer: Viewer, id: Str, sitting: Sitting) -> SittingView {
   script = viewer.script(state)
-  positions = Map.of_pairs(List.filled_by(script.size, at => (script[at].0, at)))
-  left = topics_left(sitting, occurrence_ids(script))
+  positions = occurrence_positions(script)
+  left = topics_left(sitting, positions)
   topics = left.map(topic => {
     contexts = topic.spots.map(spot => {
-      at = positions.get(spot.passage) else panic("an occurrence goes with its passage")
-      passage = script[at].1
+      at = positions.get(spot.occurrence) else panic("only what's marked is left")
+      (passage_id, passage) = script[at]
       occurrence = passage.occurrences.first_where(each => each.id == spot.occurrence)
-        else panic("an occurrence stays in its passage")
+        else panic("that's where it was found")
       Context {
-        occurrence: OccurrenceView(spot.passage, passage, occurrence),
+        occurrence: OccurrenceView(passage_id, passage, occurrence),
         previous: script.get(at - 1).map(each => Excerpt(each.1)),
         passage: Excerpt(passage),
         next: script.get(at + 1).map(each => Excerpt(each.1)),
@@ -83,10 +89,10 @@ fn waiting_for(state: State, viewer: Viewer, elder: Str) -> List<Waiting> {
   }
 
   var waiting = List<Waiting>()
-  for (id, passage) in viewer.script(state) {
+  for (_, passage) in viewer.script(state) {
     for occurrence in passage.occurrences {
       if occurrence.answer is not none or booked.has(occurrence.id) { continue }
-      spot = Spot { passage: id, occurrence: occurrence.id }
+      spot = Spot { occurrence: occurrence.id }
       waiting.push(Waiting {
         expression: occurrence.expression,
         spot,
@@ -131,7 +137,7 @@ data SittingList is Json { sittings: List<SittingSummary> }
 fn list(caller: SignedIn<Text>, request: Request, film: Str) -> SittingList {
   database.read(request, state => {
     viewer = access.admit_to_see(state, caller, film)
-    marked = occurrence_ids(viewer.script(state))
+    marked = occurrence_positions(viewer.script(state))
     sittings = viewer.sittings(state).map(((id, sitting)) => {
       expressions = topics_left(sitting, marked).map(topic => topic.expression)
       SittingSummary { id, elder: sitting.elder, is_open: sitting.is_open, expressions }

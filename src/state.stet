@@ -43,13 +43,21 @@ pub CrewIndexes is store.Indexes<(Text, Text), Role> {
   }
 }
 
-// The totals for a film's quotas.
-pub data PassageIndexes { text_size: store.Index<Text>, doubts_size: store.Index<Text> }
+pub data PassageIndexes {
+  // The totals for a film's quotas.
+  text_size: store.Index<Text>,
+  doubts_size: store.Index<Text>,
+  // By film and id. The store refuses a change that would leave an occurrence in two passages.
+  occurrence: store.Index<(Text, Text)>,
+}
 
 pub PassageIndexes is store.Indexes<(Text, Text), Private<Passage>> {
   fn add_keys(edit self, key: (Text, Text), stored: Private<Passage>) {
     @text_size.add_amount(key.0, stored.read_for_index(@text_size).text_size())
     @doubts_size.add_amount(key.0, stored.read_for_index(@doubts_size).doubts_size())
+    for each in stored.read_for_index(@occurrence).occurrences {
+      @occurrence.add_unique((key.0, each.id))
+    }
   }
 }
 
@@ -103,9 +111,20 @@ fn State.lets_edit(self, film: Str, member: Str) -> Bool {
   @role(film, member) is some(:owner | :translator)
 }
 
-// Each occurrence that the ruling selected is in one topic of the sitting, and has its answer.
-pub spec fn State.is_reached(
-  self,
+// Whether the change added, edited or removed a passage that passes this test.
+inline fn any_passage_changed(
+  before: State,
+  after: State,
+  test: fn((Text, Text), Private<Passage>?, Private<Passage>?) -> Bool,
+) -> Bool {
+  not after.passages.all_changes(before.passages, (key, was, now) => not test(key, was, now))
+}
+
+// Each occurrence that the ruling selected is in one topic of the sitting, and the change gave it
+// the answer, in whichever of the film's passages has it.
+pub spec fn is_reached(
+  before: State,
+  after: State,
   reader: Reader,
   sitting: Sitting,
   id: Str,
@@ -115,28 +134,61 @@ pub spec fn State.is_reached(
 
   any topic in sitting.topics {
     topic.expression == ruling.expression and every selected in ruling.occurrences {
-      any spot in topic.spots {
-        spot.occurrence == selected
-          and @passages.row((reader.owner, spot.passage)) is some(row)
-          and row.read(reader) is some(passage)
-          and changes.has_answer(passage, selected, Answer { id, meaning: ruling.meaning })
-      }
+      (any spot in topic.spots { spot.occurrence == selected })
+        and is_answered(before, after, reader, selected, Answer { id, meaning: ruling.meaning })
     }
   }
 }
 
-fn State.has_reached(self, reader: Reader, sitting: Sitting, id: Str, ruling: Ruling) -> Bool {
-  claim result == @is_reached(reader, sitting, id, ruling)
+pub spec fn is_answered(
+  before: State,
+  after: State,
+  reader: Reader,
+  occurrence: Str,
+  answer: Answer,
+) -> Bool {
+  any key: (Text, Text) {
+    key.0 == reader.owner
+      and after.passages.row(key) != before.passages.row(key)
+      and after.passages.row(key) is some(row)
+      and row.read(reader) is some(passage)
+      and changes.has_answer(passage, occurrence, answer)
+  }
+}
+
+fn has_reached(
+  before: State,
+  after: State,
+  reader: Reader,
+  sitting: Sitting,
+  id: Str,
+  ruling: Ruling,
+) -> Bool {
+  claim result == is_reached(before, after, reader, sitting, id, ruling)
 
   answer = Answer { id, meaning: ruling.meaning }
   sitting.topics.any(topic => {
-    topic.expression == ruling.expression
-      and ruling.occurrences.all(selected => topic.spots.any(spot => {
-        spot.occurrence == selected
-          and @passages.get((reader.owner, spot.passage)) is some(row)
-          and row.read(reader) is some(passage)
-          and changes.has_answer(passage, selected, answer)
-      }))
+    topic.expression == ruling.expression and ruling.occurrences.all(selected => {
+      topic.spots.any(spot => spot.occurrence == selected)
+        and has_answered(before, after, reader, selected, answer)
+    })
+  })
+}
+
+fn has_answered(
+  before: State,
+  after: State,
+  reader: Reader,
+  occurrence: Str,
+  answer: Answer,
+) -> Bool {
+  claim result == is_answered(before, after, reader, occurrence, answer)
+
+  any_passage_changed(before, after, ((film, _), _, now) => {
+    film == reader.owner
+      and now is some(row)
+      and row.read(reader) is some(passage)
+      and changes.has_answer(passage, occurrence, answer)
   })
 }
 
@@ -268,7 +320,7 @@ pub State is saved_state.Stored {
       ruling = (now else return true).read(reader) else return false
       stored = before.sittings.get((film, ruling.sitting)) else return false
       sitting = stored.read(reader) else return false
-      after.has_reached(reader, sitting, id, ruling)
+      has_reached(before, after, reader, sitting, id, ruling)
     })
 
     kept_reaches_selected = tx.keeps_rule(

@@ -11,10 +11,7 @@ const film = Film { title: "Sila", limits: Limits {}, shot_changes: [] }
 const sitting = Sitting {
   elder: "uqi",
   topics: [
-    Topic {
-      expression: "ii",
-      spots: [Spot { passage: "p", occurrence: "o0" }, Spot { passage: "p", occurrence: "o1" }],
-    },
+    Topic { expression: "ii", spots: [Spot { occurrence: "o0" }, Spot { occurrence: "o1" }] },
   ],
 }
 
@@ -171,6 +168,26 @@ test "a ruling reaches every occurrence that it selects" {
   expect is_allowed("uqi", state => rule_on(edit state, both, [0, 1]))
   expect not is_allowed("uqi", state => rule_on(edit state, both, [0]))
   expect not is_allowed("uqi", state => add_ruling(edit state, "r", ruling))
+}
+
+test "a ruling reaches an occurrence in whichever of its own film's passages has it" {
+  film_id = each("f", "other")
+  var before = film_state(), answered = marked_passage()
+  before.passages.remove(("f", "p"))
+  before.crew.put(("other", "uqi"), :elder)
+  before.save_passage(film_id, "moved", answered)
+  _ = answered.take_answer("o0", Answer { id: "r", meaning: "yes" })
+  expect is_allowed_in(before, "uqi", state => {
+    add_ruling(edit state, "r", ruling)
+    state.save_passage(film_id, "moved", answered)
+  }) == (film_id == "f")
+}
+
+test "an occurrence can't be in two of a film's passages" {
+  var state = State {}
+  state.add_passage("f", "p", marked_passage())
+  expect state.passages.has_conflict(("f", "copy"), Private("f", marked_passage()))
+  expect not state.passages.has_conflict(("f", "p"), Private("f", marked_passage()))
 }
 
 test "a ruling comes from its sitting's elder, while that's open" {

@@ -57,6 +57,10 @@ fn places_of_words(text: Str) -> List<Place> {
   places
 }
 
+pub fn is_word_end(speech: Str, at: Size) -> Bool {
+  places_of_words(speech).any(place => place.to == at)
+}
+
 // Two spellings are the same expression if their keys are equal. It's empty if there are no words.
 pub fn key_of(expression: Str) -> Text {
   places_of_words(expression)

@@ -68,7 +68,15 @@ spec fn stays_reopened(was: Passage, now: Passage) -> Bool {
   every each in was.occurrences { not each.awaits_review or now.occurrences.has(each) }
 }
 
-pub type Refusal = stale_revision | speech_is_marked | no_such_occurrence | awaits_review
+pub type SplitField = until_ms | resume_ms | speech | translation | shortened
+
+pub type Refusal =
+  | stale_revision
+  | speech_is_marked
+  | no_such_occurrence
+  | awaits_review
+  | bad_split(SplitField)
+  | splits_occurrence
 
 // `revision` is the one that the translator was looking at, so that nobody saves over something
 // that they haven't seen. Saving settles the passage if a ruling had reopened it.

@@ -4,7 +4,7 @@ import json { Json }
 import server/http { Created, Reply, Request, Response, SignedIn }
 import server/verbs { Verbs }
 import ./access { Viewer }
-import ./passage { Passage, Prose, Refusal, Speaker }
+import ./passage { Passage, Prose, Refusal, Speaker, SplitField }
 import ./state { database, Millis, State }
 import ./timing { Span }
 import ./views { PassageView }
@@ -81,6 +81,17 @@ fn show(caller: SignedIn<Text>, request: Request, film: Str, id: Str) -> Passage
   })
 }
 
+fn bad_split(field: SplitField) -> error.Error {
+  reason: error.Sentence = match field {
+    :until_ms => "must be after the passage starts, and before it ends"
+    :resume_ms => "can't be before the first part ends, and must be before the passage does"
+    :speech | :translation | :shortened =>
+      "must be how that text begins, up to a word's end but not its last, or blank if it is"
+  }
+
+  error.with_field(error.bad_request(reason, code: "bad_split"), field.name)
+}
+
 fn error_for(refusal: Refusal) -> error.Error {
   match refusal {
     :speech_is_marked => error.conflict(
@@ -92,6 +103,9 @@ fn error_for(refusal: Refusal) -> error.Error {
     :no_such_occurrence => error.not_found()
     :stale_revision =>
       error.conflict("the passage has changed, so read it again", code: "stale_revision")
+    :bad_split(field) => bad_split(field)
+    :splits_occurrence =>
+      error.conflict("that's inside a doubtful expression", code: "splits_occurrence")
   }
 }
 

@@ -1,0 +1,125 @@
+import ./passage { Answer }
+
+fn said(speech: Str, translation: Str = "", shortened: Str = "") -> Passage {
+  Passage { time: Span { start: 0, end: 9_000 }, speaker: "A", speech, translation, shortened }
+}
+
+// The passage, with each place of the expression marked. The ids are the expression and a number.
+fn marked(take passage: Passage, expression: Str) -> Passage {
+  for at, place in expressions.find(expression, passage.speech, false) {
+    passage.occurrences.push(Occurrence {
+      id: "{expression}{at}",
+      expression,
+      place,
+      question: "?",
+    })
+  }
+
+  passage
+}
+
+fn after(speech: Str, translation: Str = "", shortened: Str = "") -> Split {
+  Split { revision: 1, until_ms: 4_000, speech, translation, shortened }
+}
+
+// Its speech for each occurrence, with the occurrence's id and words in brackets.
+fn marks(passage: Passage) -> List<Text> {
+  speech = passage.speech
+  passage.occurrences.map(each => {
+    Place { from, to } = each.place
+    "{speech[..from]}[{each.id}:{speech[from..to]}]{speech[to..]}"
+  })
+}
+
+test "the spaces at a split are dropped, whether or not they're sent, and no others are" {
+  kept = " a  b" + each("", " ", " \t\r\n ", "\n")
+  text = " a  b \t\r\n c  d\n"
+  (first, second) = split(said(text, text, text), after(kept, kept, kept))
+  expect first == Passage {
+    ..said(" a  b", " a  b", " a  b"),
+    time: Span { start: 0, end: 4_000 },
+    revision: 2,
+  }
+
+  expect second
+    == Passage { ..said("c  d\n", "c  d\n", "c  d\n"), time: Span { start: 4_000, end: 9_000 } }
+
+  expect split(said(text), after("a  b")) fails :bad_split(:speech)
+  expect split(said(text), after(" a b")) fails :bad_split(:speech)
+}
+
+test "speech is split where a search ends a word, and a translation only at a space" {
+  kept = "ᓯᓚ" + each("...", "—", "--", ",", "᙮", "?”—")
+  text = "{kept}una"
+  expect split(said(text), after(kept)).1.speech == "una"
+  expect split(said(text), after("ᓯᓚ")) fails :bad_split(:speech)
+  expect split(said("", text), after("", kept)) fails :bad_split(:translation)
+  expect split(said("", "a b", text), after("", "a", kept)) fails :bad_split(:shortened)
+}
+
+test "nothing is split at a hyphen or an apostrophe, or inside a word's punctuation" {
+  expect split(
+    said("sila-una ma'na “...ii”"),
+    after(each("sila", "sila-", "sila-una ma'", "sila-una ma'na “...")),
+  ) fails :bad_split(:speech)
+}
+
+test "a no-break space parts only speech, and isn't dropped" {
+  text = "sila\u{a0}una"
+  expect split(said(text), after("sila")).1.speech == "\u{a0}una"
+  expect split(said("", text), after("", each("sila", "sila\u{a0}"))) fails :bad_split(:translation)
+}
+
+test "a blank text is empty in both parts, and no other leaves one blank" {
+  (blank, sent) = (each("", " \n", "\u{a0}"), each("", " ", "\u{a0}"))
+  (first, second) = split(said(blank, blank, blank), after(sent, sent, sent))
+  expect first.text_size() == 0 and second.text_size() == 0
+
+  expect split(said(blank), after("a")) fails :bad_split(:speech)
+  expect split(said("", "{blank} a"), after("", blank)) fails :bad_split(:translation)
+  expect split(said("", "a {blank}"), after("", "a")) fails :bad_split(:translation)
+  expect split(said("a b", "a b", "a b"), after("a", "a", sent)) fails :bad_split(:shortened)
+}
+
+test "each part has at least a millisecond" {
+  (until_ms, resume_ms) = (each(-1, 0, 1, 8_999, 9_000), each(0, 1, 8_999, 9_000))
+  at = Split { ..after(""), until_ms, resume_ms }
+  if until_ms is not 1 | 8_999 {
+    expect split(said(""), at) fails :bad_split(:until_ms)
+  } else if resume_ms < until_ms or resume_ms == 9_000 {
+    expect split(said(""), at) fails :bad_split(:resume_ms)
+  } else {
+    expect split(said(""), at).1.time == Span { start: resume_ms, end: 9_000 }
+  }
+}
+
+test "each occurrence goes with its words, whatever order they were marked in" {
+  var whole = marked(marked(said("ᓯᑯ sila,  sila ᓯᑯ"), "sila"), "ᓯᑯ")
+  whole.occurrences[1].answer = Answer { id: "r", meaning: "air" }
+  (first, second) = split(whole, after("ᓯᑯ sila,"))
+  expect marks(first) == ["ᓯᑯ [sila0:sila,]", "[ᓯᑯ0:ᓯᑯ] sila,"]
+  expect marks(second) == ["[sila1:sila] ᓯᑯ", "sila [ᓯᑯ1:ᓯᑯ]"]
+  expect second.occurrences[0]
+    == Occurrence { ..whole.occurrences[1], place: Place { from: 0, to: 4 } }
+}
+
+test "an occurrence isn't split, even one that an earlier search took for one word" {
+  var whole = said("sila,sila una")
+  whole.occurrences.push(Occurrence {
+    id: "o",
+    expression: "sila",
+    place: Place { from: 0, to: 9 },
+    question: "",
+  })
+
+  expect split(whole, after("sila,")) fails :splits_occurrence
+  expect marks(split(whole, after("sila,sila")).0) == ["[o:sila,sila]"]
+}
+
+test "a split is refused for its revision, then for a review, and only then for what it asks" {
+  var whole = marked(said("sila una"), "sila una")
+  expect split(whole, after("sila", "Air")) fails :bad_split(:translation)
+  _ = whole.take_answer("sila una0", Answer { id: "r", meaning: "air" })
+  expect split(whole, after("si")) fails :stale_revision
+  expect split(whole, Split { ..after("si"), revision: 2 }) fails :awaits_review
+}

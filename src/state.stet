@@ -7,7 +7,7 @@ import server/store
 import ./agenda { Topic }
 import ./changes
 import ./limits { Limits }
-import ./passage { Answer, Meaning, Passage }
+import ./passage { Answer, Meaning, Occurrence, Passage }
 
 pub type Title = Text where 1 <= it.size <= 400
 
@@ -107,6 +107,10 @@ pub fn State.remove_film(edit self, film: Str) {
   _ = @rulings.remove_range(:under(film))
 }
 
+fn State.passage(self, reader: Reader, id: Str) -> Passage? {
+  (try @passages.get((reader.owner, id))).read(reader)
+}
+
 fn State.lets_edit(self, film: Str, member: Str) -> Bool {
   @role(film, member) is some(:owner | :translator)
 }
@@ -118,6 +122,37 @@ inline fn any_passage_changed(
   test: fn((Text, Text), Private<Passage>?, Private<Passage>?) -> Bool,
 ) -> Bool {
   not after.passages.all_changes(before.passages, (key, was, now) => not test(key, was, now))
+}
+
+fn occurrences_in(reader: Reader, row: Private<Passage>?) -> List<Occurrence> {
+  if row is some(stored) and stored.read(reader) is some(passage) {
+    passage.occurrences
+  } else {
+    []
+  }
+}
+
+// Whether the passage with the id `first` was split, to give the one with the id `second`.
+fn is_split(before: State, after: State, reader: Reader, first: Str, second: Str) -> Bool {
+  not before.passages.has((reader.owner, second))
+    and before.passage(reader, first) is some(whole)
+    and after.passage(reader, first) is some(head)
+    and after.passage(reader, second) is some(tail)
+    and changes.is_divided(whole, head, tail)
+}
+
+// Whether all that the change did to passages was to split one, or to join two.
+fn is_regrouped(before: State, after: State, reader: Reader) -> Bool {
+  any_passage_changed(before, after, ((_, first), _, _) => {
+    any_passage_changed(before, after, ((_, second), _, _) => {
+      (is_split(before, after, reader, first, second)
+          or is_split(after, before, reader, first, second))
+        and after.passages.all_changes(
+          before.passages,
+          ((film, id), _, _) => film == reader.owner and (id == first or id == second),
+        )
+    })
+  })
 }
 
 // Each occurrence that the ruling selected is in one topic of the sitting, and the change gave it
@@ -238,20 +273,16 @@ pub State is saved_state.Stored {
     as_selected = passages.all_changes(before.passages, ((film, _), was, now) => {
       reader = private_rows.read_as(film)
       passage = (now else return true).read(reader) else return false
-      earlier = if was is some(row) and row.read(reader) is some(old_passage) {
-        old_passage.occurrences
-      } else {
-        []
-      }
-
+      earlier = occurrences_in(reader, was)
       changed = passage.occurrences.first_where(each => not changes.keeps_answer(earlier, each))
         else return true
       changed.answer is some(answer)
-        and not before.rulings.has((film, answer.id))
-        and rulings.get((film, answer.id)) is some(stored)
-        and stored.read(reader) is some(ruling)
-        and ruling.meaning == answer.meaning
-        and changes.answers_only(ruling.occurrences, answer, earlier, passage)
+          and not before.rulings.has((film, answer.id))
+          and rulings.get((film, answer.id)) is some(stored)
+          and stored.read(reader) is some(ruling)
+          and ruling.meaning == answer.meaning
+          and changes.answers_only(ruling.occurrences, answer, earlier, passage)
+        or is_regrouped(before, after, reader)
     })
 
     kept_as_selected = tx.keeps_rule(
@@ -264,13 +295,33 @@ pub State is saved_state.Stored {
       (some(old_row), some(row)) = (was, now) else return true
       reader = private_rows.read_as(film)
       old_row.read(reader) is some(old_passage)
-        and row.read(reader) is some(passage)
-        and changes.keeps_marked_words(old_passage, passage)
+          and row.read(reader) is some(passage)
+          and changes.keeps_marked_words(old_passage, passage)
+        or is_regrouped(before, after, reader)
     })
 
     kept_on_same_words =
       tx.keeps_rule("an occurrence stays on the words that were marked", on_same_words)
     proved require kept_on_same_words
+
+    // A sitting knows an occurrence only by its id, so that mustn't turn up on other words.
+    marks_none = passages.all_changes(before.passages, ((film, _), was, now) => {
+      reader = private_rows.read_as(film)
+      not changes.has_more_marked(occurrences_in(reader, now), occurrences_in(reader, was))
+    })
+
+    moved_with_words = marks_none
+      or passages.all_changes(before.passages, ((film, _), was, now) => {
+        reader = private_rows.read_as(film)
+        not changes.has_more_marked(occurrences_in(reader, was), occurrences_in(reader, now))
+          or is_regrouped(before, after, reader)
+      })
+
+    kept_moved_with_words = tx.keeps_rule(
+      "only a split or a join both takes occurrences from passages and gives them some",
+      moved_with_words,
+    )
+    proved require kept_moved_with_words
 
     until_answered = passages.all_changes(before.passages, ((film, _), was, now) => {
       (some(old_row), some(row)) = (was, now) else return true

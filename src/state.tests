@@ -154,6 +154,124 @@ test "an occurrence stays on the words that were marked" {
   })
 }
 
+// A passage whose second occurrence has a ruling that's settled.
+fn settled_passage() -> Passage {
+  var settled = reopened_passage()
+  settled.occurrences[1].awaits_review = false
+  settled
+}
+
+// That passage, split between its two occurrences.
+fn parts_of_settled() -> (Passage, Passage) {
+  whole = settled_passage()
+  (
+    Passage { ..whole, speech: "ii", occurrences: [whole.occurrences[0]], revision: 3 },
+    Passage {
+      ..whole,
+      speech: "ii",
+      occurrences: [Occurrence { ..whole.occurrences[1], place: Place { from: 0, to: 2 } }],
+    },
+  )
+}
+
+// Whether the rules let the whole be split into these parts, or the parts be joined into it.
+fn may_regroup(
+  member: Str,
+  is_join: Bool,
+  whole: Passage,
+  first: Passage,
+  second: Passage,
+) -> Bool {
+  var before = film_state()
+  if is_join {
+    before.save_passage("f", "p", first)
+    before.save_passage("f", "q", second)
+    return is_allowed_in(before, member, state => {
+      state.save_passage("f", "p", Passage { ..whole, revision: 4 })
+      state.passages.remove(("f", "q"))
+    })
+  }
+
+  before.save_passage("f", "p", whole)
+  is_allowed_in(before, member, state => {
+    state.save_passage("f", "p", first)
+    state.save_passage("f", "q", second)
+  })
+}
+
+test "a translator's split or join takes occurrences along, with their answers" {
+  (member, is_join) = (each("ann", "bo", "uqi", "stranger"), each(false, true))
+  (first, second) = parts_of_settled()
+  expect may_regroup(member, is_join, settled_passage(), first, second) == (member is "ann" | "bo")
+}
+
+type Slip =
+  | swapped
+  | answer_spread
+  | answer_changed
+  | answer_lost
+  | question_changed
+  | renamed
+  | repeated
+  | dropped
+  | off_its_words
+  | other_speech
+  | extra_speech
+  | lost_speech
+  | reopened
+
+test "a split or a join that does anything else to an occurrence or its speech is refused" {
+  var whole = settled_passage(), parts = parts_of_settled()
+  match each(Slip.all) {
+    :swapped => swap(edit parts.0.occurrences, edit parts.1.occurrences)
+    :answer_spread => parts.0.occurrences[0].answer = whole.occurrences[1].answer
+    :answer_changed => parts.1.occurrences[0].answer = Answer { id: "earlier", meaning: "no" }
+    :answer_lost => parts.1.occurrences[0].answer = none
+    :question_changed => parts.1.occurrences[0].question = "No?"
+    :renamed => parts.1.occurrences[0].id = "o2"
+    :repeated => parts.1.occurrences.push(whole.occurrences[0])
+    :dropped => parts.0.occurrences.clear()
+    :off_its_words => parts.1.occurrences[0].place = Place { from: 1, to: 2 }
+    :other_speech => parts.1.speech = "ai"
+    :extra_speech => parts.0.speech = "ii ii"
+    :lost_speech => {
+      whole.speech = "ii a ii"
+      whole.occurrences[1].place = Place { from: 5, to: 7 }
+    }
+    :reopened => {
+      whole.occurrences[1].awaits_review = true
+      parts.1.occurrences[0].awaits_review = true
+    }
+  }
+
+  expect not may_regroup("ann", each(false, true), whole, parts.0, parts.1)
+}
+
+test "a split lets no other passage off the rules" {
+  var before = film_state()
+  before.save_passage("f", "other", marked_passage())
+  before.save_passage("f", "p", settled_passage())
+  (first, second) = parts_of_settled()
+  expect not is_allowed_in(before, "ann", state => {
+    state.save_passage("f", "p", first)
+    state.save_passage("f", "q", second)
+    state.save_passage("f", "other", settled_passage())
+  })
+}
+
+test "an unanswered occurrence doesn't go to another passage without its words" {
+  elsewhere = Passage { ..marked_passage(), speech: "ai ai" }
+  expect not is_allowed("ann", state => {
+    if each(false, true) {
+      state.passages.remove(("f", "p"))
+    } else {
+      state.save_passage("f", "p", Passage { ..marked_passage(), occurrences: [] })
+    }
+
+    state.save_passage("f", "q", elsewhere)
+  })
+}
+
 test "an elder doesn't mark or withdraw a doubt" {
   member = each("bo", "uqi")
   expect may_change_reopened(member, it => _ = it.occurrences.remove(0)) == (member == "bo")

@@ -2,6 +2,7 @@
 import json
 import server/scenarios { Reply, TestClient, anonymous, as_user }
 import ./main
+import ./regrouping { Split }
 
 pub fn with_server(scene: fn()) { scenarios.run(main.main, scene) }
 
@@ -28,10 +29,12 @@ pub fn add_passage(
   end: Int,
   speech: Str,
   translation: Str,
+  speaker: Str = "",
 ) -> Text {
   passage = json.object()
     .put("start_ms", start)
     .put("end_ms", end)
+    .put("speaker", speaker)
     .put("speech", speech)
     .put("translation", translation)
     .finish()
@@ -51,6 +54,10 @@ pub fn reword(
     .put("translation", translation)
     .put("shortened", shortened)
   client.put("{passage}/translation", body.finish())
+}
+
+pub fn split_passage(client: TestClient, passage: Str, at: Split) -> Reply {
+  client.post("{passage}/split", json.encode(at))
 }
 
 // Returns the ids of the expression's occurrences.

@@ -8,11 +8,12 @@ import server/two_worlds
 import server/verbs { Verbs }
 import ./clients {
   Interview, add_film, add_passage, add_to_crew, book_sitting, doubt, reword, rule, sign_up,
-  with_server,
+  split_passage, with_server,
 }
 import ./expressions { Place }
 import ./limits { Limits }
 import ./passage { Occurrence }
+import ./regrouping { Split }
 
 with scenarios
 
@@ -51,6 +52,14 @@ fn set_up_customer(name: Str) -> Customer {
     occurrences[0],
   ])
   _ = reword(translator, passages[0], 2, "wisdom of {name}")
+  long = add_passage(translator, film, 20_000, 26_000, "ii {name}", "")
+  _ = split_passage(translator, long, Split {
+    revision: 1,
+    until_ms: 23_000,
+    resume_ms: 23_500,
+    speech: "ii",
+  })
+
   Customer {
     people: [owner, translator, elder],
     refused: [

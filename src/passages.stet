@@ -5,6 +5,7 @@ import server/http { Created, Reply, Request, Response, SignedIn }
 import server/verbs { Verbs }
 import ./access { Viewer }
 import ./passage { Passage, Prose, Refusal, Speaker, SplitField }
+import ./regrouping { Split }
 import ./state { database, Millis, State }
 import ./timing { Span }
 import ./views { PassageView }
@@ -14,6 +15,7 @@ pub fn add_routes(edit router: http.Router<Text>) {
   router.read("GET /films/:film/passages/:id", show)
   router.write("PATCH /films/:film/passages/:id", correct)
   router.write("PUT /films/:film/passages/:id/translation", translate)
+  router.write("POST /films/:film/passages/:id/split", split)
   router.write("DELETE /films/:film/passages/:id", delete)
   router.write("DELETE /films/:film/passages/:id/occurrences/:occurrence", withdraw)
   router.with(http.Options { max_body: 8_000_000, cpu: 2s }, group => {
@@ -154,6 +156,18 @@ fn translate(
 ) -> Response {
   update(caller, request, film, id, passage => {
     passage.translate(wording.revision, wording.translation, wording.shortened)
+  })
+}
+
+fn split(caller: SignedIn<Text>, request: Request, film: Str, id: Str, at: Split) -> Response {
+  database.write(request, caller, (state, tx) => {
+    whole = access.admit(state, tx, film, :translate).passage(state, id)
+    (first, second) = regrouping.split(whole, at) catch refusal { fail error_for(refusal) }
+    second_id = tx.new_id()
+    state.save_passage(film, id, first)
+    state.add_passage(film, second_id, second)
+    parts = [PassageView(id, first), PassageView(second_id, second)]
+    Created(PassageList { passages: parts }).respond()
   })
 }
 

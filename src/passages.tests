@@ -1,6 +1,10 @@
+import json
 import tasks
-import server/scenarios { kill, start }
-import ./clients { add_film, add_passage, reword, sign_up, with_server }
+import server/scenarios { kill, start, TestClient }
+import ./clients {
+  add_film, add_passage, add_to_crew, book_sitting, doubt, reword, rule, sign_up, split_passage,
+  with_server,
+}
 
 with scenarios
 
@@ -59,5 +63,165 @@ test "a new translation doesn't keep the old one's short form" {
     expect ann.put("{passage}/translation", `{"revision":2,"translation":"No."}`)
         .text_at("shortened")
       == ""
+  })
+}
+
+fn refusal_in(reply: scenarios.Reply) -> Text { "{reply.status()} {reply.text_at("error")}" }
+
+// These fields of each item in one of a reply's lists, with a bar between the fields.
+fn columns(reply: scenarios.Reply, list: Str, fields: [Str]) -> List<Text> {
+  List.filled_by(reply.int_at("{list}.size"), at => {
+    fields.map(field => copy reply.json_at("{list}.{at}.{field}").trim_chars(`"`)).join("|")
+  })
+}
+
+fn timed_flags(client: TestClient, film: Str) -> List<Text> {
+  columns(client.get("{film}/subtitles"), "subtitles", ["start_ms", "end_ms", "flags"])
+}
+
+fn jobs(client: TestClient, film: Str) -> List<Text> {
+  columns(client.get("{film}/tasks"), "tasks", ["job", "passage.speech"])
+}
+
+fn id_in(path: Str) -> Str { path.cut_last('/').1 else panic("a path ends with an id") }
+
+const dogs = "We went out with the dogs in the spring, and stayed until the ice broke up."
+
+// A film with a long answer, and a question that interrupts it.
+data Interrupted {
+  ann: TestClient,
+  uqi: TestClient,
+  elder_id: Text,
+  film: Text,
+  answer: Text,
+  question: Text,
+}
+
+fn Interrupted.new() -> Interrupted {
+  (ann, uqi) = (sign_up("ann"), sign_up("uqi"))
+  film = add_film(ann)
+  elder_id = add_to_crew(ann, film, "uqi", "elder")
+  answer = add_passage(ann, film, 0, 12_000, "sila qimmiit...sila siku", dogs, "A")
+  question = add_passage(ann, film, 6_000, 7_000, "Ilaa?", "Really?", "Q")
+  Interrupted { ann, uqi, elder_id, film, answer, question }
+}
+
+const around_question = Split {
+  revision: 1,
+  until_ms: 5_800,
+  resume_ms: 7_200,
+  speech: "sila qimmiit...",
+  translation: "We went out with the dogs in the spring,",
+}
+
+test "splitting an answer around a question finishes the film, and isn't repeated" {
+  with_server(() => {
+    Interrupted { ann, film, answer, .. } = Interrupted()
+    expect jobs(ann, film) == ["untangle|Ilaa?"]
+
+    keyed = ann.with_header("idempotency-key", "k")
+    parts = split_passage(keyed, answer, around_question)
+    expect parts.status() == 201 and parts.text_at("passages.0.id") == id_in(answer)
+    expect columns(parts, "passages", [
+      "start_ms", "end_ms", "revision", "speaker", "speech", "translation",
+    ])
+      == [
+        "0|5800|2|A|sila qimmiit...|We went out with the dogs in the spring,",
+        "7200|12000|1|A|sila siku|and stayed until the ice broke up.",
+      ]
+
+    expect timed_flags(ann, film) == ["0|5800|[]", "6000|7000|[]", "7200|12000|[]"]
+    expect ann.get("{film}/tasks").json_at("is_finished") == "true"
+
+    expect split_passage(keyed, answer, around_question).body == parts.body
+    expect refusal_in(split_passage(ann, answer, around_question)) == "409 stale_revision"
+    expect ann.get("{film}/passages").int_at("passages.size") == 3
+  })
+}
+
+test "a settled ruling goes with its words into the second part" {
+  with_server(() => {
+    Interrupted { ann, uqi, elder_id, film, answer, .. } = Interrupted()
+    _ = ann.post("{film}/doubts", `{"expression":"sila","question":"Air?"}`)
+    ids = doubt(ann, film, "sila")
+    sitting = book_sitting(ann, film, elder_id)
+    ruling = rule(uqi, sitting, "wisdom", [ids[1]]).text_at("id")
+    expect refusal_in(split_passage(ann, answer, Split { ..around_question, revision: 2 }))
+      == "409 awaits_review"
+
+    _ = reword(ann, answer, 2, dogs)
+    _ = ann.post("{sitting}/close", "")
+    parts = split_passage(ann, answer, Split { ..around_question, revision: 3 })
+    fields: List<Str> = ["id", "question", "before", "words", "after", "awaits_review"]
+    expect columns(parts, "passages.0.occurrences", fields)
+      == ["{ids[0]}|Air?||sila| qimmiit...|false"]
+    expect columns(parts, "passages.1.occurrences", fields) == ["{ids[1]}|Air?||sila| siku|false"]
+    expect not parts.json_at("passages.0").contains("ruling")
+    expect columns(parts, "passages.1.occurrences", ["ruling.id", "ruling.meaning"])
+      == ["{ruling}|wisdom"]
+    expect timed_flags(ann, film) == [`0|5800|["in_doubt"]`, "6000|7000|[]", "7200|12000|[]"]
+
+    shown = uqi.get(sitting)
+    expect columns(shown, "topics.0.contexts", ["occurrence"])
+      == columns(parts, "passages", ["occurrences.0"])
+    expect doubt(ann, film, "sila") == ids
+  })
+}
+
+test "an open sitting follows a split, and its ruling reopens only the part that has the words" {
+  with_server(() => {
+    Interrupted { ann, uqi, elder_id, film, answer, .. } = Interrupted()
+    ids = doubt(ann, film, "sila")
+    sitting = book_sitting(ann, film, elder_id)
+    _ = split_passage(ann, answer, around_question)
+
+    shown = uqi.get(sitting)
+    expect columns(shown, "topics.0.contexts", ["occurrence.id", "passage.speech"])
+      == ["{ids[0]}|sila qimmiit...", "{ids[1]}|sila siku"]
+    expect shown.int_at("estimated_seconds") == 120
+    expect shown.text_at("topics.0.contexts.1.previous.speech") == "Ilaa?"
+    expect refusal_in(ann.post("{film}/sittings", json.object().put("elder", elder_id).finish()))
+      == "409 nothing_to_ask"
+
+    expect rule(uqi, sitting, "wisdom", [ids[1]]).status() == 201
+    expect jobs(ann, film) == ["review|sila siku", "ask_elder|sila qimmiit..."]
+  })
+}
+
+test "a split that's refused names what's wrong, and changes nothing" {
+  with_server(() => {
+    Interrupted { ann, uqi, film, answer, .. } = Interrupted()
+    _ = doubt(ann, film, "qimmiit sila")
+    before = ann.get("{film}/passages").body
+    wrong: List<(Text, Split)> = [
+      ("speech", Split { ..around_question, speech: "sila qimm" }),
+      ("speech", Split { ..around_question, speech: "sila qimmiit." }),
+      ("speech", Split { ..around_question, speech: "Sila" }),
+      ("speech", Split { ..around_question, speech: "sila qimmiit...sila siku" }),
+      ("speech", Split { ..around_question, speech: "sila\u{0}" }),
+      ("translation", Split { ..around_question, translation: "" }),
+      (
+        "translation",
+        Split { ..around_question, translation: "We went out with the dogs in the spring" },
+      ),
+      ("shortened", Split { ..around_question, shortened: "We went" }),
+      ("until_ms", Split { ..around_question, until_ms: 0 }),
+      ("until_ms", Split { ..around_question, until_ms: -1 }),
+      ("resume_ms", Split { ..around_question, resume_ms: 5_799 }),
+      ("resume_ms", Split { ..around_question, resume_ms: 12_000 }),
+    ]
+
+    for (field, at) in wrong {
+      reply = split_passage(ann, answer, at)
+      expect refusal_in(reply) == "400 bad_split" and reply.text_at("message").starts_with(field)
+    }
+
+    expect refusal_in(ann.post("{answer}/split", `{"revision":1,"until_ms":5800,"speech":"sila"}`))
+      == "400 bad_split"
+    expect refusal_in(split_passage(ann, answer, around_question)) == "409 splits_occurrence"
+    expect split_passage(uqi, answer, around_question).status() == 403
+    expect split_passage(sign_up("bo"), answer, around_question).status() == 404
+    expect split_passage(ann, "{film}/passages/none", around_question).status() == 404
+    expect ann.get("{film}/passages").body == before
   })
 }

@@ -77,6 +77,10 @@ pub type Refusal =
   | awaits_review
   | bad_split(SplitField)
   | splits_occurrence
+  | not_next
+  | different_speakers
+  | half_translated
+  | too_long
 
 // `revision` is the one that the translator was looking at, so that nobody saves over something
 // that they haven't seen. Saving settles the passage if a ruling had reopened it.

@@ -108,6 +108,12 @@ fn error_for(refusal: Refusal) -> error.Error {
     :bad_split(field) => bad_split(field)
     :splits_occurrence =>
       error.conflict("that's inside a doubtful expression", code: "splits_occurrence")
+    :not_next =>
+      error.conflict("that passage doesn't come straight after this one", code: "not_next")
+    :different_speakers =>
+      error.conflict("their speakers differ, so give a speaker", code: "different_speakers")
+    :half_translated => error.conflict("translate the other passage first", code: "half_translated")
+    :too_long => error.conflict("a joined text would be over 4,000 bytes", code: "too_long")
   }
 }
 

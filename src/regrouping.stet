@@ -1,7 +1,7 @@
-// Splits a passage in two. Each occurrence goes with its words.
+// Splits a passage in two, and joins two into one. Each occurrence goes with its words.
 import json { Json }
 import ./expressions { Place }
-import ./passage { Occurrence, Passage, Refusal }
+import ./passage { Occurrence, Passage, Prose, Refusal, Speaker }
 import ./timing { Span }
 
 // Where to split a passage. Each text is what the first part keeps.
@@ -15,6 +15,10 @@ pub data Split {
 }
 
 pub Split is Json
+
+// `next` is the id of the passage to join on.
+pub data Join { revision: Int, next: Text, next_revision: Int, speaker: Speaker? = none }
+pub Join is Json
 
 fn moved(occurrence: Occurrence, by: Int) -> Occurrence {
   Place { from, to } = occurrence.place
@@ -81,4 +85,55 @@ pub fn split(whole: Passage, at: Split) -> (Passage, Passage) {
   }
 
   (first, second)
+}
+
+fn unless_blank(text: Str) -> Str {
+  if text.is_blank() { "" } else { text }
+}
+
+// An early version could mark an invisible character, so a blank speech may have words to keep.
+fn speech_to_join(passage: Passage) -> Str {
+  if passage.occurrences.is_empty() { unless_blank(passage.speech) } else { passage.speech }
+}
+
+fn join_text(first: Str, second: Str) -> Prose {
+  text = if first.is_empty() or second.is_empty() {
+    first + second
+  } else {
+    first.trim_end() + " " + second.trim_start()
+  }
+
+  Prose.of(text) else fail Refusal.too_long
+}
+
+// The result takes the first passage's place. `is_next` says whether the film's list has the second
+// straight after it.
+pub fn join(first: Passage, second: Passage, asked: Join, is_next: Bool) -> Passage {
+  if asked.revision != first.revision or asked.next_revision != second.revision {
+    fail Refusal.stale_revision
+  }
+
+  if first.is_reopened() or second.is_reopened() { fail Refusal.awaits_review }
+  if not is_next { fail Refusal.not_next }
+  if asked.speaker is none and first.speaker != second.speaker { fail Refusal.different_speakers }
+  if first.translation.is_blank() != second.translation.is_blank() { fail Refusal.half_translated }
+
+  speech = join_text(speech_to_join(first), speech_to_join(second))
+  is_shortened = not first.shortened.is_blank() or not second.shortened.is_blank()
+
+  // The second's speech may lose spaces at its start, but not at its end.
+  later = second.occurrences.map(each => moved(each, speech.size - second.speech.size))
+  Passage {
+    time: Span { start: first.time.start, end: max(first.time.end, second.time.end) },
+    speaker: asked.speaker else first.speaker,
+    speech,
+    translation: join_text(unless_blank(first.translation), unless_blank(second.translation)),
+    shortened: if is_shortened {
+      join_text(first.subtitle_text(), second.subtitle_text())
+    } else {
+      ""
+    },
+    occurrences: first.occurrences + later,
+    revision: first.revision + 1,
+  }
 }

@@ -123,3 +123,74 @@ test "a split is refused for its revision, then for a review, and only then for 
   expect split(whole, after("si")) fails :stale_revision
   expect split(whole, Split { ..after("si"), revision: 2 }) fails :awaits_review
 }
+
+const plain_join = Join { revision: 1, next: "", next_revision: 1 }
+
+fn joined(first: Passage, second: Passage) -> Passage { join(first, second, plain_join, true) }
+
+test "one space takes the place of those between two texts, and the rest are kept" {
+  (first, second) = (" a  b" + each("", " ", "\t\r\n"), each("", "\n  ") + "\u{a0}c  d\n")
+  text = " a  b \u{a0}c  d\n"
+  expect joined(said(first, first, first), said(second, second, second))
+    == Passage { ..said(text, text, text), revision: 2 }
+}
+
+test "a blank side adds nothing" {
+  blank = each("", " \n", "\u{a0}")
+  expect joined(said(blank), said(" a ")).speech == " a "
+  expect joined(said(" a "), said(blank)).speech == " a "
+  expect joined(said(blank, blank, blank), said(blank, blank, blank)).text_size() == 0
+}
+
+test "the joined short form is what the two showed, if either has one" {
+  expect joined(said("", "a b", "a"), said("", "c d", " ")).shortened == "a c d"
+  expect joined(said("", "a b"), said("", "c d", "c")).shortened == "a b c"
+  expect joined(said("", "a b", " "), said("", "c d")).shortened == ""
+}
+
+test "occurrences stay on their words, however many spaces a join drops or adds" {
+  first = marked(said("ᓯᑯ sila" + each("", "   ")), "sila")
+  whole = joined(first, marked(said(each("", " ".repeat(20)) + "ᓯᑯ ii"), "ᓯᑯ"))
+  expect marks(whole) == ["ᓯᑯ [sila0:sila] ᓯᑯ ii", "ᓯᑯ sila [ᓯᑯ0:ᓯᑯ] ii"]
+  expect marks(joined(said(" "), marked(said(" ii"), "ii"))) == [" [ii0:ii]"]
+}
+
+test "an invisible character that an early version marked isn't lost" {
+  var invisible = said("\u{200b}")
+  invisible.occurrences.push(Occurrence {
+    id: "o",
+    expression: "\u{200b}",
+    place: Place { from: 0, to: 3 },
+    question: "",
+  })
+
+  expect marks(joined(said("ii"), invisible)) == ["ii [o:\u{200b}]"]
+  expect marks(joined(invisible, said("ii"))) == ["[o:\u{200b}] ii"]
+  expect split(invisible, after("")) fails :splits_occurrence
+}
+
+test "any of the three joined texts may have 4,000 bytes, and no more" {
+  (long, short) = ("a".repeat(2_000), "a".repeat(1_999))
+  expect joined(said(long, long, long), said(short, short, short)).text_size() == 12_000
+  expect joined(said(long), said(long)) fails :too_long
+  expect joined(said("", long), said("", long)) fails :too_long
+  expect joined(said("", "a", long), said("", long)) fails :too_long
+}
+
+test "a join's refusals come in order" {
+  long = "a".repeat(3_000)
+  first = said(long, "Yes")
+  var second = Passage { ..marked(said("{long} ii"), "ii"), speaker: "Q" }
+  _ = second.take_answer("ii0", Answer { id: "r", meaning: "yes" })
+  expect join(first, second, plain_join, false) fails :stale_revision
+  expect join(second, first, plain_join, false) fails :stale_revision
+  expect join(first, second, Join { ..plain_join, next_revision: 2 }, false) fails :awaits_review
+  expect join(second, first, Join { ..plain_join, revision: 2 }, false) fails :awaits_review
+
+  second.translate(2, "", "")
+  asked = Join { ..plain_join, next_revision: 3 }
+  expect join(first, second, asked, false) fails :not_next
+  expect join(first, second, asked, true) fails :different_speakers
+  expect join(first, second, Join { ..asked, speaker: "" }, true) fails :half_translated
+  expect join(said(long), second, Join { ..asked, speaker: "" }, true) fails :too_long
+}

@@ -2,7 +2,8 @@
 import json
 import server/scenarios { Reply, TestClient, anonymous, as_user }
 import ./main
-import ./regrouping { Split }
+import ./passage { Speaker }
+import ./regrouping { Join, Split }
 
 pub fn with_server(scene: fn()) { scenarios.run(main.main, scene) }
 
@@ -58,6 +59,25 @@ pub fn reword(
 
 pub fn split_passage(client: TestClient, passage: Str, at: Split) -> Reply {
   client.post("{passage}/split", json.encode(at))
+}
+
+pub fn id_in(path: Str) -> Str { path.cut_last('/').1 else panic("a path ends with an id") }
+
+// Joins the passages at two paths, from their latest revisions.
+pub fn join_passages(
+  client: TestClient,
+  first: Str,
+  second: Str,
+  speaker: Speaker? = none,
+) -> Reply {
+  asked = Join {
+    revision: client.get(first).int_at("revision"),
+    next: id_in(second),
+    next_revision: client.get(second).int_at("revision"),
+    speaker,
+  }
+
+  client.post("{first}/join", json.encode(asked))
 }
 
 // Returns the ids of the expression's occurrences.

@@ -7,8 +7,8 @@ import server/scenarios { anonymous, Reply, TestClient }
 import server/two_worlds
 import server/verbs { Verbs }
 import ./clients {
-  Interview, add_film, add_passage, add_to_crew, book_sitting, doubt, reword, rule, sign_up,
-  split_passage, with_server,
+  Interview, add_film, add_passage, add_to_crew, book_sitting, doubt, join_passages, reword, rule,
+  sign_up, split_passage, with_server,
 }
 import ./expressions { Place }
 import ./limits { Limits }
@@ -60,6 +60,13 @@ fn set_up_customer(name: Str) -> Customer {
     speech: "ii",
   })
 
+  short = add_passage(translator, film, 30_000, 31_000, "ai {name}", "")
+  _ = join_passages(
+    translator,
+    short,
+    add_passage(translator, film, 31_000, 32_000, "ai", ""),
+    "Ai {name}",
+  )
   Customer {
     people: [owner, translator, elder],
     refused: [

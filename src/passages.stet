@@ -4,8 +4,9 @@ import json { Json }
 import server/http { Created, Reply, Request, Response, SignedIn }
 import server/verbs { Verbs }
 import ./access { Viewer }
+import ./doubts
 import ./passage { Passage, Prose, Refusal, Speaker, SplitField }
-import ./regrouping { Split }
+import ./regrouping { Join, Split }
 import ./state { database, Millis, State }
 import ./timing { Span }
 import ./views { PassageView }
@@ -16,6 +17,7 @@ pub fn add_routes(edit router: http.Router<Text>) {
   router.write("PATCH /films/:film/passages/:id", correct)
   router.write("PUT /films/:film/passages/:id/translation", translate)
   router.write("POST /films/:film/passages/:id/split", split)
+  router.write("POST /films/:film/passages/:id/join", join)
   router.write("DELETE /films/:film/passages/:id", delete)
   router.write("DELETE /films/:film/passages/:id/occurrences/:occurrence", withdraw)
   router.with(http.Options { max_body: 8_000_000, cpu: 2s }, group => {
@@ -174,6 +176,32 @@ fn split(caller: SignedIn<Text>, request: Request, film: Str, id: Str, at: Split
     state.add_passage(film, second_id, second)
     parts = [PassageView(id, first), PassageView(second_id, second)]
     Created(PassageList { passages: parts }).respond()
+  })
+}
+
+fn is_next(script: [(Text, Passage)], id: Str, next: Str) -> Bool {
+  any at in 1..script.size { script[at - 1].0 == id and script[at].0 == next }
+}
+
+fn join(caller: SignedIn<Text>, request: Request, film: Str, id: Str, asked: Join) -> Response {
+  database.write(request, caller, (state, tx) => {
+    viewer = access.admit(state, tx, film, :translate)
+    (first, second) = (viewer.passage(state, id), viewer.passage(state, asked.next))
+    whole = regrouping.join(
+      first,
+      second,
+      asked,
+      is_next(viewer.script(state), id, asked.next),
+    ) catch refusal {
+      fail error_for(refusal)
+    }
+
+    state.save_passage(film, id, whole)
+    state.passages.remove((film, asked.next))
+
+    // Each occurrence is counted with its passage's speech, which is longer now.
+    doubts.check_quota(state, film)
+    http.json_of(200, PassageView(id, whole))
   })
 }
 

@@ -2,8 +2,8 @@ import json
 import tasks
 import server/scenarios { kill, start, TestClient }
 import ./clients {
-  add_film, add_passage, add_to_crew, book_sitting, doubt, reword, rule, sign_up, split_passage,
-  with_server,
+  add_film, add_passage, add_to_crew, book_sitting, doubt, id_in, join_passages, reword, rule,
+  sign_up, split_passage, with_server,
 }
 
 with scenarios
@@ -82,8 +82,6 @@ fn timed_flags(client: TestClient, film: Str) -> List<Text> {
 fn jobs(client: TestClient, film: Str) -> List<Text> {
   columns(client.get("{film}/tasks"), "tasks", ["job", "passage.speech"])
 }
-
-fn id_in(path: Str) -> Str { path.cut_last('/').1 else panic("a path ends with an id") }
 
 const dogs = "We went out with the dogs in the spring, and stayed until the ice broke up."
 
@@ -170,10 +168,11 @@ test "a settled ruling goes with its words into the second part" {
 
 test "an open sitting follows a split, and its ruling reopens only the part that has the words" {
   with_server(() => {
-    Interrupted { ann, uqi, elder_id, film, answer, .. } = Interrupted()
+    Interrupted { ann, uqi, elder_id, film, answer, question } = Interrupted()
     ids = doubt(ann, film, "sila")
     sitting = book_sitting(ann, film, elder_id)
-    _ = split_passage(ann, answer, around_question)
+    second =
+      "{film}/passages/" + split_passage(ann, answer, around_question).text_at("passages.1.id")
 
     shown = uqi.get(sitting)
     expect columns(shown, "topics.0.contexts", ["occurrence.id", "passage.speech"])
@@ -185,6 +184,7 @@ test "an open sitting follows a split, and its ruling reopens only the part that
 
     expect rule(uqi, sitting, "wisdom", [ids[1]]).status() == 201
     expect jobs(ann, film) == ["review|sila siku", "ask_elder|sila qimmiit..."]
+    expect refusal_in(join_passages(ann, question, second)) == "409 awaits_review"
   })
 }
 
@@ -223,5 +223,119 @@ test "a split that's refused names what's wrong, and changes nothing" {
     expect split_passage(sign_up("bo"), answer, around_question).status() == 404
     expect split_passage(ann, "{film}/passages/none", around_question).status() == 404
     expect ann.get("{film}/passages").body == before
+  })
+}
+
+const good_year = "That was a very good year for hunting seals."
+
+// Adds three passages, of which the second is too brief to read, and returns their paths.
+fn add_seal_talk(ann: TestClient, film: Str) -> (Text, Text, Text) {
+  first = add_passage(ann, film, 0, 3_000, "Nattiqsiuqtugut", good_year, "A")
+  _ = reword(ann, first, 1, good_year, "It was a good year for seals.")
+  second = add_passage(ann, film, 3_050, 3_400, "Ii", "Yes.", "A")
+  (first, second, add_passage(ann, film, 3_450, 6_000, "Arraagu?", "And the next year?", "Q"))
+}
+
+test "joining a brief passage to its neighbor finishes the film, and a split undoes that" {
+  with_server(() => {
+    ann = sign_up("ann")
+    film = add_film(ann)
+    (first, second, _) = add_seal_talk(ann, film)
+    fields: List<Str> = ["start_ms", "end_ms", "lines", "flags"]
+    at_first = columns(ann.get("{film}/subtitles"), "subtitles", fields)
+    expect jobs(ann, film) == ["retime|Ii"]
+
+    whole = join_passages(ann, first, second)
+    expect whole.status() == 200 and whole.body == ann.get(first).body
+    expect whole.int_at("revision") == 3 and whole.text_at("speaker") == "A"
+    expect whole.int_at("start_ms") == 0 and whole.int_at("end_ms") == 3_400
+    expect whole.text_at("speech") == "Nattiqsiuqtugut Ii"
+    expect whole.text_at("translation") == "{good_year} Yes."
+    expect whole.text_at("shortened") == "It was a good year for seals. Yes."
+    expect timed_flags(ann, film) == ["0|3370|[]", "3450|6000|[]"]
+    expect ann.get("{film}/tasks").json_at("is_finished") == "true"
+    expect ann.get(second).status() == 404
+
+    parts = split_passage(ann, first, Split {
+      revision: 3,
+      until_ms: 3_000,
+      resume_ms: 3_050,
+      speech: "Nattiqsiuqtugut",
+      translation: good_year,
+      shortened: "It was a good year for seals.",
+    })
+
+    expect columns(parts, "passages", ["translation", "shortened"])[1] == "Yes.|Yes."
+    expect columns(ann.get("{film}/subtitles"), "subtitles", fields) == at_first
+  })
+}
+
+test "only neighbors are joined, and two speakers only under one name" {
+  with_server(() => {
+    (ann, uqi) = (sign_up("ann"), sign_up("uqi"))
+    film = add_film(ann)
+    _ = add_to_crew(ann, film, "uqi", "elder")
+    (first, second, third) = add_seal_talk(ann, film)
+    elsewhere = add_passage(ann, add_film(ann), 3_010, 3_020, "Ii", "Yes.", "A")
+    before = ann.get("{film}/passages").body
+
+    for (one, other) in [(first, third), (first, first), (second, first), (third, first)] {
+      expect refusal_in(join_passages(ann, one, other)) == "409 not_next"
+    }
+
+    expect refusal_in(join_passages(ann, second, third)) == "409 different_speakers"
+    expect join_passages(ann, first, elsewhere).status() == 404
+    expect join_passages(uqi, first, second).status() == 403
+    stale = json.encode(Join { revision: 2, next: id_in(second), next_revision: 2 })
+    expect refusal_in(ann.post("{first}/join", stale)) == "409 stale_revision"
+    expect sign_up("bo").post("{first}/join", stale).status() == 404
+    expect ann.get("{film}/passages").body == before
+
+    expect join_passages(ann, second, third, "A and Q").text_at("speaker") == "A and Q"
+  })
+}
+
+test "two passages are joined if both are translated or neither is, and end at the later end" {
+  with_server(() => {
+    ann = sign_up("ann")
+    film = add_film(ann)
+    (first, second) = each(("Yes.", ""), ("", "Yes."), ("", ""))
+    reply = join_passages(
+      ann,
+      add_passage(ann, film, 0, 9_000, "ii", first),
+      add_passage(ann, film, 2_000, 3_000, "ai", second),
+    )
+    if first != second {
+      expect refusal_in(reply) == "409 half_translated"
+    } else {
+      expect reply.int_at("start_ms") == 0 and reply.int_at("end_ms") == 9_000
+      expect jobs(ann, film) == ["translate|ii ai"]
+    }
+  })
+}
+
+test "a joined speech may have 4,000 bytes" {
+  with_server(() => {
+    ann = sign_up("ann")
+    film = add_film(ann)
+    first = add_passage(ann, film, 0, 900, "a".repeat(2_000), "")
+    second = add_passage(ann, film, 1_000, 1_900, "a".repeat(2_000), "")
+    expect refusal_in(join_passages(ann, first, second)) == "409 too_long"
+
+    _ = ann.patch(second, json.object().put("speech", "a".repeat(1_999)).finish())
+    expect join_passages(ann, first, second).text_at("speech").size == 4_000
+  })
+}
+
+test "a join that would pass the film's quota of doubts is refused" {
+  with_server(() => {
+    ann = sign_up("ann")
+    film = add_film(ann)
+    first = add_passage(ann, film, 0, 900, "a ".repeat(1_000), "")
+    second = add_passage(ann, film, 1_000, 1_900, "b".repeat(2_000), "")
+    _ = ann.post("{film}/doubts", `{"expression":"a"}`)
+    asked = json.encode(Join { revision: 1, next: id_in(second), next_revision: 1 })
+    expect refusal_in(ann.post("{first}/join", asked)) == "409 too_many_doubts"
+    expect ann.get(second).status() == 200
   })
 }

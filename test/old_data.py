@@ -1,11 +1,11 @@
 #!/usr/bin/env python3
-"""Opens data that was saved when a sitting named the passage of each occurrence.
+"""Joins passages that were saved when a sitting named the passage of each occurrence.
 
 before_joins.tar.gz was written by the program at commit 078ba57. Ann's film has the passages
 `siku sila` and `una sila`, and both places of `sila` are in Uqi's open sitting. The first has the
 ruling "The air", which Ann has settled.
 """
-import json, os, subprocess, urllib.request
+import json, os, subprocess, urllib.error, urllib.request
 
 
 def start():
@@ -14,12 +14,17 @@ def start():
     return server
 
 
-def call(token, path, body=None):
+def call(token, path, body=None, refusal=None):
     headers = {"content-type": "application/json"}
     if token:
         headers["authorization"] = "Bearer " + token
     data = None if body is None else json.dumps(body).encode()
-    return json.load(urllib.request.urlopen(urllib.request.Request(os.environ["URL"] + path, data, headers)))
+    try:
+        reply = json.load(urllib.request.urlopen(urllib.request.Request(os.environ["URL"] + path, data, headers)))
+    except urllib.error.HTTPError as refused:
+        reply = json.load(refused)
+    assert reply.get("error") == refusal, (path, reply)
+    return reply
 
 
 def log_in(name):
@@ -45,9 +50,27 @@ try:
     assert booked == first["occurrences"] + second["occurrences"]
     assert meanings(booked) == ["The air", None]
 
+    asked = {"revision": first["revision"], "next": second["id"], "next_revision": second["revision"]}
+    call(ann, film + "/doubts", {"expression": "sila una"}, refusal="not_spoken")
+    joined = call(ann, f"{film}/passages/{first['id']}/join", asked)
+    assert joined["speech"] == "siku sila una sila"
+    assert [(each["id"], each["before"]) for each in joined["occurrences"]] == [
+        (booked[0]["id"], "siku "),
+        (booked[1]["id"], "siku sila una "),
+    ]
+    assert meanings(joined["occurrences"]) == ["The air", None]
+
+    server.kill()
+    server.wait()
+    server = start()
+    assert occurrences_in(sitting) == joined["occurrences"]
     call(uqi, sitting + "/rulings", {"meaning": "The world", "occurrences": [booked[1]["id"]]})
     ruled = occurrences_in(sitting)
     assert meanings(ruled) == ["The air", "The world"]
     assert [each["awaits_review"] for each in ruled] == [False, True]
+    assert [(task["job"], task["passage"]["id"]) for task in call(ann, film + "/tasks")["tasks"]] == [
+        ("review", first["id"])
+    ]
+    assert len(call(ann, film + "/doubts", {"expression": "sila una"})["occurrences"]) == 1
 finally:
     server.kill()

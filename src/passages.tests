@@ -339,3 +339,160 @@ test "a join that would pass the film's quota of doubts is refused" {
     expect ann.get(second).status() == 200
   })
 }
+
+test "whatever fails, a split or a join is saved whole or not at all, and a retry doesn't repeat it" {
+  with_server(() => {
+    Interrupted { ann, film, answer, question, .. } = Interrupted()
+    ids = doubt(ann, film, "sila")
+    speeches = columns(ann.get("{film}/passages"), "passages", ["speech"])
+    (route, body, wanted): (Str, Text, List<Text>) = if each(false, true) {
+      ("split", json.encode(around_question), ["sila qimmiit...", "Ilaa?", "sila siku"])
+    } else {
+      asked = Join { revision: 1, next: id_in(question), next_revision: 1, speaker: "A and Q" }
+      ("join", json.encode(asked), ["sila qimmiit...sila siku Ilaa?"])
+    }
+
+    keyed = ann.with_header("idempotency-key", "k")
+    reply = simulate(() => keyed.post("{answer}/{route}", body))
+    saved = columns(ann.get("{film}/passages"), "passages", ["speech"])
+    expect saved == wanted or saved == speeches and reply.end is not :status(200 | 201)
+
+    expect keyed.post("{answer}/{route}", body).status() == if route == "split" { 201 } else { 200 }
+    expect columns(ann.get("{film}/passages"), "passages", ["speech"]) == wanted
+    expect columns(ann.get("{film}/doubts"), "doubts.0.occurrences", ["id"]) == ids
+  })
+}
+
+test "of two joins at once that share a passage, only one is made" {
+  with_server(() => {
+    ann = sign_up("ann")
+    film = add_film(ann)
+    paths = List.filled_by(3, at => add_passage(ann, film, at, at + 1, "{at}", ""))
+    statuses = simulate(only: [], () => tasks.map_index(2, at => {
+      asked = Join { revision: 1, next: id_in(paths[at + 1]), next_revision: 1 }
+      ann.post("{paths[at]}/join", json.encode(asked)).status()
+    }))
+
+    speeches = columns(ann.get("{film}/passages"), "passages", ["speech"])
+    expect statuses == [200, 404] and speeches == ["0 1", "2"]
+      or statuses == [409, 200] and speeches == ["0", "1 2"]
+  })
+}
+
+test "a ruling that comes at the same time as a split reaches just its own words" {
+  with_server(() => {
+    Interrupted { ann, uqi, elder_id, film, answer, .. } = Interrupted()
+    ids = doubt(ann, film, "sila")
+    sitting = book_sitting(ann, film, elder_id)
+    statuses = simulate(only: [], () => tasks.map_index(2, at => {
+      if at == 0 {
+        rule(uqi, sitting, "wisdom", [ids[1]]).status()
+      } else {
+        split_passage(ann, answer, around_question).status()
+      }
+    }))
+
+    reopened = jobs(ann, film)[0]
+    expect statuses == [201, 201] and reopened == "review|sila siku"
+      or statuses == [201, 409] and reopened == "review|sila qimmiit...sila siku"
+    expect columns(uqi.get(sitting), "topics.0.contexts", ["occurrence.awaits_review"])
+      == ["false", "true"]
+  })
+}
+
+type Gap = Int where 1 <= it <= 4
+type Word = Int where 0 <= it <= 4
+
+// `regroup` joins the passages on each side of that gap between words, or splits the one across it.
+type Step = regroup(Gap) | rule_on(Word) | settle(Word)
+type Steps = List<Step> where it.size <= 12
+
+// A slow model of a film of five words, each of which is an occurrence of `sila`.
+data Model {
+  starts: List<Int> = [0],  // the first word of each passage
+  meanings: List<Text> = List.filled(5, ""),
+  awaiting: Set<Int> = Set(),
+}
+
+const spoken: List<Text> = ["Sila...", "sila,", "sila”—", "SILA?", "sila"]
+
+fn Model.passage_of(self, word: Int) -> Int { @starts.count(first => first <= word) - 1 }
+
+fn Model.words_in(self, passage: Int) -> List<Int> {
+  List.filled_by(5, word => word).filter(word => @passage_of(word) == passage)
+}
+
+fn Model.is_reopened(self, word: Int) -> Bool {
+  @words_in(@passage_of(word)).any(each => @awaiting.has(each))
+}
+
+fn translated(words: [Int]) -> Text { words.map(word => "w{word}").join(" ") }
+
+test "after any splits, joins and rulings, each word has its own occurrence and ruling" (
+  steps: Steps,
+) {
+  with_server(() => {
+    (ann, uqi) = (sign_up("ann"), sign_up("uqi"))
+    film = add_film(ann)
+    elder_id = add_to_crew(ann, film, "uqi", "elder")
+    _ = add_passage(ann, film, 0, 10_000, spoken.join(""), translated([0, 1, 2, 3, 4]))
+    ids = doubt(ann, film, "sila")
+    sitting = book_sitting(ann, film, elder_id)
+    var model = Model {}
+    for number, step in steps {
+      listed = ann.get("{film}/passages")
+      paths = columns(listed, "passages", ["id"]).map(id => "{film}/passages/{id}")
+      match step {
+        :regroup(gap) => {
+          at = model.passage_of(gap - 1)
+          is_join = model.starts.has(gap)
+          reply = if is_join {
+            join_passages(ann, paths[at], paths[at + 1])
+          } else {
+            split_passage(ann, paths[at], Split {
+              revision: listed.int_at("passages.{at}.revision"),
+              until_ms: gap * 2_000,
+              speech: listed.text_at("passages.{at}.occurrences.{gap - model.starts[at]}.before"),
+              translation: translated(model.words_in(at).filter(word => word < gap)),
+            })
+          }
+
+          if model.is_reopened(gap - 1) or model.is_reopened(gap) {
+            expect refusal_in(reply) == "409 awaits_review"
+          } else if is_join {
+            _ = model.starts.remove(at + 1)
+          } else {
+            model.starts.insert(at + 1, gap)
+          }
+        }
+        :rule_on(word) => {
+          expect rule(uqi, sitting, "meaning {number}", [ids[word]]).status() == 201
+          model.meanings[word] = "meaning {number}"
+          model.awaiting.add(word)
+        }
+        :settle(word) => {
+          at = model.passage_of(word)
+          revision = listed.int_at("passages.{at}.revision")
+          _ = reword(ann, paths[at], revision, translated(model.words_in(at)))
+          model.awaiting = model.awaiting.difference(Set.of(model.words_in(at)))
+        }
+      }
+    }
+
+    expect ann.get("{film}/passages").int_at("passages.size") == model.starts.size
+    expect doubt(ann, film, "sila") == ids
+    shown = json.parse(uqi.get(sitting).body)
+    for word in 0..5 {
+      context = shown.at("topics").item(0).at("contexts").item(word)
+      (occurrence, words) = (context.at("occurrence"), model.words_in(model.passage_of(word)))
+      expect occurrence.at("id").text() == ids[word]
+        and occurrence.at("words").text() == spoken[word]
+      expect occurrence.at("before").text().replace(" ", "") == spoken[words[0]..word].join("")
+      expect occurrence.at("after").text().replace(" ", "")
+        == spoken[word + 1..words[0] + words.size].join("")
+      expect (occurrence.at("ruling").at("meaning").opt_text() else "") == model.meanings[word]
+      expect occurrence.at("awaits_review").bool() == model.awaiting.has(word)
+      expect context.at("passage").at("translation").text() == translated(words)
+    }
+  })
+}

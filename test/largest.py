@@ -68,6 +68,36 @@ def subtitle_a_film(title, limits, cuts, passages):
     return path
 
 
+def add_film(title, passages):
+    print(title)
+    path = "/films/" + call(owner, "POST", "/films", {"title": title}, 201)["id"]
+    return path, call(owner, "POST", path + "/passages", {"passages": passages}, 201)["passages"]
+
+
+def join_passages(path, first, second, status=200):
+    asked = {"revision": first["revision"], "next": second["id"], "next_revision": second["revision"]}
+    return call(owner, "POST", f"{path}/passages/{first['id']}/join", asked, status)
+
+
+def split_in_a_full_film():
+    path, saved = add_film("No room to split", [passage(i * 9, 9, "ii ai", "a " * 95) for i in range(10_000)])
+    first = f"{path}/passages/{saved[0]['id']}"
+    asked = {"revision": 1, "until_ms": 4, "speech": "ii", "translation": "a"}
+    refusal = call(owner, "POST", path + "/passages", {"passages": [passage(0, 1, "ii", "")]}, 409)
+    assert call(owner, "POST", first + "/split", asked, 409) == refusal
+    assert call(owner, "GET", first) == saved[0]
+    join_passages(path, saved[-2], saved[-1])
+    call(owner, "POST", first + "/split", asked, 201)
+
+
+def move_the_most_doubts():
+    path, [whole] = add_film("The most doubts to move", [passage(0, 9, "ii" + " a" * 1_300, "")])
+    marked = call(owner, "POST", path + "/doubts", {"expression": "a"})
+    asked = {"revision": 1, "until_ms": 4, "speech": "ii"}
+    parts = call(owner, "POST", f"{path}/passages/{whole['id']}/split", asked, 201)["passages"]
+    assert join_passages(path, *parts)["occurrences"] == marked["occurrences"]
+
+
 def passage(start, length, speech, translation):
     return {"start_ms": start, "end_ms": start + length, "speech": speech, "translation": translation}
 
@@ -93,6 +123,8 @@ try:
         [passage(i * 8_000, 7_000, "sila" if i < 9_800 else "siku", "a " * 98) for i in range(10_000)],
     )
     call(owner, "POST", most + "/passages", {"passages": [passage(0, 1, "ii", "")]}, 409)
+    # It has just 2 MB of text, and a join adds a space.
+    assert "2 MB" in join_passages(most, *call(owner, "GET", most + "/passages")["passages"][-2:], 409)["message"]
     call(owner, "DELETE", most, status=204)
     subtitle_a_film(
         "The most ways to divide the text",
@@ -110,6 +142,8 @@ try:
         [passage(i, 9_000, "sila," + "A," * 1_995, "Yes") for i in range(500)],
     )
     subtitle_a_film("The most doubts in one passage", {}, [], [passage(0, 9, "sila " * 800, "Yes")])
+    split_in_a_full_film()
+    move_the_most_doubts()
 
     before = call(owner, "GET", feature + "/subtitles.vtt")
     print(*[line for line in open(f"/proc/{server.pid}/status") if "VmHWM" in line])

@@ -4,7 +4,7 @@ import server/http { SignedIn }
 import server/private_rows { Private, Reader }
 import server/saved_state { Tx }
 import ./passage { Answer, Passage }
-import ./state { Film, is_answered, is_reached, Role, Ruling, Sitting, State }
+import ./state { Film, only_divides, Role, Ruling, Sitting, State }
 
 pub type Action = see | translate | rule | manage
 
@@ -69,23 +69,20 @@ pub spec fn Viewer.stored_sitting(self, state: State, id: Str) -> Sitting? {
 
 pub spec fn Viewer.sees_reached(
   self,
-  before: State,
-  after: State,
+  state: State,
   sitting: Sitting,
   id: Str,
   ruling: Ruling,
 ) -> Bool {
-  is_reached(before, after, @reader, sitting, id, ruling)
+  state.is_reached(@reader, sitting, id, ruling)
 }
 
-pub spec fn Viewer.sees_answered(
-  self,
-  before: State,
-  after: State,
-  occurrence: Str,
-  answer: Answer,
-) -> Bool {
-  is_answered(before, after, @reader, occurrence, answer)
+pub spec fn Viewer.sees_answered(self, state: State, occurrence: Str, answer: Answer) -> Bool {
+  state.is_answered(@reader, occurrence, answer)
+}
+
+pub spec fn Viewer.sees_divided(self, whole: State, parts: State, first: Str, second: Str) -> Bool {
+  only_divides(whole, parts, @reader, first, second)
 }
 
 // Only this film's passages differ, and each differs in a way that's allowed.

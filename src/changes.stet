@@ -39,12 +39,12 @@ pub fn keeps_marked_words(was: Passage, now: Passage) -> Bool {
 }
 
 // A blank speech says nothing, unless an early version marked an invisible character in it.
-fn said_in(passage: Passage) -> Str {
+pub fn said_in(passage: Passage) -> Str {
   if passage.speech.is_blank() and passage.occurrences.is_empty() { "" } else { passage.speech }
 }
 
 // The text is `head` and then `tail`, with at most some spaces between them.
-fn is_made_of(text: [u8], head: [u8], tail: [u8]) -> Bool {
+pub fn is_made_of(text: [u8], head: [u8], tail: [u8]) -> Bool {
   head.size + tail.size <= text.size
     and text[..head.size] == head
     and text[text.size - tail.size..] == tail
@@ -58,25 +58,44 @@ fn is_shifted(was: Occurrence, now: Occurrence, by: Int) -> Bool {
     and now.place.to - was.place.to == by
 }
 
+// The first part has the whole's occurrences that end by `head_end`, and the second has the rest,
+// none of which begins before `tail_start`. Those are as far from its speech's end as they were.
+pub fn shares_occurrences(
+  whole: Passage,
+  first: Passage,
+  second: Passage,
+  head_end: Int,
+  tail_start: Int,
+) -> Bool {
+  later = whole.occurrences.filter(each => each.place.to > head_end)
+  first.occurrences == whole.occurrences.filter(each => each.place.to <= head_end)
+    and later.size == second.occurrences.size
+    and every at, each in later {
+      each.place.from >= tail_start
+        and is_shifted(each, second.occurrences[at], second.speech.size - whole.speech.size)
+    }
+}
+
 // Between them, the two parts have just the whole's speech and its occurrences, each once and on
 // the same words. None awaits review. This is so of a split, and of a join if it's read backward.
 pub fn is_divided(whole: Passage, first: Passage, second: Passage) -> Bool {
   (head, tail) = (said_in(first).trim_end(), said_in(second).trim_start())
-  later = whole.occurrences.filter(each => each.place.to > head.size)
   is_silent = head.is_empty() and tail.is_empty() and said_in(whole).is_empty()
   (is_silent or is_made_of(whole.speech, head, tail))
+    and shares_occurrences(whole, first, second, head.size, whole.speech.size - tail.size)
     and whole.occurrences.all(each => not each.awaits_review)
-    and first.occurrences == whole.occurrences.filter(each => each.place.to <= head.size)
-    and later.all(each => each.place.from >= whole.speech.size - tail.size)
-    and later.size == second.occurrences.size
-    and every at, each in later {
-      is_shifted(each, second.occurrences[at], second.speech.size - whole.speech.size)
-    }
 }
 
-// Whether `passage` has an occurrence that `other` doesn't.
-pub fn has_more_marked(passage: [Occurrence], other: [Occurrence]) -> Bool {
-  passage.any(each => other.all(known => known.id != each.id))
+// The same, for proofs that only pass it on.
+pub spec fn divides(whole: Passage, first: Passage, second: Passage) -> Bool {
+  opaque
+
+  is_divided(whole, first, second)
+}
+
+// Whether `marked` has an occurrence that `other` doesn't.
+pub fn has_more_marked(marked: [Occurrence], other: [Occurrence]) -> Bool {
+  marked != other and marked.any(each => other.all(known => known.id != each.id))
 }
 
 // The occurrence has the answer that it had, or else it's new and has none.

@@ -173,6 +173,8 @@ pub fn Passage.mark(edit self, new: Occurrence) -> Occurrence {
 
 pub fn Passage.withdraw(edit self, id: Str) {
   claim stays_reopened(old self, self)
+  claim self == Passage { ..old self, occurrences: @occurrences }
+  claim every each in @occurrences { (old @occurrences).has(each) }
   claim if not (old self).is_reopened() {
     succeeds == (old @occurrences).any(each => each.id == id)
   }

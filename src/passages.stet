@@ -4,6 +4,7 @@ import json { Json }
 import server/http { Created, Reply, Request, Response, SignedIn }
 import server/verbs { Verbs }
 import ./access { Viewer }
+import ./changes
 import ./doubts
 import ./passage { Passage, Prose, Refusal, Speaker, SplitField }
 import ./regrouping { Join, Split }
@@ -167,37 +168,77 @@ fn translate(
   })
 }
 
+fn split_stored(
+  edit state: State,
+  viewer: Viewer,
+  id: Str,
+  at: Split,
+  second_id: Str,
+) -> PassageList {
+  claim if succeeds { viewer.sees_divided(old state, state, id, second_id) }
+  claim if succeeds {
+    is_revised(old state, state, viewer, id) and viewer.stored_passage(state, second_id) is not none
+  }
+
+  (first, second) = regrouping.split(viewer.passage(state, id), at) catch Refusal(refusal) {
+    fail error_for(refusal)
+  }
+
+  state.save_passage(viewer.film_id(), id, first)
+  state.add_passage(viewer.film_id(), second_id, second)
+  PassageList { passages: [PassageView(id, first), PassageView(second_id, second)] }
+}
+
+// The passage wasn't reopened, and its revision has risen.
+spec fn is_revised(before: State, after: State, viewer: Viewer, id: Str) -> Bool {
+  viewer.stored_passage(before, id) is some(was)
+    and viewer.stored_passage(after, id) is some(now)
+    and now.revision > was.revision
+    and not was.is_reopened()
+}
+
 fn split(caller: SignedIn<Text>, request: Request, film: Str, id: Str, at: Split) -> Response {
   database.write(request, caller, (state, tx) => {
-    whole = access.admit(state, tx, film, :translate).passage(state, id)
-    (first, second) = regrouping.split(whole, at) catch refusal { fail error_for(refusal) }
-    second_id = tx.new_id()
-    state.save_passage(film, id, first)
-    state.add_passage(film, second_id, second)
-    parts = [PassageView(id, first), PassageView(second_id, second)]
-    Created(PassageList { passages: parts }).respond()
+    viewer = access.admit(state, tx, film, :translate)
+    Created(split_stored(edit state, viewer, id, at, tx.new_id())).respond()
   })
 }
 
-fn is_next(script: [(Text, Passage)], id: Str, next: Str) -> Bool {
+fn is_next(state: State, viewer: Viewer, id: Str, next: Str) -> Bool {
+  claim not result or id != next
+
+  script = viewer.script(state)
   any at in 1..script.size { script[at - 1].0 == id and script[at].0 == next }
+}
+
+fn join_stored(edit state: State, viewer: Viewer, id: Str, asked: Join) -> Passage {
+  claim if succeeds { viewer.sees_divided(state, old state, id, asked.next) }
+  claim if succeeds { is_revised(old state, state, viewer, id) }
+
+  (first, second) = (viewer.passage(state, id), viewer.passage(state, asked.next))
+  whole = regrouping.join(
+    first,
+    second,
+    asked,
+    is_next(state, viewer, id, asked.next),
+  ) catch refusal {
+    fail error_for(refusal)
+  }
+
+  prove id != asked.next and whole.revision > first.revision and not first.is_reopened()
+  prove changes.divides(whole, first, second)
+  spec before = state
+  state.save_passage(viewer.film_id(), id, whole)
+  state.passages.remove((viewer.film_id(), asked.next))
+  prove viewer.stored_passage(before, id) == some(first)
+    and viewer.stored_passage(before, asked.next) == some(second)
+  prove viewer.stored_passage(state, id) == some(whole)
+  whole
 }
 
 fn join(caller: SignedIn<Text>, request: Request, film: Str, id: Str, asked: Join) -> Response {
   database.write(request, caller, (state, tx) => {
-    viewer = access.admit(state, tx, film, :translate)
-    (first, second) = (viewer.passage(state, id), viewer.passage(state, asked.next))
-    whole = regrouping.join(
-      first,
-      second,
-      asked,
-      is_next(viewer.script(state), id, asked.next),
-    ) catch refusal {
-      fail error_for(refusal)
-    }
-
-    state.save_passage(film, id, whole)
-    state.passages.remove((film, asked.next))
+    whole = join_stored(edit state, access.admit(state, tx, film, :translate), id, asked)
 
     // Each occurrence is counted with its passage's speech, which is longer now.
     doubts.check_quota(state, film)

@@ -1,5 +1,8 @@
 // Splits a passage in two, and joins two into one. Each occurrence goes with its words.
+part regrouping_proofs
+
 import json { Json }
+import ./changes
 import ./expressions { Place }
 import ./passage { Occurrence, Passage, Prose, Refusal, Speaker }
 import ./timing { Span }
@@ -20,6 +23,18 @@ pub Split is Json
 pub data Join { revision: Int, next: Text, next_revision: Int, speaker: Speaker? = none }
 pub Join is Json
 
+// A blank text has no words, even if it has a no-break space.
+spec fn words_in(text: Str) -> [[u8]] {
+  if text.is_blank() { [] } else { text.word_list() }
+}
+
+// The whole's translation and subtitles have just the words of the two parts', in order.
+spec fn has_wording_of(whole: Passage, first: Passage, second: Passage) -> Bool {
+  words_in(whole.translation) == words_in(first.translation) + words_in(second.translation)
+    and whole.subtitle_text().word_list()
+      == first.subtitle_text().word_list() + second.subtitle_text().word_list()
+}
+
 fn moved(occurrence: Occurrence, by: Int) -> Occurrence {
   Place { from, to } = occurrence.place
   Occurrence { ..occurrence, place: Place { from: from + by, to: to + by } }
@@ -39,15 +54,50 @@ fn split_text(text: Str, kept: Str, is_word_end: fn(Size) -> Bool) -> (Text, Tex
 }
 
 fn split_speech(speech: Str, kept: Str) -> (Text, Text)? {
+  claim if result is some((first, second)) {
+    if speech.is_blank() {
+      first == "" and second == ""
+    } else {
+      not first.is_blank()
+        and not second.is_blank()
+        and first.trim_end() == first
+        and second.trim_start() == second
+        and changes.is_made_of(speech, first, second)
+        and expressions.is_word_end(speech, first.size)
+    }
+  }
+
   split_text(speech, kept, at => expressions.is_word_end(speech, at))
 }
 
 fn split_wording(wording: Str, kept: Str) -> (Text, Text)? {
+  claim if result is some((first, second)) {
+    first.is_blank() == wording.is_blank()
+      and second.is_blank() == wording.is_blank()
+      and words_in(wording) == words_in(first) + words_in(second)
+  }
+
   split_text(wording, kept, at => wording[at].is_space())
 }
 
 // The first part takes the passage's place, and the second is a new passage.
 pub fn split(whole: Passage, at: Split) -> (Passage, Passage) {
+  require whole.occurrences.all(each => each.place.to <= whole.speech.size)
+
+  claim if succeeds { changes.divides(whole, result.0, result.1) }
+  claim if succeeds { has_wording_of(whole, result.0, result.1) }
+  claim if succeeds {
+    not whole.is_reopened() and not result.0.is_reopened() and not result.1.is_reopened()
+  }
+
+  claim if succeeds {
+    whole.speech.is_blank() or expressions.is_word_end(whole.speech, result.0.speech.size)
+  }
+
+  claim if succeeds {
+    at.revision == whole.revision and result.0.revision == whole.revision + 1
+  }
+
   if at.revision != whole.revision { fail Refusal.stale_revision }
   if whole.is_reopened() { fail Refusal.awaits_review }
 
@@ -84,6 +134,14 @@ pub fn split(whole: Passage, at: Split) -> (Passage, Passage) {
     occurrences: later.map(each => moved(each, -second_from)),
   }
 
+  prove changes.said_in(first).trim_end() == first.speech
+  prove changes.said_in(second).trim_start() == second.speech
+  prove changes.shares_occurrences(whole, first, second, first_to, second_from)
+  prove if whole.speech.is_blank() {
+    whole.occurrences.filter(each => each.place.to <= first_to).size == 0
+  }
+
+  prove if whole.speech.is_blank() { whole.occurrences.size == 0 }
   (first, second)
 }
 
@@ -97,18 +155,56 @@ fn speech_to_join(passage: Passage) -> Str {
 }
 
 fn join_text(first: Str, second: Str) -> Prose {
+  claim if succeeds { result.word_list() == first.word_list() + second.word_list() }
+  claim if succeeds {
+    result.is_blank() == (first.is_blank() and second.is_blank())
+  }
+
+  claim if succeeds {
+    changes.is_made_of(result, first.trim_end(), second.trim_start())
+  }
+
   text = if first.is_empty() or second.is_empty() {
     first + second
   } else {
     first.trim_end() + " " + second.trim_start()
   }
 
+  proof trimming_keeps_words(first)
+  proof trimming_keeps_words(second)
+  proof trimming_keeps_blankness(first)
+  proof trimming_keeps_blankness(second)
+  proof spaces_part_words(first.trim_end(), " ", second.trim_start())
+  proof utf8_chars_join(first.trim_end(), " ")
+  proof utf8_chars_join(first.trim_end().bytes + " ".bytes, second.trim_start())
   Prose.of(text) else fail Refusal.too_long
 }
 
 // The result takes the first passage's place. `is_next` says whether the film's list has the second
 // straight after it.
 pub fn join(first: Passage, second: Passage, asked: Join, is_next: Bool) -> Passage {
+  // No occurrence has the spaces that are dropped, since its words begin and end with a word.
+  require first.occurrences.all(each => each.place.to <= first.speech.trim_end().size)
+  require second.occurrences.all(
+    each => each.place.from >= second.speech.size - second.speech.trim_start().size
+  )
+
+  claim if succeeds { changes.divides(result, first, second) }
+  claim if succeeds { has_wording_of(result, first, second) }
+  claim if succeeds {
+    is_next and not first.is_reopened() and not second.is_reopened() and not result.is_reopened()
+  }
+
+  claim if succeeds {
+    result.speech.word_list()
+      == speech_to_join(first).word_list() + speech_to_join(second).word_list()
+  }
+
+  claim if succeeds {
+    (asked.revision, asked.next_revision) == (first.revision, second.revision)
+      and result.revision == first.revision + 1
+  }
+
   if asked.revision != first.revision or asked.next_revision != second.revision {
     fail Refusal.stale_revision
   }
@@ -123,7 +219,8 @@ pub fn join(first: Passage, second: Passage, asked: Join, is_next: Bool) -> Pass
 
   // The second's speech may lose spaces at its start, but not at its end.
   later = second.occurrences.map(each => moved(each, speech.size - second.speech.size))
-  Passage {
+  spec shifted = later
+  whole = Passage {
     time: Span { start: first.time.start, end: max(first.time.end, second.time.end) },
     speaker: asked.speaker else first.speaker,
     speech,
@@ -136,4 +233,18 @@ pub fn join(first: Passage, second: Passage, asked: Join, is_next: Bool) -> Pass
     occurrences: first.occurrences + later,
     revision: first.revision + 1,
   }
+
+  spec head = changes.said_in(first).trim_end()
+  spec tail = changes.said_in(second).trim_start()
+  prove changes.is_made_of(whole.speech, head, tail)
+  prove every each in first.occurrences { each.place.to <= head.size }
+  prove every each in shifted {
+    each.place.from >= whole.speech.size - tail.size and each.place.to > head.size
+  }
+
+  prove whole.occurrences.filter(each => each.place.to <= head.size) == first.occurrences
+  prove whole.occurrences.filter(each => each.place.to > head.size) == shifted
+  prove changes.shares_occurrences(whole, first, second, head.size, whole.speech.size - tail.size)
+  prove every each in whole.occurrences { not each.awaits_review }
+  whole
 }

@@ -58,15 +58,12 @@ fn answer_selected(
   selected: Set<Text>,
   answer: Answer,
 ) {
-  claim if succeeds {
-    reaches_selected(old state, state, viewer, spots, selected, answer)
-  }
-
+  claim if succeeds { reaches_selected(state, viewer, spots, selected, answer) }
   claim reaches_no_others(old state, state, viewer, selected, answer)
 
   spec before = state
   for at, spot in spots {
-    invariant reaches_selected(before, state, viewer, spots[..at], selected, answer)
+    invariant reaches_selected(state, viewer, spots[..at], selected, answer)
     invariant reaches_no_others(before, state, viewer, selected, answer)
 
     if not selected.has(spot.occurrence) { continue }
@@ -83,17 +80,14 @@ fn answer_selected(
 }
 
 spec fn reaches_selected(
-  before: State,
-  after: State,
+  state: State,
   viewer: Viewer,
   spots: [Spot],
   selected: Set<Text>,
   answer: Answer,
 ) -> Bool {
   every spot in spots {
-    if selected.has(spot.occurrence) {
-      viewer.sees_answered(before, after, spot.occurrence, answer)
-    }
+    if selected.has(spot.occurrence) { viewer.sees_answered(state, spot.occurrence, answer) }
   }
 }
 
@@ -132,7 +126,7 @@ fn give(caller: SignedIn<Text>, request: Request, film: Str, id: Str, new: NewRu
     state.rulings.insert((film, answer.id), Private(film, ruling))
     prove every each in ruling.occurrences { selected.has(each) }
     prove every each in selected { ruling.occurrences.has(each) }
-    prove viewer.sees_reached(before, state, sitting, answer.id, ruling)
+    prove viewer.sees_reached(state, sitting, answer.id, ruling)
     prove viewer.edits_passages(
       before,
       state,

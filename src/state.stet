@@ -53,6 +53,10 @@ pub data PassageIndexes {
 
 pub PassageIndexes is store.Indexes<(Text, Text), Private<Passage>> {
   fn add_keys(edit self, key: (Text, Text), stored: Private<Passage>) {
+    claim every each in stored.read_for_index(@occurrence).occurrences {
+      @occurrence.has((key.0, each.id))
+    }
+
     @text_size.add_amount(key.0, stored.read_for_index(@text_size).text_size())
     @doubts_size.add_amount(key.0, stored.read_for_index(@doubts_size).doubts_size())
     for each in stored.read_for_index(@occurrence).occurrences {
@@ -115,16 +119,7 @@ fn State.lets_edit(self, film: Str, member: Str) -> Bool {
   @role(film, member) is some(:owner | :translator)
 }
 
-// Whether the change added, edited or removed a passage that passes this test.
-inline fn any_passage_changed(
-  before: State,
-  after: State,
-  test: fn((Text, Text), Private<Passage>?, Private<Passage>?) -> Bool,
-) -> Bool {
-  not after.passages.all_changes(before.passages, (key, was, now) => not test(key, was, now))
-}
-
-fn occurrences_in(reader: Reader, row: Private<Passage>?) -> List<Occurrence> {
+fn occurrences_in(reader: Reader, row: Private<Passage>?) -> [Occurrence] {
   if row is some(stored) and stored.read(reader) is some(passage) {
     passage.occurrences
   } else {
@@ -132,34 +127,80 @@ fn occurrences_in(reader: Reader, row: Private<Passage>?) -> List<Occurrence> {
   }
 }
 
-// Whether the passage with the id `first` was split, to give the one with the id `second`.
-fn is_split(before: State, after: State, reader: Reader, first: Str, second: Str) -> Bool {
-  not before.passages.has((reader.owner, second))
-    and before.passage(reader, first) is some(whole)
-    and after.passage(reader, first) is some(head)
-    and after.passage(reader, second) is some(tail)
-    and changes.is_divided(whole, head, tail)
+// No passage differs, except that `whole` has one that `parts` has divided between the same id and
+// a new one.
+pub spec fn only_divides(
+  whole: State,
+  parts: State,
+  reader: Reader,
+  first: Str,
+  second: Str,
+) -> Bool {
+  opaque
+
+  (film, was, now) = (reader.owner, whole.passages, parts.passages)
+  was.row((film, second)) is none
+    and was.row((film, first))?.read(reader) is some(undivided)
+    and now.row((film, first))?.read(reader) is some(head)
+    and now.row((film, second))?.read(reader) is some(tail)
+    and head != undivided
+    and changes.divides(undivided, head, tail)
+    and every key: (Text, Text) {
+      key == (film, first) or key == (film, second) or identical(was.row(key), now.row(key))
+    }
+}
+
+// The ids of a passage that `parts` has divided, and of its second part. This walks the film, since
+// a proof can't tell that `all_changes` would find them. It's only reached by a split or a join.
+fn division_in(whole: State, parts: State, reader: Reader) -> (Text, Text)? {
+  claim every first: Text {
+    every second: Text {
+      if only_divides(whole, parts, reader, first, second) {
+        result == some((first, second))
+      } else if only_divides(parts, whole, reader, first, second) {
+        result is none
+      } else {
+        true
+      }
+    }
+  }
+
+  keys = parts.passages.keys_in(:under(reader.owner))
+  (_, second) = try keys.first_where(key => not whole.passages.has(key))
+  (_, first) = try keys.first_where(
+    key => key.1 != second and parts.passages.get(key) != whole.passages.get(key)
+  )
+
+  (head, tail) = (try parts.passage(reader, first), try parts.passage(reader, second))
+  if changes.is_divided(try whole.passage(reader, first), head, tail) {
+    (first, second)
+  } else {
+    none
+  }
 }
 
 // Whether all that the change did to passages was to split one, or to join two.
 fn is_regrouped(before: State, after: State, reader: Reader) -> Bool {
-  any_passage_changed(before, after, ((_, first), _, _) => {
-    any_passage_changed(before, after, ((_, second), _, _) => {
-      (is_split(before, after, reader, first, second)
-          or is_split(after, before, reader, first, second))
-        and after.passages.all_changes(
-          before.passages,
-          ((film, id), _, _) => film == reader.owner and (id == first or id == second),
-        )
-    })
-  })
+  claim every first: Text {
+    every second: Text {
+      if only_divides(before, after, reader, first, second)
+          or only_divides(after, before, reader, first, second) {
+        result
+      }
+    }
+  }
+
+  (first, second) =
+    division_in(before, after, reader) else division_in(after, before, reader) else return false
+  after.passages.all_changes(
+    before.passages,
+    (key, _, _) => key == (reader.owner, first) or key == (reader.owner, second),
+  )
 }
 
-// Each occurrence that the ruling selected is in one topic of the sitting, and the change gave it
-// the answer, in whichever of the film's passages has it.
-pub spec fn is_reached(
-  before: State,
-  after: State,
+// Each occurrence that the ruling selected is in one topic of the sitting, and has its answer.
+pub spec fn State.is_reached(
+  self,
   reader: Reader,
   sitting: Sitting,
   id: Str,
@@ -170,60 +211,36 @@ pub spec fn is_reached(
   any topic in sitting.topics {
     topic.expression == ruling.expression and every selected in ruling.occurrences {
       (any spot in topic.spots { spot.occurrence == selected })
-        and is_answered(before, after, reader, selected, Answer { id, meaning: ruling.meaning })
+        and @is_answered(reader, selected, Answer { id, meaning: ruling.meaning })
     }
   }
 }
 
-pub spec fn is_answered(
-  before: State,
-  after: State,
-  reader: Reader,
-  occurrence: Str,
-  answer: Answer,
-) -> Bool {
-  any key: (Text, Text) {
-    key.0 == reader.owner
-      and after.passages.row(key) != before.passages.row(key)
-      and after.passages.row(key) is some(row)
+pub spec fn State.is_answered(self, reader: Reader, occurrence: Str, answer: Answer) -> Bool {
+  any id: Text {
+    @passages.row((reader.owner, id)) is some(row)
       and row.read(reader) is some(passage)
       and changes.has_answer(passage, occurrence, answer)
   }
 }
 
-fn has_reached(
-  before: State,
-  after: State,
-  reader: Reader,
-  sitting: Sitting,
-  id: Str,
-  ruling: Ruling,
-) -> Bool {
-  claim result == is_reached(before, after, reader, sitting, id, ruling)
+fn State.has_reached(self, reader: Reader, sitting: Sitting, id: Str, ruling: Ruling) -> Bool {
+  claim result == @is_reached(reader, sitting, id, ruling)
 
   answer = Answer { id, meaning: ruling.meaning }
   sitting.topics.any(topic => {
     topic.expression == ruling.expression and ruling.occurrences.all(selected => {
       topic.spots.any(spot => spot.occurrence == selected)
-        and has_answered(before, after, reader, selected, answer)
+        and @has_answered(reader, selected, answer)
     })
   })
 }
 
-fn has_answered(
-  before: State,
-  after: State,
-  reader: Reader,
-  occurrence: Str,
-  answer: Answer,
-) -> Bool {
-  claim result == is_answered(before, after, reader, occurrence, answer)
+fn State.has_answered(self, reader: Reader, occurrence: Str, answer: Answer) -> Bool {
+  claim result == @is_answered(reader, occurrence, answer)
 
-  any_passage_changed(before, after, ((film, _), _, now) => {
-    film == reader.owner
-      and now is some(row)
-      and row.read(reader) is some(passage)
-      and changes.has_answer(passage, occurrence, answer)
+  @passages.all_with_key(it => it.occurrence, (reader.owner, occurrence)).keys().any(((_, id)) => {
+    @passage(reader, id) is some(passage) and changes.has_answer(passage, occurrence, answer)
   })
 }
 
@@ -305,17 +322,17 @@ pub State is saved_state.Stored {
     proved require kept_on_same_words
 
     // A sitting knows an occurrence only by its id, so that mustn't turn up on other words.
-    marks_none = passages.all_changes(before.passages, ((film, _), was, now) => {
+    takes_none = passages.all_changes(before.passages, ((film, _), was, now) => {
       reader = private_rows.read_as(film)
-      not changes.has_more_marked(occurrences_in(reader, now), occurrences_in(reader, was))
+      not changes.has_more_marked(occurrences_in(reader, was), occurrences_in(reader, now))
     })
 
-    moved_with_words = marks_none
-      or passages.all_changes(before.passages, ((film, _), was, now) => {
-        reader = private_rows.read_as(film)
-        not changes.has_more_marked(occurrences_in(reader, was), occurrences_in(reader, now))
-          or is_regrouped(before, after, reader)
-      })
+    moved_with_words = passages.all_changes(before.passages, ((film, _), was, now) => {
+      reader = private_rows.read_as(film)
+      not changes.has_more_marked(occurrences_in(reader, now), occurrences_in(reader, was))
+        or takes_none
+        or is_regrouped(before, after, reader)
+    })
 
     kept_moved_with_words = tx.keeps_rule(
       "only a split or a join both takes occurrences from passages and gives them some",
@@ -371,7 +388,7 @@ pub State is saved_state.Stored {
       ruling = (now else return true).read(reader) else return false
       stored = before.sittings.get((film, ruling.sitting)) else return false
       sitting = stored.read(reader) else return false
-      has_reached(before, after, reader, sitting, id, ruling)
+      after.has_reached(reader, sitting, id, ruling)
     })
 
     kept_reaches_selected = tx.keeps_rule(

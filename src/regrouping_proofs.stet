@@ -1,0 +1,34 @@
+// Lemmas about the spaces that a join drops and adds.
+part of regrouping
+
+spec fn is_blank(text: [u8]) -> Bool {
+  utf8_chars(text).filter(char => not is_blank_char(char)).size == 0
+}
+
+proof fn trimming_keeps_blankness(text: Str) {
+  claim text.trim_end().is_blank() == text.is_blank()
+  claim text.trim_start().is_blank() == text.is_blank()
+
+  utf8_chars_trimmed(text, char => not is_blank_char(char))
+  utf8_chars_trimmed(text.trim_end(), char => not is_blank_char(char))
+  utf8_chars_trimmed(text.trim_start(), char => not is_blank_char(char))
+  prove text.trim_end().trim() == text.trim()
+  prove text.trim_start().trim() == text.trim()
+  prove text.is_blank() == is_blank(text)
+  prove text.trim_end().is_blank() == is_blank(text.trim_end())
+  prove text.trim_start().is_blank() == is_blank(text.trim_start())
+}
+
+proof fn spaces_part_words(head: [u8], gap: [u8], tail: [u8]) {
+  require every byte in gap { byte.is_space() }
+  require gap.size > 0 or head.size == 0 or tail.size == 0
+  claim (head + gap + tail).word_list() == head.word_list() + tail.word_list()
+}
+
+proof fn trimming_keeps_words(text: Str) {
+  claim text.trim_end().word_list() == text.word_list()
+  claim text.trim_start().word_list() == text.word_list()
+
+  spaces_part_words(text.trim_end(), text.bytes[text.trim_end().size..], [])
+  spaces_part_words([], text.bytes[..text.size - text.trim_start().size], text.trim_start())
+}

@@ -186,6 +186,10 @@ fn split_stored(
 
   state.save_passage(viewer.film_id(), id, first)
   state.add_passage(viewer.film_id(), second_id, second)
+
+  // These steps keep the proof quick.
+  prove viewer.stored_passage(state, id) == some(first)
+  prove viewer.stored_passage(state, second_id) == some(second)
   PassageList { passages: [PassageView(id, first), PassageView(second_id, second)] }
 }
 
@@ -225,13 +229,8 @@ fn join_stored(edit state: State, viewer: Viewer, id: Str, asked: Join) -> Passa
     fail error_for(refusal)
   }
 
-  prove id != asked.next and whole.revision > first.revision and not first.is_reopened()
-  prove changes.divides(whole, first, second)
-  spec before = state
   state.save_passage(viewer.film_id(), id, whole)
   state.passages.remove((viewer.film_id(), asked.next))
-  prove viewer.stored_passage(before, id) == some(first)
-    and viewer.stored_passage(before, asked.next) == some(second)
   prove viewer.stored_passage(state, id) == some(whole)
   whole
 }

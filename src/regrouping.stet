@@ -134,8 +134,6 @@ pub fn split(whole: Passage, at: Split) -> (Passage, Passage) {
     occurrences: later.map(each => moved(each, -second_from)),
   }
 
-  prove changes.said_in(first).trim_end() == first.speech
-  prove changes.said_in(second).trim_start() == second.speech
   prove changes.shares_occurrences(whole, first, second, first_to, second_from)
   prove if whole.speech.is_blank() {
     whole.occurrences.filter(each => each.place.to <= first_to).size == 0

@@ -1,22 +1,13 @@
 // Lemmas about the spaces that a join drops and adds.
 part of regrouping
 
-spec fn is_blank(text: [u8]) -> Bool {
-  utf8_chars(text).filter(char => not is_blank_char(char)).size == 0
-}
-
 proof fn trimming_keeps_blankness(text: Str) {
   claim text.trim_end().is_blank() == text.is_blank()
   claim text.trim_start().is_blank() == text.is_blank()
 
   utf8_chars_trimmed(text, char => not is_blank_char(char))
-  utf8_chars_trimmed(text.trim_end(), char => not is_blank_char(char))
-  utf8_chars_trimmed(text.trim_start(), char => not is_blank_char(char))
   prove text.trim_end().trim() == text.trim()
   prove text.trim_start().trim() == text.trim()
-  prove text.is_blank() == is_blank(text)
-  prove text.trim_end().is_blank() == is_blank(text.trim_end())
-  prove text.trim_start().is_blank() == is_blank(text.trim_start())
 }
 
 proof fn spaces_part_words(head: [u8], gap: [u8], tail: [u8]) {

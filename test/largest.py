@@ -89,6 +89,12 @@ def split_in_a_full_film():
     join_passages(path, saved[-2], saved[-1])
     call(owner, "POST", first + "/split", asked, 201)
 
+    # The store's rules search the film for the two passages when occurrences move.
+    call(owner, "POST", path + "/doubts", {"expression": "ai", "passages": [saved[-4]["id"], saved[-3]["id"]]})
+    join_passages(path, saved[-4], saved[-3])
+    moved = {**asked, "revision": 2, "until_ms": saved[-4]["end_ms"]}
+    call(owner, "POST", f"{path}/passages/{saved[-4]['id']}/split", moved, 201)
+
 
 def move_the_most_doubts():
     path, [whole] = add_film("The most doubts to move", [passage(0, 9, "ii" + " a" * 1_300, "")])

@@ -1,5 +1,12 @@
 # Notes
 
+## Open questions about the spec
+- Should a respelling settle a reopened passage? The ticket saves each passage "as if we had retyped
+  it", which would. But whoever respells a name hasn't seen the ruling, so rule 6 wins: the passage is
+  respelled, its revision rises, and it stays reopened.
+- Should a respelling take `&` for a letter, and `ʼ` (U+02BC) for an apostrophe, as a search of the
+  speech does? Here it goes by Unicode, so `Ak` is found in `Ak&aq`, and `Kunuk` isn't in `Kunukʼs`.
+
 ## Rules that must always hold
 1. Two subtitles are never on the screen at once.
 2. Every subtitle meets the film's limits on line length and reading time, or is flagged.
@@ -18,6 +25,9 @@
     subtitles.
 12. Through a split or a join, every occurrence stays on the same spoken words, once, with its id,
     question and ruling.
+13. A respelling changes only the places that match. Every other character of every text stays as it
+    was typed.
+14. A respelling happens whole or not at all.
 
 ## Other rules
 - A translation's word is what lies between ASCII spaces, tabs or line breaks. A hyphen or a
@@ -44,8 +54,9 @@
   as a pause.
 - `room_for` counts all the time that the passage could borrow, so using all of it may leave the next
   passage short. It's an estimate for a passage of several subtitles.
-- A reopened passage's only task is `review`. Saving its translation settles it, even unchanged.
-  Until then its ruled occurrence can't be withdrawn, though the whole passage can be deleted.
+- A reopened passage's only task is `review`. Saving its translation settles it, even unchanged, but
+  a respelling doesn't. Until then its ruled occurrence can't be withdrawn, though the whole passage
+  can be deleted.
 - Speech can't be corrected while it has marked occurrences. Withdrawing them keeps their rulings in
   the film's list.
 - A split or a join happens whole or not at all, and marks, withdraws and reopens nothing. A reopened
@@ -58,6 +69,12 @@
 - A split's time or text that no passage could have, such as a negative time, is `bad_split` too. That
   comes before `splits_occurrence`.
 - A join that would take the film past its quota of text or of doubts is refused with 409.
+- In a respelling, an accent is any combining mark, and a digit is 0 to 9 in any script, but not `²`
+  or `½`. An invisible character, such as a soft hyphen, is no letter, and isn't skipped.
+- A respelling's `from` and `to` may have a no-break space inside, where it matches only itself. They
+  may have no space of any kind at an end.
+- A respelling that would take the film past its quota of text is refused with 409. `too_long` comes
+  before that.
 - Expressions are searched for in the speech, ignoring case, invisible characters such as a soft
   hyphen, and the punctuation around words. Speech that's added later isn't marked until the doubt is
   sent again, and inherits no ruling.

@@ -1,0 +1,75 @@
+test respell_text {
+  "(Igloolik) Igloolik—Igloolik-born Igloolikmiut igloolik Igloolik2", "Igloolik", "Iglulik" =>
+    ("(Iglulik) Iglulik—Iglulik-born Igloolikmiut igloolik Igloolik2", 3)
+  "Igloolik's Igloolik’s", "Igloolik", "Iglulik" => ("Iglulik's Iglulik’s", 2)
+  "ᓯᓚ᙮ ᓯᓚᒥ", "ᓯᓚ", "ᓯᑯ"                          => ("ᓯᑯ᙮ ᓯᓚᒥ", 1)
+  "René Rene\u{301}", "Rene", "Renee"            => ("René Rene\u{301}", 0)
+  "Kunuk met Kunuk.", "Kunuk", "Mr. Kunuk"       => ("Mr. Kunuk met Mr. Kunuk.", 2)
+  "", "Kunuk", "Kunnuk"                          => ("", 0)
+}
+
+test "places don't overlap, and one that's inside a word doesn't hide the next" {
+  expect respell_text("ha ha ha", "ha ha", "ho") == ("ho ha", 1)
+  expect respell_text("aha ha ha", "ha ha", "ho") == ("aha ho", 1)
+}
+
+test "a place's neighbors are those that it had before anything was replaced" {
+  expect respell_text("(a)(a)", "(a)", "b") == ("bb", 2)
+  expect respell_text("-a-a", "-a", "b-") == ("b--a", 1)
+}
+
+test "a letter, an accent or a digit of any script hides a name, on either side" {
+  neighbor =
+    each("x", "ł", "ᒥ", "ᑦ", "Ж", "中", "𐐀", "\u{2bc}", "\u{301}", "\u{93e}", "\u{20dd}", "7", "٧")
+  text = each("{neighbor}Bay", "Bay{neighbor}")
+  expect respell_text(text, "Bay", "Cove") == (text, 0)
+}
+
+test "no other character does, and each is kept" {
+  c = each(" ", "\t", "\r\n", "\u{a0}", "\u{ad}", "\u{200b}", "_", "&", "᙮", "²", "½", "🐕")
+  expect respell_text("{c}Bay{c}{c}Bay{c}", "Bay", "Cove") == ("{c}Cove{c}{c}Cove{c}", 2)
+}
+
+test "a name's spaces and accents match only as they were typed" {
+  text = "Pond" + each("  ", "\n", "\t", "\u{a0}") + "Inlet"
+  expect respell_text(text, "Pond Inlet", "Mittimatalik") == (text, 0)
+  expect respell_text("Rene\u{301}", "René", "Renée") == ("Rene\u{301}", 0)
+}
+
+table Key  | typed: Str | is_in_word: Bool {
+  letter   | "a"        | true
+  syllabic | "ᓯ"        | true
+  accent   | "\u{301}"  | true
+  space    | " "        | false
+  stop     | "᙮"        | false
+}
+
+fn typed(keys: [Key]) -> Text { keys.map(key => key.typed).join("") }
+
+// A slow model, which goes by keys and not by bytes.
+fn model(text: [Key], from: [Key], to: Str) -> (Text, Size) {
+  padded = [Key.space] + text + [Key.space]
+  var places = List<Int>()
+  for at in 0..text.size - from.size + 1 {
+    is_alone = not padded[at].is_in_word and not padded[at + from.size + 1].is_in_word
+    is_free = places.all(earlier => earlier + from.size <= at)
+    if text[at..at + from.size] == from and is_alone and is_free { places.push(at) }
+  }
+
+  var pieces = text.map(key => copy key.typed)
+  for place in places {
+    for at in 0..from.size {
+      pieces[place + at] = if at == 0 { to } else { "" }
+    }
+  }
+
+  (pieces.join(""), places.size)
+}
+
+type Name = List<Key> where 1 <= it.size <= 3
+
+// A none stands for the whole name, so that it's often there.
+test "respelling agrees with a model" (strokes: List<Key?>, from: Name, to: Name) {
+  text = strokes.flat_map(stroke => if stroke is some(key) { [key] } else { copy from[..] })
+  expect respell_text(typed(text), typed(from), typed(to)) == model(text, from, typed(to))
+}

@@ -1,5 +1,25 @@
 // Replaces one spelling of a name with another, wherever it stands by itself.
+import json { Json }
 import unicode
+import ./passage { Passage, Prose }
+
+type Spelling = Text
+  where it.size <= 200 and is_spelling(it),
+    "must have a letter or a digit, at most 200 bytes, no space at an end and no control characters"
+
+pub data Respelling { from: Spelling, to: Spelling } where from != to, "from and to must differ"
+pub Respelling is Json
+
+// A text would have more bytes than a passage may.
+pub data TooLong {}
+
+// Unlike a translation, it can't have a tab or a line break.
+fn is_spelling(text: Str) -> Bool {
+  text.chars.any(c => is_letter_or_digit(c))
+    and unicode.trim(text) == text
+    and passage.is_showable(text)
+    and not text.has_controls()
+}
 
 fn is_letter_or_digit(c: Char) -> Bool { unicode.is_letter(c) or unicode.is_digit(c) }
 
@@ -43,4 +63,22 @@ fn respell_text(text: Str, from: Str, to: Str) -> (Text, Size) {
 
   parts = parts_around(text, from)
   (parts.join(to), parts.size - 1)
+}
+
+// Returns the passage and the number of places that were replaced. Unlike saving its translation,
+// this doesn't settle a reopened passage, since whoever respells a name hasn't seen the ruling.
+pub fn respell(was: Passage, asked: Respelling) -> (Passage, Size) {
+  (translation, in_translation) = respell_text(was.translation, asked.from, asked.to)
+  (shortened, in_shortened) = respell_text(was.shortened, asked.from, asked.to)
+  places = in_translation + in_shortened
+  if places == 0 { return (was, 0) }
+
+  now = Passage {
+    ..was,
+    translation: Prose.of(translation) else fail TooLong {},
+    shortened: Prose.of(shortened) else fail TooLong {},
+    revision: was.revision + 1,
+  }
+
+  (now, places)
 }

@@ -1,3 +1,5 @@
+import ./timing { Span }
+
 test respell_text {
   "(Igloolik) Igloolik—Igloolik-born Igloolikmiut igloolik Igloolik2", "Igloolik", "Iglulik" =>
     ("(Iglulik) Iglulik—Iglulik-born Igloolikmiut igloolik Igloolik2", 3)
@@ -72,4 +74,54 @@ type Name = List<Key> where 1 <= it.size <= 3
 test "respelling agrees with a model" (strokes: List<Key?>, from: Name, to: Name) {
   text = strokes.flat_map(stroke => if stroke is some(key) { [key] } else { copy from[..] })
   expect respell_text(typed(text), typed(from), typed(to)) == model(text, from, typed(to))
+}
+
+fn translated(translation: Str, shortened: Str) -> Passage {
+  Passage {
+    time: Span { start: 0, end: 900 },
+    speaker: "Bay",
+    speech: "Bay",
+    translation,
+    shortened,
+  }
+}
+
+const bay_as_cove = Respelling { from: "Bay", to: "Cove" }
+
+test "a passage is revised once if either of its texts has the name, and otherwise not at all" {
+  expect respell(translated("Bay to Bay", "Bay"), bay_as_cove)
+    == (Passage { ..translated("Cove to Cove", "Cove"), revision: 2 }, 3)
+  expect respell(translated("The inlet", "Bay"), bay_as_cove)
+    == (Passage { ..translated("The inlet", "Cove"), revision: 2 }, 1)
+  expect respell(translated("Bays", " "), bay_as_cove) == (translated("Bays", " "), 0)
+}
+
+test "a translation and a short form may each come to 4,000 bytes" {
+  fits = "ᓯ".repeat(1_331) + "   Bay"
+  expect respell(translated(fits, fits), bay_as_cove).0.shortened.size == 4_000
+  expect respell(translated(" {fits}", "Bay"), bay_as_cove) fails TooLong {}
+  expect respell(translated("Bay", " {fits}"), bay_as_cove) fails TooLong {}
+}
+
+test "a spelling has a letter or a digit, fits on a line, and has spaces only inside" {
+  good = ["7", "ᓯ", "٧", "'a'", "Mr.  K", "Mr.\u{a0}K", "é".repeat(100)]
+  expect good.all(text => Spelling.of(text) is not none)
+
+  bad = each(
+    "",
+    "&",
+    "\u{301}",
+    " a",
+    "a ",
+    "a\u{a0}",
+    "\u{3000}a",
+    "a\tb",
+    "a\rb",
+    "a\u{0}",
+    "a\u{85}b",
+    "a\u{2028}b",
+    "é".repeat(100) + "e",
+  )
+
+  expect Spelling.of(bad) is none
 }

@@ -80,6 +80,10 @@ pub fn join_passages(
   client.post("{first}/join", json.encode(asked))
 }
 
+pub fn respell_name(client: TestClient, film: Str, from: Str, to: Str) -> Reply {
+  client.post("{film}/respell", json.object().put("from", from).put("to", to).finish())
+}
+
 // Returns the ids of the expression's occurrences.
 pub fn doubt(client: TestClient, film: Str, expression: Str) -> List<Text> {
   reply = client.post("{film}/doubts", json.object().put("expression", expression).finish())

@@ -7,8 +7,8 @@ import server/scenarios { anonymous, Reply, TestClient }
 import server/two_worlds
 import server/verbs { Verbs }
 import ./clients {
-  Interview, add_film, add_passage, add_to_crew, book_sitting, doubt, join_passages, reword, rule,
-  sign_up, split_passage, with_server,
+  Interview, add_film, add_passage, add_to_crew, book_sitting, doubt, join_passages, respell_name,
+  reword, rule, sign_up, split_passage, with_server,
 }
 import ./expressions { Place }
 import ./limits { Limits }
@@ -67,6 +67,8 @@ fn set_up_customer(name: Str) -> Customer {
     add_passage(translator, film, 31_000, 32_000, "ai", ""),
     "Ai {name}",
   )
+  _ = add_passage(translator, film, 40_000, 43_000, "ii", "{name} went to Igloolik.")
+  _ = respell_name(translator, film, "Igloolik", "Iglulik")
   Customer {
     people: [owner, translator, elder],
     refused: [

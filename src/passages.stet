@@ -8,6 +8,7 @@ import ./changes
 import ./doubts
 import ./passage { Passage, Prose, Refusal, Speaker, SplitField }
 import ./regrouping { Join, Split }
+import ./respelling { Respelling }
 import ./state { database, Millis, State }
 import ./timing { Span }
 import ./views { PassageView }
@@ -24,6 +25,9 @@ pub fn add_routes(edit router: http.Router<Text>) {
   router.with(http.Options { max_body: 8_000_000, cpu: 2s }, group => {
     group.write("POST /films/:film/passages", add)
   })
+
+  // This goes through the whole script.
+  router.with(http.Options { cpu: 3s }, group => group.write("POST /films/:film/respell", respell))
 }
 
 data NewPassage {
@@ -242,6 +246,33 @@ fn join(caller: SignedIn<Text>, request: Request, film: Str, id: Str, asked: Joi
     // Each occurrence is counted with its passage's speech, which is longer now.
     doubts.check_quota(state, film)
     http.json_of(200, PassageView(id, whole))
+  })
+}
+
+data Respelled is Json { replaced: Int, passages: List<PassageView> }
+
+fn respell_stored(edit state: State, viewer: Viewer, asked: Respelling) -> Respelled {
+  script = viewer.script(state)
+  var done = Respelled { replaced: 0, passages: [] }
+  for (id, found) in script {
+    (passage, places) = respelling.respell(found, asked) catch _ {
+      fail error.conflict("a respelled text would be over 4,000 bytes", code: "too_long")
+    }
+
+    if places == 0 { continue }
+
+    state.save_passage(viewer.film_id(), id, passage)
+    done.replaced += places
+    done.passages.push(PassageView(id, passage))
+  }
+
+  done
+}
+
+fn respell(caller: SignedIn<Text>, request: Request, film: Str, asked: Respelling) -> Response {
+  database.write(request, caller, (state, tx) => {
+    viewer = access.admit(state, tx, film, :translate)
+    http.json_of(200, respell_stored(edit state, viewer, asked))
   })
 }
 

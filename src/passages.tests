@@ -2,8 +2,8 @@ import json
 import tasks
 import server/scenarios { kill, start, TestClient }
 import ./clients {
-  add_film, add_passage, add_to_crew, book_sitting, doubt, id_in, join_passages, reword, rule,
-  sign_up, split_passage, with_server,
+  add_film, add_passage, add_to_crew, book_sitting, doubt, id_in, join_passages, respell_name,
+  reword, rule, sign_up, split_passage, with_server,
 }
 
 with scenarios
@@ -494,5 +494,161 @@ test "after any splits, joins and rulings, each word has its own occurrence and 
       expect occurrence.at("awaits_review").bool() == model.awaiting.has(word)
       expect context.at("passage").at("translation").text() == translated(words)
     }
+  })
+}
+
+// Adds three passages, last first, of which two name Igloolik. Returns their paths in the film's
+// order.
+fn add_journey(ann: TestClient, film: Str) -> List<Text> {
+  thin_ice = "Igloolik's ice was thin, so we left Igloolik."
+  third = add_passage(ann, film, 10_000, 16_000, "siku", thin_ice)
+  _ = reword(ann, third, 1, thin_ice, "We left Igloolik.")
+  second = add_passage(ann, film, 5_000, 9_000, "ikkii", "It was cold.")
+  [add_passage(ann, film, 0, 4_000, "ii", "We went to Igloolik."), second, third]
+}
+
+fn wordings(reply: scenarios.Reply) -> List<Text> {
+  columns(reply, "passages", ["revision", "translation", "shortened"])
+}
+
+const respelled_journey: List<Text> = [
+  "2|We went to Iglulik.|",
+  "1|It was cold.|",
+  "3|Iglulik's ice was thin, so we left Iglulik.|We left Iglulik.",
+]
+
+test "a name is respelled in every translation and short form, and that outlasts a crash" {
+  with_server(() => {
+    ann = sign_up("ann")
+    film = add_film(ann)
+    paths = add_journey(ann, film)
+    reply = respell_name(ann, film, "Igloolik", "Iglulik")
+    expect reply.status() == 200 and reply.int_at("replaced") == 4
+    expect reply.json_at("passages") == "[{ann.get(paths[0]).body},{ann.get(paths[2]).body}]"
+
+    if each(false, true) {
+      kill()
+      start([])
+    }
+
+    expect wordings(ann.get("{film}/passages")) == respelled_journey
+    expect columns(ann.get("{film}/subtitles"), "subtitles", ["lines"])
+      == [`["We went to Iglulik."]`, `["It was cold."]`, `["We left Iglulik."]`]
+    expect refusal_in(reword(ann, paths[0], 1, "We went.")) == "409 stale_revision"
+
+    again = respell_name(ann, film, "Igloolik", "Iglulik")
+    expect again.status() == 200 and again.body == `{"replaced":0,"passages":[]}`
+    expect wordings(ann.get("{film}/passages")) == respelled_journey
+  })
+}
+
+test "a translator's respelling isn't repeated under the same key" {
+  with_server(() => {
+    (ann, bo) = (sign_up("ann"), sign_up("bo"))
+    film = add_film(ann)
+    _ = add_to_crew(ann, film, "bo", "translator")
+    _ = add_passage(ann, film, 0, 4_000, "ii", "Kunuk met Kunuk.")
+    keyed = bo.with_header("idempotency-key", "k")
+    reply = respell_name(keyed, film, "Kunuk", "Mr. Kunuk")
+    expect reply.int_at("replaced") == 2
+    expect respell_name(keyed, film, "Kunuk", "Mr. Kunuk").body == reply.body
+    expect wordings(ann.get("{film}/passages")) == ["2|Mr. Kunuk met Mr. Kunuk.|"]
+  })
+}
+
+test "a longer spelling may need shortening, until it's respelled back" {
+  with_server(() => {
+    ann = sign_up("ann")
+    film = add_film(ann)
+    _ = ann.patch(film, `{"shot_changes_ms":[1400]}`)
+    _ = add_passage(ann, film, 0, 1_400, "ii", "We went to Pond Inlet.")
+    expect ann.get("{film}/tasks").json_at("is_finished") == "true"
+
+    _ = respell_name(ann, film, "Pond Inlet", "Mittimatalik")
+    expect timed_flags(ann, film) == [`0|1400|["too_fast"]`]
+    expect columns(ann.get("{film}/tasks"), "tasks", ["job", "characters", "room_for"])
+      == ["shorten|24|23"]
+
+    _ = respell_name(ann, film, "Mittimatalik", "Pond Inlet")
+    expect ann.get("{film}/tasks").json_at("is_finished") == "true"
+  })
+}
+
+// A film whose one passage names its speaker, and has a doubt that's waiting in an open sitting.
+data Asked { ann: TestClient, uqi: TestClient, film: Text, path: Text, sitting: Text, doubt: Text }
+
+fn Asked.new() -> Asked {
+  (ann, uqi) = (sign_up("ann"), sign_up("uqi"))
+  film = add_film(ann)
+  elder_id = add_to_crew(ann, film, "uqi", "elder")
+  path = add_passage(ann, film, 0, 4_000, "Kunuk sila", "Kunuk knows the weather.", "Kunuk")
+  marked = ann.post("{film}/doubts", `{"expression":"sila","question":"What did Kunuk mean?"}`)
+  sitting = book_sitting(ann, film, elder_id)
+  Asked { ann, uqi, film, path, sitting, doubt: marked.text_at("occurrences.0.id") }
+}
+
+test "a respelling leaves the speaker, the speech and the doubts, and a sitting shows it" {
+  with_server(() => {
+    Asked { ann, uqi, film, path, sitting, .. } = Asked()
+    occurrence = ann.get(path).json_at("occurrences.0")
+    expect respell_name(ann, film, "Kunuk", "Kunnuk").int_at("replaced") == 1
+    expect columns(ann.get("{film}/passages"), "passages", ["speaker", "speech", "occurrences"])
+      == ["Kunuk|Kunuk sila|[{occurrence}]"]
+    expect columns(uqi.get(sitting), "topics.0.contexts", ["occurrence", "passage.translation"])
+      == ["{occurrence}|Kunnuk knows the weather."]
+  })
+}
+
+test "a reopened passage is respelled, but stays reopened until its translation is saved" {
+  with_server(() => {
+    Asked { ann, uqi, film, path, sitting, doubt: id } = Asked()
+    _ = rule(uqi, sitting, "Kunuk meant the world", [id])
+    (occurrences, rulings) = (ann.get(path).json_at("occurrences"), ann.get("{film}/rulings").body)
+
+    expect wordings(respell_name(ann, film, "Kunuk", "Kunnuk")) == ["3|Kunnuk knows the weather.|"]
+    expect ann.get(path).json_at("occurrences") == occurrences
+    expect ann.get("{film}/rulings").body == rulings
+    expect jobs(ann, film) == ["review|Kunuk sila"]
+    expect timed_flags(ann, film) == [`0|4000|["reopened"]`]
+
+    expect reword(ann, path, 3, "Kunnuk knows the world.").status() == 200
+    expect ann.get("{film}/tasks").json_at("is_finished") == "true"
+  })
+}
+
+test "if one text would be too long, no passage is respelled" {
+  with_server(() => {
+    ann = sign_up("ann")
+    film = add_film(ann)
+    _ = add_passage(ann, film, 0, 900, "ii", "Bay")
+    _ = add_passage(ann, film, 1_000, 1_900, "ii", "a".repeat(3_996) + " Bay")
+    before = ann.get("{film}/passages").body
+    expect refusal_in(respell_name(ann, film, "Bay", "Cove")) == "409 too_long"
+    expect ann.get("{film}/passages").body == before
+    expect respell_name(ann, film, "Bay", "Cay").int_at("replaced") == 2
+  })
+}
+
+test "a respelling that's refused changes nothing, and none reaches another film" {
+  with_server(() => {
+    (ann, uqi) = (sign_up("ann"), sign_up("uqi"))
+    (film, other_film) = (add_film(ann), add_film(ann))
+    _ = add_to_crew(ann, film, "uqi", "elder")
+    _ = add_journey(ann, film)
+    _ = add_journey(ann, other_film)
+    before = wordings(ann.get("{film}/passages"))
+
+    wrong: List<Text> = ["", "...", "Igloolik ", "Pond\nInlet", "a".repeat(201), "Igloolik"]
+    for text in wrong {
+      expect respell_name(ann, film, text, "Igloolik").status() == 400
+      expect respell_name(ann, film, "Igloolik", text).status() == 400
+    }
+
+    expect respell_name(uqi, film, "Igloolik", "Iglulik").status() == 403
+    expect respell_name(sign_up("bo"), film, "Igloolik", "Iglulik").status() == 404
+    expect wordings(ann.get("{film}/passages")) == before
+
+    expect respell_name(ann, film, "Igloolik", "Iglulik").int_at("replaced") == 4
+    expect wordings(ann.get("{other_film}/passages")) == before
   })
 }

@@ -652,3 +652,53 @@ test "a respelling that's refused changes nothing, and none reaches another film
     expect wordings(ann.get("{other_film}/passages")) == before
   })
 }
+
+test "whatever fails, a respelling is saved whole or not at all, and a retry doesn't repeat it" {
+  with_server(() => {
+    ann = sign_up("ann")
+    film = add_film(ann)
+    _ = add_journey(ann, film)
+    before = wordings(ann.get("{film}/passages"))
+    wanted = respelled_journey.map(wording => wording.replace("Iglulik", "Old Igloolik"))
+
+    keyed = ann.with_header("idempotency-key", "k")
+    reply = simulate(() => respell_name(keyed, film, "Igloolik", "Old Igloolik"))
+    saved = wordings(ann.get("{film}/passages"))
+    expect saved == wanted or saved == before and reply.end is not :status(200)
+
+    expect respell_name(keyed, film, "Igloolik", "Old Igloolik").int_at("replaced") == 4
+    expect wordings(ann.get("{film}/passages")) == wanted
+  })
+}
+
+test "a translation that's saved at the same time as a respelling is respelled or refused" {
+  with_server(() => {
+    Asked { ann, film, path, .. } = Asked()
+    statuses = simulate(only: [], () => tasks.map_index(2, at => {
+      if at == 0 {
+        respell_name(ann, film, "Kunuk", "Kunnuk").status()
+      } else {
+        reword(ann, path, 1, "Ask Kunuk.").status()
+      }
+    }))
+
+    saved = wordings(ann.get("{film}/passages"))
+    expect statuses == [200, 200] and saved == ["3|Ask Kunnuk.|"]
+      or statuses == [200, 409] and saved == ["2|Kunnuk knows the weather.|"]
+  })
+}
+
+test "two respellings and a ruling at once are all kept, and the ruling awaits review" {
+  with_server(() => {
+    Asked { ann, uqi, film, sitting, doubt: id, .. } = Asked()
+    statuses = simulate(only: [], () => tasks.map_index(3, at => match at {
+      0 => respell_name(ann, film, "Kunuk", "Kunnuk").status()
+      1 => respell_name(ann, film, "weather", "Weather").status()
+      else => rule(uqi, sitting, "The world", [id]).status()
+    }))
+
+    expect statuses == [200, 200, 201]
+    expect wordings(ann.get("{film}/passages")) == ["4|Kunnuk knows the Weather.|"]
+    expect jobs(ann, film) == ["review|Kunuk sila"]
+  })
+}

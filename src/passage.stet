@@ -3,7 +3,7 @@ import ./expressions { Place }
 import ./timing { Span }
 
 // A control character can't be shown, and some would start a line that no limit has counted.
-pub fn is_showable(text: Str) -> Bool {
+fn is_showable(text: Str) -> Bool {
   not text.chars.any(
     c => c is '\u{0}'..='\u{8}' | '\u{b}'..='\u{c}' | '\u{e}'..='\u{1f}' | '\u{7f}'..='\u{9f}'
       | '\u{2028}'..='\u{2029}'

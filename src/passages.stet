@@ -253,17 +253,23 @@ data Respelled is Json { replaced: Int, passages: List<PassageView> }
 
 fn respell_stored(edit state: State, viewer: Viewer, asked: Respelling) -> Respelled {
   script = viewer.script(state)
-  var done = Respelled { replaced: 0, passages: [] }
-  for (id, found) in script {
-    (passage, places) = respelling.respell(found, asked) catch _ {
-      fail error.conflict("a respelled text would be over 4,000 bytes", code: "too_long")
-    }
+  respelled = script.map(((_, found)) => respelling.respell(found, asked)) catch _ {
+    fail error.conflict("a respelled text would be over 4,000 bytes", code: "too_long")
+  }
 
+  var done = Respelled { replaced: 0, passages: [] }
+  for at, (id, _) in script {
+    (passage, places) = respelled[at]
     if places == 0 { continue }
 
     state.save_passage(viewer.film_id(), id, passage)
     done.replaced += places
     done.passages.push(PassageView(id, passage))
+
+    // The store's rule would refuse this too, but only after a long name had filled the memory.
+    if not state.has_room_for_text(viewer.film_id()) {
+      fail error.conflict("A film may have 10,000 passages, and 2 MB of text.")
+    }
   }
 
   done

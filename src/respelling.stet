@@ -17,7 +17,7 @@ pub data TooLong {}
 fn is_spelling(text: Str) -> Bool {
   text.chars.any(c => is_letter_or_digit(c))
     and unicode.trim(text) == text
-    and passage.is_showable(text)
+    and Prose.of(text) is not none
     and not text.has_controls()
 }
 

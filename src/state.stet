@@ -97,6 +97,10 @@ pub fn State.save_sitting(edit self, film: Str, id: Str, sitting: Sitting) {
   @sittings.put((film, id), Private(film, sitting))
 }
 
+pub fn State.has_room_for_text(self, film: Str) -> Bool {
+  @passages.sum_by(it => it.text_size, film) <= 2_000_000
+}
+
 pub fn State.has_room_for_doubts(self, film: Str) -> Bool {
   @passages.sum_by(it => it.doubts_size, film) <= 4_000_000
 }
@@ -406,8 +410,7 @@ pub State is saved_state.Stored {
     )
 
     short_films = passages.all_changes(before.passages, ((film, _), _, _) => {
-      passages.count_under(film) <= 10_000
-        and passages.sum_by(it => it.text_size, film) <= 2_000_000
+      passages.count_under(film) <= 10_000 and after.has_room_for_text(film)
     })
 
     tx.guard_rule(

@@ -104,6 +104,48 @@ def move_the_most_doubts():
     assert join_passages(path, *parts)["occurrences"] == marked["occurrences"]
 
 
+def respell(path, old, new, status=200):
+    return call(owner, "POST", path + "/respell", {"from": old, "to": new}, status)
+
+
+def respell_in_a_full_film():
+    path, saved = add_film("The most places to respell", [passage(i * 9, 9, "ii", "a " * 99) for i in range(10_000)])
+    call(owner, "POST", path + "/doubts", {"expression": "ii", "passages": [each["id"] for each in saved[:1_500]]})
+    done = respell(path, "a", "b")
+    assert done["replaced"] == 990_000 and [each["id"] for each in done["passages"]] == [each["id"] for each in saved]
+
+    # It has just 2 MB of text.
+    refusal = call(owner, "POST", path + "/passages", {"passages": [passage(0, 1, "ii", "")]}, 409)
+    assert respell(path, "b", "bb", 409) == refusal
+    assert call(owner, "GET", path + "/passages")["passages"] == done["passages"]
+
+
+def respell_far_past_the_quota():
+    path, saved = add_film("The most text that a respelling could make", [passage(i, 9, "", "") for i in range(10_000)])
+    wording = {"revision": 1, "translation": "a " * 19, "shortened": "a " * 19}
+    for each in saved:
+        call(owner, "PUT", f"{path}/passages/{each['id']}/translation", wording)
+
+    # Each text would fit, but together they'd have 76 MB, and twice that as JSON.
+    longest = "b" + '"' * 199
+    assert "2 MB" in respell(path, "a", longest, 409)["message"]
+    call(owner, "PUT", f"{path}/passages/{saved[-1]['id']}/translation", {"revision": 2, "translation": "a " * 20})
+    assert respell(path, "a", longest, 409)["error"] == "too_long"
+
+
+def respell_the_most_near_misses():
+    path, _ = add_film("The most near misses", [passage(i, 9, "", "." * 3_999 + "a") for i in range(500)])
+    assert respell(path, "." * 199 + "a", "b")["replaced"] == 500
+    path, _ = add_film("The most matches inside a word", [passage(i, 9, "", "a" * 4_000) for i in range(500)])
+    assert respell(path, "a" * 200, "b")["replaced"] == 0
+
+
+def respell_the_most_doubts():
+    path, _ = add_film("The most doubts to respell around", [passage(i, 9, "a " * 700, "Yes") for i in range(3)])
+    call(owner, "POST", path + "/doubts", {"expression": "a"})
+    assert respell(path, "Yes", "No")["replaced"] == 3
+
+
 def passage(start, length, speech, translation):
     return {"start_ms": start, "end_ms": start + length, "speech": speech, "translation": translation}
 
@@ -150,6 +192,10 @@ try:
     subtitle_a_film("The most doubts in one passage", {}, [], [passage(0, 9, "sila " * 800, "Yes")])
     split_in_a_full_film()
     move_the_most_doubts()
+    respell_the_most_near_misses()
+    respell_the_most_doubts()
+    respell_in_a_full_film()
+    respell_far_past_the_quota()
 
     before = call(owner, "GET", feature + "/subtitles.vtt")
     print(*[line for line in open(f"/proc/{server.pid}/status") if "VmHWM" in line])

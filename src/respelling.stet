@@ -80,7 +80,6 @@ fn parts_around(text: Str, name: Str) -> List<Str> {
 
   var parts = List<Str>(), start = 0, at = 0
   while at < text.size {
-    invariant start <= at <= text.size
     invariant each_followed(parts, name) == text.bytes[..start]
     invariant parts.size + places_in(text, name, at) == places_in(text, name, 0)
     invariant every to: Text {

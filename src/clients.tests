@@ -48,12 +48,10 @@ pub fn reword(
   passage: Str,
   revision: Int,
   translation: Str,
-  shortened: Str = "",
+  shortened: Str? = none,
 ) -> Reply {
-  body = json.object()
-    .put("revision", revision)
-    .put("translation", translation)
-    .put("shortened", shortened)
+  var body = json.object().put("revision", revision).put("translation", translation)
+  if shortened is some(text) { body = body.put("shortened", text) }
   client.put("{passage}/translation", body.finish())
 }
 

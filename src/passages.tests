@@ -83,6 +83,39 @@ fn jobs(client: TestClient, film: Str) -> List<Text> {
   columns(client.get("{film}/tasks"), "tasks", ["job", "passage.speech"])
 }
 
+const weather = "The weather is not at all what it used to be."
+
+test "answering a ruling keeps the short form, until it's cleared or the translation changes" {
+  with_server(() => {
+    (ann, uqi) = (sign_up("ann"), sign_up("uqi"))
+    film = add_film(ann)
+    elder_id = add_to_crew(ann, film, "uqi", "elder")
+    _ = ann.patch(film, `{"shot_changes_ms":[900,3200]}`)
+    path = add_passage(ann, film, 1_000, 3_000, "sila", weather)
+    _ = reword(ann, path, 1, weather, "The weather has changed.")
+    ids = doubt(ann, film, "sila")
+    _ = rule(uqi, book_sitting(ann, film, elder_id), "The air", ids)
+
+    expect reword(ann, path, 3, weather).int_at("revision") == 4
+    if each(false, true) {
+      kill()
+      start([])
+    }
+
+    expect ann.get(path).text_at("shortened") == "The weather has changed."
+    expect ann.get("{film}/tasks").json_at("is_finished") == "true"
+
+    (saved, task) = if each(false, true) {
+      (reword(ann, path, 4, weather, ""), "shorten|45|39")
+    } else {
+      (reword(ann, path, 4, "The world is not at all what it used to be."), "shorten|43|39")
+    }
+
+    expect saved.text_at("shortened") == ""
+    expect columns(ann.get("{film}/tasks"), "tasks", ["job", "characters", "room_for"]) == [task]
+  })
+}
+
 const dogs = "We went out with the dogs in the spring, and stayed until the ice broke up."
 
 // A film with a long answer, and a question that interrupts it.

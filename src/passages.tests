@@ -116,6 +116,40 @@ test "answering a ruling keeps the short form, until it's cleared or the transla
   })
 }
 
+// The first three differ only in what's hard to see.
+const translations: List<Text> = ["We left.", "We left. ", "We le\u{ad}ft.", "We went."]
+const short_forms: List<Text> = ["", " ", "Left.", "Went."]
+
+type Choice = Int where 0 <= it <= 3
+
+// With no `translation`, it sends the one that's stored.
+data Save { translation: Choice?, shortened: Choice?, is_stale: Bool }
+type Saves = List<Save> where it.size <= 8
+
+test "a short form changes only if a save sends one, or changes the translation" (saves: Saves) {
+  with_server(() => {
+    ann = sign_up("ann")
+    film = add_film(ann)
+    path = add_passage(ann, film, 0, 4_000, "ii", "")
+    var revision = 2, translation = translations[0], shortened = short_forms[2]
+    _ = reword(ann, path, 1, translation, shortened)
+    for save in saves {
+      sent = if save.translation is some(at) { translations[at] } else { translation }
+      short_form = save.shortened.map(at => short_forms[at])
+      if save.is_stale {
+        expect refusal_in(reword(ann, path, revision - 1, sent, short_form)) == "409 stale_revision"
+      } else {
+        expect reword(ann, path, revision, sent, short_form).status() == 200
+        if sent != translation { shortened = "" }
+        if short_form is some(text) { shortened = text }
+        (revision, translation) = (revision + 1, sent)
+      }
+
+      expect wordings(ann.get("{film}/passages")) == ["{revision}|{translation}|{shortened}"]
+    }
+  })
+}
+
 const dogs = "We went out with the dogs in the spring, and stayed until the ice broke up."
 
 // A film with a long answer, and a question that interrupts it.

@@ -28,6 +28,7 @@
 13. A respelling changes only the places that match. Every other character of every text stays as it
     was typed.
 14. A respelling happens whole or not at all.
+15. Saving a translation unchanged loses its short form only if the request says so.
 
 ## Other rules
 - A translation's word is what lies between ASCII spaces, tabs or line breaks. A hyphen or a

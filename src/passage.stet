@@ -84,24 +84,35 @@ pub type Refusal =
 
 // `revision` is the one that the translator was looking at, so that nobody saves over something
 // that they haven't seen. Saving settles the passage if a ruling had reopened it.
-pub fn Passage.translate(edit self, revision: Int, take translation: Prose, take shortened: Prose) {
+pub fn Passage.translate(
+  edit self,
+  revision: Int,
+  take translation: Prose,
+  take shortened: Prose?,
+) {
   claim fails == (revision != old @revision)
   claim if fails { self == old self } else { @occurrences.all(each => not each.awaits_review) }
+
+  // A short form that's left out is kept, unless the translation that it shortens has changed.
+  claim if succeeds and old shortened is none {
+    @shortened == if @translation == old @translation { old @shortened } else { "" }
+  }
 
   // The wording is saved as it was given, and each occurrence keeps its answer.
   claim if succeeds {
     self == Passage {
       ..old self,
       translation: old translation,
-      shortened: old shortened,
+      shortened: (old shortened) else @shortened,
       occurrences: (old @occurrences).map(each => Occurrence { ..each, awaits_review: false }),
       revision: old @revision + 1,
     }
   }
 
   if revision != @revision { fail Refusal.stale_revision }
+  if translation != @translation { @shortened = "" }
+  if take shortened is some(given) { @shortened = given }
   @translation = translation
-  @shortened = shortened
   for edit occurrence in @occurrences { occurrence.awaits_review = false }
 
   @revision += 1

@@ -157,8 +157,11 @@ fn correct(
   })
 }
 
-data Wording is Json { revision: Int, translation: Prose, shortened: Prose = "" }
-  where shortened.is_blank() or not translation.is_blank(), "there's no translation to shorten"
+data Wording { revision: Int, translation: Prose, shortened: Prose? = none }
+  where shortened is not some(text) or text.is_blank() or not translation.is_blank(),
+    "there's no translation to shorten"
+
+Wording is Json { null_is_none = false }
 
 fn translate(
   caller: SignedIn<Text>,

@@ -59,6 +59,9 @@ test "a new translation doesn't keep the old one's short form" {
     ann = sign_up("ann")
     passage = add_passage(ann, add_film(ann), 0, 900, "ii", "")
     expect reword(ann, passage, 1, "", "Yes.").status() == 400
+    expect ann.put("{passage}/translation", `{"revision":1,"translation":"Yes","shortened":null}`)
+        .status()
+      == 400
     expect reword(ann, passage, 1, "Yes, it is so.", "Yes.").text_at("shortened") == "Yes."
     expect ann.put("{passage}/translation", `{"revision":2,"translation":"No."}`)
         .text_at("shortened")

@@ -470,6 +470,59 @@ test "a ruling that comes at the same time as a split reaches just its own words
   })
 }
 
+test "a correction or a deletion from before a join is refused, and erases nothing" {
+  with_server(() => {
+    (ann, uqi, bo) = (sign_up("ann"), sign_up("uqi"), sign_up("bo"))
+    film = add_film(ann)
+    _ = add_to_crew(ann, film, "uqi", "elder")
+    path = add_passage(ann, film, 0, 2_000, "sila una", "")
+    whole = join_passages(ann, path, add_passage(ann, film, 2_000, 4_000, "siku nanuq", ""))
+    expect whole.int_at("revision") == 2
+
+    expect refusal_in(ann.delete("{path}?revision=1")) == "409 stale_revision"
+    for query in ["", "?revision=", "?revision=x", "?revision=2.5"] {
+      expect ann.delete("{path}{query}").status() == 400
+    }
+
+    for change in [`"speech":"Sila una."`, `"speaker":"A"`, `"start_ms":1`, `"end_ms":2100`] {
+      expect refusal_in(ann.patch(path, "\{\"revision\":1,{change}}")) == "409 stale_revision"
+      for revision in ["", `"revision":"x",`, `"revision":2.5,`, `"revision":null,`] {
+        expect ann.patch(path, "\{{revision}{change}}").status() == 400
+      }
+    }
+
+    for (client, status) in [(uqi, 403), (bo, 404)] {
+      for revision in ["1", "2", "null"] {
+        expect client.patch(path, "\{\"revision\":{revision},\"speech\":\"ii\"}").status() == status
+        expect client.delete("{path}?revision={revision}").status() == status
+      }
+    }
+
+    expect ann.get(path).body == whole.body
+    corrected = ann.patch(path, `{"revision":2,"speech":"Sila una, siku nanuq."}`)
+    expect corrected.int_at("revision") == 3
+    expect corrected.text_at("speech") == "Sila una, siku nanuq."
+    expect ann.delete("{path}?revision=3").status() == 204 and ann.get(path).status() == 404
+  })
+}
+
+test "a correction or a deletion from before a ruling is stale, whatever else is wrong with it" {
+  with_server(() => {
+    Asked { ann, uqi, film, path, sitting, doubt: id } = Asked()
+    _ = rule(uqi, sitting, "The air", [id])
+    expect refusal_in(ann.patch(path, `{"revision":1,"speech":"siku"}`)) == "409 stale_revision"
+    expect refusal_in(ann.patch(path, `{"revision":2,"speech":"siku"}`)) == "409 speech_is_marked"
+
+    // The passage might have ended later when it was read.
+    expect refusal_in(ann.patch(path, `{"revision":1,"start_ms":4000}`)) == "409 stale_revision"
+    expect refusal_in(ann.patch(path, `{"revision":2,"start_ms":4000}`)) == "400 bad_request"
+
+    expect refusal_in(ann.delete("{path}?revision=1")) == "409 stale_revision"
+    expect jobs(ann, film) == ["review|Kunuk sila"]
+    expect ann.delete("{path}?revision=2").status() == 204
+  })
+}
+
 type Gap = Int where 1 <= it <= 4
 type Word = Int where 0 <= it <= 4
 

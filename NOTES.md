@@ -29,6 +29,7 @@
     was typed.
 14. A respelling happens whole or not at all.
 15. Saving a translation unchanged loses its short form only if the request says so.
+16. A request that names an old revision changes nothing.
 
 ## Other rules
 - A translation's word is what lies between ASCII spaces, tabs or line breaks. A hyphen or a
@@ -58,6 +59,8 @@
 - A reopened passage's only task is `review`. Saving its translation settles it, even unchanged, but
   a respelling doesn't. Until then its ruled occurrence can't be withdrawn, though the whole passage
   can be deleted.
+- A correction or a deletion checks its caller before its `revision`, so an outsider gets 404 even
+  without one. A stale correction is `stale_revision` even if its times don't suit the passage now.
 - Speech can't be corrected while it has marked occurrences. Withdrawing them keeps their rulings in
   the film's list.
 - A split or a join happens whole or not at all, and marks, withdraws and reopens nothing. A reopened

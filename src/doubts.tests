@@ -146,10 +146,10 @@ test "marked speech can't change under its occurrences" {
     film = add_film(ann)
     passage = add_passage(ann, film, 0, 3_000, "sila", "")
     id = doubt(ann, film, "sila")[0]
-    expect ann.patch(passage, `{"speech":"siku"}`).status() == 409
-    expect ann.patch(passage, `{"end_ms":3500}`).status() == 200
+    expect ann.patch(passage, `{"revision":1,"speech":"siku"}`).status() == 409
+    expect ann.patch(passage, `{"revision":1,"end_ms":3500}`).status() == 200
     expect ann.delete("{passage}/occurrences/{id}").status() == 200
-    expect ann.patch(passage, `{"speech":"siku"}`).status() == 200
+    expect ann.patch(passage, `{"revision":2,"speech":"siku"}`).status() == 200
   })
 }
 

@@ -72,6 +72,7 @@ pub type SplitField = until_ms | resume_ms | speech | translation | shortened
 
 pub type Refusal =
   | stale_revision
+  | ends_too_soon
   | speech_is_marked
   | no_such_occurrence
   | awaits_review
@@ -118,14 +119,31 @@ pub fn Passage.translate(
   @revision += 1
 }
 
-pub fn Passage.correct(edit self, time: Span, take speaker: Speaker, take speech: Prose) {
+// The revision is checked first, since the rest may have suited the passage as it was read.
+pub fn Passage.correct(
+  edit self,
+  revision: Int,
+  start: Int,
+  end: Int,
+  take speaker: Speaker,
+  take speech: Prose,
+) {
   claim stays_reopened(old self, self)
-  claim fails == (old speech != old @speech and not (old @occurrences).is_empty())
-  claim @occurrences == old @occurrences and @revision >= old @revision
+  claim if revision != old @revision {
+    fails Refusal.stale_revision
+  } else {
+    fails == (start >= end or old speech != old @speech and not (old @occurrences).is_empty())
+  }
+
+  claim if fails { self == old self } else { @revision > old @revision }
+  claim @occurrences == old @occurrences
+
+  if revision != @revision { fail Refusal.stale_revision }
+  if start >= end { fail Refusal.ends_too_soon }
 
   // An occurrence would come to point at other words than those that the elder was asked about.
   if speech != @speech and not @occurrences.is_empty() { fail Refusal.speech_is_marked }
-  @time = time
+  @time = Span { start, end }
   @speaker = speaker
   @speech = speech
   @revision += 1

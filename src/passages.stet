@@ -112,6 +112,7 @@ fn error_for(refusal: Refusal) -> error.Error {
     :no_such_occurrence => error.not_found()
     :stale_revision =>
       error.conflict("the passage has changed, so read it again", code: "stale_revision")
+    :ends_too_soon => error.bad_request("must end after it starts")
     :bad_split(field) => bad_split(field)
     :splits_occurrence =>
       error.conflict("that's inside a doubtful expression", code: "splits_occurrence")
@@ -140,20 +141,33 @@ fn update(
   })
 }
 
-data Correction is Json { start_ms: Millis, end_ms: Millis, speaker: Speaker, speech: Prose }
-  where start_ms < end_ms, "must end after it starts"
+// What's left out stays as it is.
+data Correction {
+  revision: Int,
+  start_ms: Millis? = none,
+  end_ms: Millis? = none,
+  speaker: Speaker? = none,
+  speech: Prose? = none,
+}
+
+Correction is Json { null_is_none = false }
 
 fn correct(
   caller: SignedIn<Text>,
   request: Request,
   film: Str,
   id: Str,
-  patch: http.Patch<Correction>,
+  patch: http.Later<Correction>,
 ) -> Response {
   update(caller, request, film, id, passage => {
-    Passage { time, speaker, speech, .. } = passage
-    new = patch.applied_to(Correction { start_ms: time.start, end_ms: time.end, speaker, speech })
-    passage.correct(Span { start: new.start_ms, end: new.end_ms }, new.speaker, new.speech)
+    new = patch.read()
+    passage.correct(
+      new.revision,
+      new.start_ms else passage.time.start,
+      new.end_ms else passage.time.end,
+      new.speaker else passage.speaker,
+      new.speech else passage.speech,
+    )
   })
 }
 
@@ -324,10 +338,26 @@ fn withdraw(
   update(caller, request, film, id, passage => passage.withdraw(occurrence))
 }
 
-fn delete(caller: SignedIn<Text>, request: Request, film: Str, id: Str) -> Response {
+fn delete_stored(edit state: State, viewer: Viewer, id: Str, revision: Int) {
+  claim if succeeds { viewer.stored_passage(old state, id)?.revision == revision }
+  claim if fails { identical(state, old state) }
+
+  if revision != viewer.passage(state, id).revision { fail error_for(:stale_revision) }
+  state.passages.remove((viewer.film_id(), id))
+}
+
+data Seen is http.Query { revision: Int }
+
+fn delete(
+  caller: SignedIn<Text>,
+  request: Request,
+  film: Str,
+  id: Str,
+  seen: http.Later<Seen>,
+) -> Response {
   database.write(request, caller, (state, tx) => {
-    _ = access.admit(state, tx, film, :translate).passage(state, id)
-    state.passages.remove((film, id))
+    viewer = access.admit(state, tx, film, :translate)
+    delete_stored(edit state, viewer, id, seen.read().revision)
     http.empty(204)
   })
 }

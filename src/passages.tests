@@ -18,11 +18,12 @@ test "passages are listed in the order of their times, and outlast a crash" {
     start([])
     expect ann.get("{film}/passages").text_at("passages.0.speech") == "aakka"
 
-    expect ann.patch(first, `{"start_ms":0,"end_ms":900}`).text_at("translation") == "Yes."
+    expect ann.patch(first, `{"revision":1,"start_ms":0,"end_ms":900}`).text_at("translation")
+      == "Yes."
     expect ann.get("{film}/passages").text_at("passages.0.speech") == "ii"
-    expect ann.patch(first, `{"start_ms":900}`).status() == 400
+    expect ann.patch(first, `{"revision":2,"start_ms":900}`).status() == 400
 
-    expect ann.delete(first).status() == 204 and ann.get(first).status() == 404
+    expect ann.delete("{first}?revision=2").status() == 204 and ann.get(first).status() == 404
   })
 }
 
@@ -392,7 +393,10 @@ test "a joined speech may have 4,000 bytes" {
     second = add_passage(ann, film, 1_000, 1_900, "a".repeat(2_000), "")
     expect refusal_in(join_passages(ann, first, second)) == "409 too_long"
 
-    _ = ann.patch(second, json.object().put("speech", "a".repeat(1_999)).finish())
+    _ = ann.patch(
+      second,
+      json.object().put("revision", 1).put("speech", "a".repeat(1_999)).finish(),
+    )
     expect join_passages(ann, first, second).text_at("speech").size == 4_000
   })
 }
@@ -566,11 +570,11 @@ test "however a passage has changed, no request from its old revision changes an
     expect first.send(ann, film, ids, 1).end is :status(200 | 201 | 204)
 
     saved = ann.get("{film}/passages").body
-    refusal = if first is :delete | :join_previous { "404 not_found" } else { "409 stale_revision" }
     for late in Write.all {
       reply = late.send(ann, film, ids, 1)
       expect ann.get("{film}/passages").body == saved
-      expect refusal_in(reply) == refusal
+      is_gone = first is :delete | :join_previous or first is :join_next and late is :join_next
+      expect refusal_in(reply) == if is_gone { "404 not_found" } else { "409 stale_revision" }
     }
   })
 }

@@ -56,7 +56,7 @@ test "a bad selection changes nothing" {
     other_word = doubt(owner, film, "0")[0]
     sitting = book_sitting(owner, film, elder_id)
     unseen = doubt(owner, film, "1")[0]
-    _ = owner.delete(passages[2])
+    _ = owner.delete("{passages[2]}?revision=1")
     _ = owner.delete("{passages[1]}/occurrences/{occurrences[1]}")
     before = owner.get("{film}/passages").body
 
@@ -114,8 +114,8 @@ test "nothing but saving its translation settles a reopened passage" {
     other_word = doubt(owner, film, "0")[0]
     _ = rule(elder, book_sitting(owner, film, elder_id), "wisdom", [occurrences[0]])
 
-    expect owner.patch(passages[0], `{"end_ms":3500}`).status() == 200
-    expect owner.patch(passages[0], `{}`).status() == 200
+    expect owner.patch(passages[0], `{"revision":2,"end_ms":3500}`).status() == 200
+    expect owner.patch(passages[0], `{"revision":3}`).status() == 200
     expect owner.post("{film}/doubts", `{"expression":"sila","question":"Air?"}`).status() == 200
     expect owner.delete("{passages[0]}/occurrences/{other_word}").status() == 200
     expect owner.delete("{film}/doubts?expression=sila").status() == 204

@@ -21,7 +21,7 @@ test "an elder sees each occurrence with the speech around it" {
     expect shown.int_at("topics.0.contexts.1.next.start_ms") == 10_000
     expect elder.get("{film}/sittings").json_at("sittings.0.expressions") == `["sila"]`
 
-    _ = owner.delete(passages[0])
+    _ = owner.delete("{passages[0]}?revision=1")
     expect elder.get(sitting).int_at("topics.0.contexts.size") == 2
   })
 }
@@ -43,8 +43,8 @@ test "however its doubts are withdrawn, a sitting's estimate and summary are of 
     _ = doubt(owner, film, "2")
     sitting = book_sitting(owner, film, elder_id)
     withdrawals = [
-      passages[0],
-      passages[2],
+      "{passages[0]}?revision=1",
+      "{passages[2]}?revision=1",
       "{passages[1]}/occurrences/{occurrences[1]}",
       "{film}/doubts?expression=sila",
       "{film}/doubts?expression=2",

@@ -112,7 +112,7 @@ test "only a translator settles a reopened passage, and only by saving its trans
   expect not may_change_reopened(member, it => it.occurrences[1].awaits_review = false)
   expect not may_change_reopened(member, it => {
     it.occurrences[1].awaits_review = false
-    it.correct(Span { start: 0, end: 950 }, "", "ii ii") catch _ {}
+    it.correct(2, 0, 950, "", "ii ii") catch _ {}
   })
 
   expect not may_change_reopened(member, it => {

@@ -85,8 +85,8 @@ test "a film isn't finished while a subtitle is over two seconds late" with scen
     film = add_film(ann)
     _ = add_passage(ann, film, 0, 12_000, "qimuksiqtugut", long_answer)
     question = add_passage(ann, film, 6_000, 12_100, "namut", "Where did you go?")
-    for start in [6_000, 9_999, 10_000] {
-      _ = ann.patch(question, json.object().put("start_ms", start).finish())
+    for at, start in [6_000, 9_999, 10_000] {
+      _ = ann.patch(question, json.object().put("revision", at + 1).put("start_ms", start).finish())
       list = ann.get("{film}/subtitles")
       last = "subtitles.{list.int_at("subtitles.size") - 1}"
       expect list.int_at("{last}.start_ms") == 12_000

@@ -1,7 +1,9 @@
 import json
 import tasks
 import server/scenarios { TestClient }
-import ./clients { Interview, add_to_crew, book_sitting, doubt, sign_up, with_server }
+import ./clients {
+  Interview, add_film, add_passage, add_to_crew, book_sitting, doubt, rule, sign_up, with_server,
+}
 
 with scenarios
 
@@ -75,6 +77,80 @@ test "what a sitting has no time for comes first in the next" {
 
     second = elder.get(book_sitting(owner, film, elder_id, minutes: 2))
     expect second.text_at("topics.0.contexts.0.occurrence.id") == occurrences[2]
+  })
+}
+
+// Adds a passage for each of these numbers, which begins at that second, and marks its one word.
+fn add_doubts(owner: TestClient, film: Str, word: Str, first: Int, last: Int) -> List<Text> {
+  for number in first..=last {
+    _ = add_passage(owner, film, number * 1_000, number * 1_000 + 900, word, "")
+  }
+
+  doubt(owner, film, word)
+}
+
+fn numbers(first: Int, last: Int) -> Text {
+  List.filled_by(last - first + 1, at => " {first + at}").join("")
+}
+
+// Each expression with the numbers of its passages, and then the estimate.
+fn agenda_of(client: TestClient, sitting: Str) -> List<Text> {
+  shown = json.parse(client.get(sitting).body)
+  var agenda = List<Text>()
+  for topic in shown.at("topics").items() {
+    var line = copy topic.at("expression").text()
+    for context in topic.at("contexts").items() {
+      line.add(" {context.at("passage").at("start_ms").int() / 1_000}")
+    }
+
+    agenda.push(line)
+  }
+
+  agenda + ["{shown.at("estimated_seconds").int()} s"]
+}
+
+test "a second sitting brings what's new to its elder, and repeats only in the time that's left" {
+  with_server(() => {
+    (ann, uqi, _) = (sign_up("ann"), sign_up("uqi"), sign_up("iqa"))
+    film = add_film(ann)
+    same = add_to_crew(ann, film, "uqi", "elder")
+    other = add_to_crew(ann, film, "iqa", "elder")
+    ids = add_doubts(ann, film, "sila", 1, 40)
+    _ = add_doubts(ann, film, "siku", 41, 45)
+    _ = add_doubts(ann, film, "nanuq", 46, 48)
+    first = book_sitting(ann, film, same)
+    expect agenda_of(ann, first) == ["sila" + numbers(1, 28), "900 s"]
+    _ = rule(uqi, first, "The air", ids[..10])
+    _ = uqi.post("{first}/close", "")
+
+    (sila, siku, nanuq) = ("sila" + numbers(29, 40), "siku 41 42 43 44 45", "nanuq 46 47 48")
+    (elder, minutes, wanted): (Text, Int, List<Text>) = match each(0..5) {
+      0 => (same, 15, [sila, siku, nanuq, "780 s"])
+      1 => (same, 21, [sila, siku, nanuq, "780 s"])
+      2 => (same, 22, [sila + numbers(11, 28), siku, nanuq, "1320 s"])
+      3 => (same, 10, [sila, nanuq, "570 s"])
+      else => (other, 15, ["sila" + numbers(11, 38), "900 s"])
+    }
+
+    expect agenda_of(ann, book_sitting(ann, film, elder, minutes)) == wanted
+  })
+}
+
+test "an expression's repeat isn't brought without its new places" {
+  with_server(() => {
+    (ann, _) = (sign_up("ann"), sign_up("uqi"))
+    film = add_film(ann)
+    elder_id = add_to_crew(ann, film, "uqi", "elder")
+    _ = add_doubts(ann, film, "siku", 1, 1)
+    _ = ann.post("{book_sitting(ann, film, elder_id)}/close", "")
+    _ = add_doubts(ann, film, "sila", 2, 5)
+    _ = add_doubts(ann, film, "siku", 6, 8)
+    if each(false, true) {
+      expect agenda_of(ann, book_sitting(ann, film, elder_id, 5)) == ["sila 2 3 4 5", "180 s"]
+    } else {
+      expect agenda_of(ann, book_sitting(ann, film, elder_id, 6))
+        == ["sila 2 3 4 5", "siku 6 7 8 1", "360 s"]
+    }
   })
 }
 

@@ -30,6 +30,7 @@
 14. A respelling happens whole or not at all.
 15. Saving a translation unchanged loses its short form only if the request says so.
 16. A request that names an old revision changes nothing.
+17. What an elder has left unanswered never changes which new places they're brought.
 
 ## Other rules
 - A translation's word is what lies between ASCII spaces, tabs or line breaks. A hyphen or a
@@ -93,8 +94,12 @@
   whose words are `sila,sila` stands for both places, until it's withdrawn.
 - Where an expression repeats itself, as `ii ii` does in `ii ii ii`, a doubt adds no place that
   overlaps the one that's marked.
-- A sitting allows a minute for each expression, and half a minute for each occurrence. The
-  commonest come first, and what that elder has left unanswered before comes last.
+- A sitting allows a minute for each expression, and half a minute for each occurrence. The places
+  that are new to its elder are chosen first, with the commonest expression first. Each expression is
+  brought whole, unless it's the first and overruns the sitting.
+- What that elder has left unanswered gets the time that's left, in the film's order. An expression's
+  repeats are added after its new places, only if they all fit and none of those was left out. If
+  nothing is new, the first expression's repeats may be brought in part.
 - A sitting's page, estimate and summary leave out what's been withdrawn since it was booked.
 - Only the elder's own account enters a ruling. An elder who uses no computer signs in on a
   helper's.

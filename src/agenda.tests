@@ -29,6 +29,12 @@ test "what the elder has left unanswered doesn't crowd out what's new" {
   expect planned("AA", 2) == ["a01"]
 }
 
+test "repeats follow in the film's order, whole, and not without their expression's new places" {
+  expect planned("CBBAa", 7) == ["a43", "c0", "b12"]
+  expect planned("BBBBCa", 3) == ["a5", "c4"]
+  expect planned("Baaabb", 4) == ["a123"]
+}
+
 type Expression = sila | siku | nanuq | qimmiq
 type ShortSitting = Int where 2 <= it <= 16
 

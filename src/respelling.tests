@@ -32,6 +32,20 @@ test "no other character does, and each is kept" {
   expect respell_text("{c}Bay{c}{c}Bay{c}", "Bay", "Cove") == ("{c}Cove{c}{c}Cove{c}", 2)
 }
 
+test "an ampersand is a letter, and the apostrophe U+02BC isn't" {
+  expect respell_text("Ak met Ak&aq and U&Ak.", "Ak", "Aq") == ("Aq met Ak&aq and U&Ak.", 1)
+  expect respell_text("Ak & Ak", "Ak", "Aq") == ("Aq & Aq", 2)
+  expect respell_text("Pond Inlet\u{2bc}s", "Pond Inlet", "Mittimatalik")
+    == ("Mittimatalik\u{2bc}s", 1)
+}
+
+test "an invisible character is passed over and kept beside a name, but not inside one" {
+  expect respell_text("Igloolik\u{ad}miut", each("Igloolik", "miut"), "Iglulik").1 == 0
+  expect respell_text("\u{feff}Igloolik\u{ad}.", "Igloolik", "Iglulik")
+    == ("\u{feff}Iglulik\u{ad}.", 1)
+  expect respell_text("Igloo\u{ad}lik", "Igloolik", "Iglulik").1 == 0
+}
+
 test "a name's spaces and accents match only as they were typed" {
   text = "Pond" + each("  ", "\n", "\t", "\u{a0}") + "Inlet"
   expect respell_text(text, "Pond Inlet", "Mittimatalik") == (text, 0)

@@ -1,3 +1,4 @@
+import ./expressions
 import ./timing { Span }
 
 test respell_text {
@@ -52,22 +53,29 @@ test "a name's spaces and accents match only as they were typed" {
   expect respell_text("Rene\u{301}", "René", "Renée") == ("Rene\u{301}", 0)
 }
 
-table Key  | typed: Str | is_in_word: Bool {
-  letter   | "a"        | true
-  syllabic | "ᓯ"        | true
-  accent   | "\u{301}"  | true
-  space    | " "        | false
-  stop     | "᙮"        | false
+table Key     | typed: Str | is_in_word: Bool | is_seen: Bool {
+  letter      | "a"        | true             | true
+  syllabic    | "ᓯ"        | true             | true
+  accent      | "\u{301}"  | true             | true
+  ampersand   | "&"        | true             | true
+  space       | " "        | false            | true
+  stop        | "᙮"        | false            | true
+  apostrophe  | "\u{2bc}"  | false            | true
+  soft_hyphen | "\u{ad}"   | false            | false
+  // Unicode counts these two as an accent and a letter.
+  selector    | "\u{fe0f}" | false            | false
+  filler      | "\u{3164}" | false            | false
 }
 
 fn typed(keys: [Key]) -> Text { keys.map(key => key.typed).join("") }
 
 // A slow model, which goes by keys and not by bytes.
 fn model(text: [Key], from: [Key], to: Str) -> (Text, Size) {
-  padded = [Key.space] + text + [Key.space]
   var places = List<Int>()
   for at in 0..text.size - from.size + 1 {
-    is_alone = not padded[at].is_in_word and not padded[at + from.size + 1].is_in_word
+    before = text[..at].last_where(key => key.is_seen) else Key.space
+    after = text[at + from.size..].first_where(key => key.is_seen) else Key.space
+    is_alone = not before.is_in_word and not after.is_in_word
     is_free = places.all(earlier => earlier + from.size <= at)
     if text[at..at + from.size] == from and is_alone and is_free { places.push(at) }
   }
@@ -88,6 +96,19 @@ type Name = List<Key> where 1 <= it.size <= 3
 test "respelling agrees with a model" (strokes: List<Key?>, from: Name, to: Name) {
   text = strokes.flat_map(stroke => if stroke is some(key) { [key] } else { copy from[..] })
   expect respell_text(typed(text), typed(from), typed(to)) == model(text, from, typed(to))
+}
+
+type Keys = List<Key> where it.size <= 3
+
+// Invisible keys, and then one other.
+fn beside(keys: [Key], last: Key) -> List<Key> { keys.filter(key => not key.is_seen) + [last] }
+
+test "a name is respelled just where a search would take it for a whole word" (
+  before: (Keys, Key),
+  after: (Keys, Key),
+) {
+  text = typed(beside(before.0, before.1).reversed()) + "Bay" + typed(beside(after.0, after.1))
+  expect respell_text(text, "Bay", "Cove").1 == expressions.find("bay", text, false).size
 }
 
 fn translated(translation: Str, shortened: Str) -> Passage {

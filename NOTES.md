@@ -1,11 +1,7 @@
 # Notes
 
 ## Open questions about the spec
-- Should a respelling settle a reopened passage? The ticket saves each passage "as if we had retyped
-  it", which would. But whoever respells a name hasn't seen the ruling, so rule 6 wins: the passage is
-  respelled, its revision rises, and it stays reopened.
-- Should a respelling take `&` for a letter, and `ʼ` (U+02BC) for an apostrophe, as a search of the
-  speech does? Here it goes by Unicode, so `Ak` is found in `Ak&aq`, and `Kunuk` isn't in `Kunukʼs`.
+None.
 
 ## Rules that must always hold
 1. Two subtitles are never on the screen at once.
@@ -75,7 +71,7 @@
   comes before `splits_occurrence`.
 - A join that would take the film past its quota of text or of doubts is refused with 409.
 - In a respelling, an accent is any combining mark, and a digit is 0 to 9 in any script, but not `²`
-  or `½`. An invisible character, such as a soft hyphen, is no letter, and isn't skipped.
+  or `½`. The letter or digit that `from` and `to` need is one by Unicode, so `&` alone is refused.
 - A respelling's `from` and `to` may have a no-break space inside, where it matches only itself. They
   may have no space of any kind at an end.
 - A respelling that would take the film past its quota of text is refused with 409. `too_long` comes

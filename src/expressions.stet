@@ -10,8 +10,10 @@ pub fn Place.overlaps(self, other: Place) -> Bool { @from < other.to and other.f
 fn is_apostrophe(c: Char) -> Bool { c is '\'' | '’' | '‘' | '\u{2bc}' }
 
 // `&` is how ł is typed. Unicode counts one of the apostrophes as a letter.
+pub fn is_letter(c: Char) -> Bool { c == '&' or unicode.is_letter(c) and not is_apostrophe(c) }
+
 fn is_punctuation(c: Char) -> Bool {
-  c != '&' and (is_apostrophe(c) or unicode.is_punctuation_or_symbol(c))
+  is_apostrophe(c) or unicode.is_punctuation_or_symbol(c) and not is_letter(c)
 }
 
 // Whether `c` parts two words even with no space. One hyphen doesn't, but two are a dash.

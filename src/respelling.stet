@@ -1,6 +1,7 @@
 // Replaces one spelling of a name with another, wherever it stands by itself.
 import json { Json }
 import unicode
+import ./expressions
 import ./passage { Passage, Prose }
 
 type Spelling = Text
@@ -15,13 +16,11 @@ pub data TooLong {}
 
 // Unlike a translation, it can't have a tab or a line break.
 fn is_spelling(text: Str) -> Bool {
-  text.chars.any(c => is_letter_or_digit(c))
+  text.chars.any(c => unicode.is_letter(c) or unicode.is_digit(c))
     and unicode.trim(text) == text
     and Prose.of(text) is not none
     and not text.has_controls()
 }
-
-fn is_letter_or_digit(c: Char) -> Bool { unicode.is_letter(c) or unicode.is_digit(c) }
 
 fn is_accent(c: Char) -> Bool {
   unicode.category(c) is :nonspacing_mark | :spacing_mark | :enclosing_mark
@@ -29,14 +28,15 @@ fn is_accent(c: Char) -> Bool {
 
 // Whether a name that stood next to this would be only part of a word.
 fn continues_word(neighbor: Char?) -> Bool {
-  neighbor is some(c) and (is_letter_or_digit(c) or is_accent(c))
+  neighbor is some(c) and (expressions.is_letter(c) or unicode.is_digit(c) or is_accent(c))
 }
 
 fn stands_at(text: Str, name: Str, at: Size) -> Bool {
   claim if result { appears_at(text, name, at) }
 
   if text.slice(at, at + name.size) != name { return false }
-  var before = text[..at], after = text[at + name.size..]
+  var before = unicode.split_suffix_where(text[..at], unicode.is_default_ignorable).0
+  var after = unicode.split_prefix_where(text[at + name.size..], unicode.is_default_ignorable).1
   not continues_word(before.next_back()) and not continues_word(after.next_char())
 }
 

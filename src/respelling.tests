@@ -23,13 +23,13 @@ test "a place's neighbors are those that it had before anything was replaced" {
 
 test "a letter, an accent or a digit of any script hides a name, on either side" {
   neighbor =
-    each("x", "ł", "ᒥ", "ᑦ", "Ж", "中", "𐐀", "\u{2bc}", "\u{301}", "\u{93e}", "\u{20dd}", "7", "٧")
+    each("x", "ł", "ᒥ", "ᑦ", "Ж", "中", "𐐀", "&", "\u{301}", "\u{93e}", "\u{20dd}", "7", "٧")
   text = each("{neighbor}Bay", "Bay{neighbor}")
   expect respell_text(text, "Bay", "Cove") == (text, 0)
 }
 
 test "no other character does, and each is kept" {
-  c = each(" ", "\t", "\r\n", "\u{a0}", "\u{ad}", "\u{200b}", "_", "&", "᙮", "²", "½", "🐕")
+  c = each(" ", "\t", "\r\n", "\u{a0}", "_", "\u{2bc}", "᙮", "²", "½", "🐕")
   expect respell_text("{c}Bay{c}{c}Bay{c}", "Bay", "Cove") == ("{c}Cove{c}{c}Cove{c}", 2)
 }
 
@@ -45,6 +45,10 @@ test "an invisible character is passed over and kept beside a name, but not insi
   expect respell_text("\u{feff}Igloolik\u{ad}.", "Igloolik", "Iglulik")
     == ("\u{feff}Iglulik\u{ad}.", 1)
   expect respell_text("Igloo\u{ad}lik", "Igloolik", "Iglulik").1 == 0
+
+  c = each("\u{ad}", "\u{200b}")
+  expect respell_text("{c}Bay{c}{c}Bay{c}", "Bay", "Cove").1 == 0
+  expect respell_text("{c}Bay{c} {c}Bay{c}", "Bay", "Cove") == ("{c}Cove{c} {c}Cove{c}", 2)
 }
 
 test "a name's spaces and accents match only as they were typed" {
@@ -139,7 +143,7 @@ test "a translation and a short form may each come to 4,000 bytes" {
 }
 
 test "a spelling has a letter or a digit, fits on a line, and has spaces only inside" {
-  good = ["7", "ᓯ", "٧", "'a'", "Mr.  K", "Mr.\u{a0}K", "é".repeat(100)]
+  good = ["7", "ᓯ", "٧", "'a'", "Mr.  K", "Mr.\u{a0}K", "\u{2bc}", "é".repeat(100)]
   expect good.all(text => Spelling.of(text) is not none)
 
   bad = each(

@@ -51,6 +51,47 @@ test "a translation that's only a no-break space takes no time from its neighbor
   })
 }
 
+test "an invisible character takes no time to read, and stays in the subtitle" with scenarios {
+  with_server(() => {
+    ann = sign_up("ann")
+    film = add_film(ann)
+    _ = ann.patch(film, `{"shot_changes_ms":[1400]}`)
+    text = each(
+      "We came to Igloo\u{ad}lik Bay",
+      "\u{feff}We came to Igloolik Bay",
+      "We came to Igloolik Bay\u{200e}",
+      "\u{feff}We came to Igloo\u{ad}lik Bay\u{200e}",
+    )
+
+    path = add_passage(ann, film, 0, 1_400, "ii", text)
+    list = ann.get("{film}/subtitles")
+    expect list.int_at("subtitles.size") == 1 and list.text_at("subtitles.0.lines.0") == text
+    expect list.int_at("subtitles.0.start_ms") == 0 and list.int_at("subtitles.0.end_ms") == 1_400
+    expect list.json_at("subtitles.0.flags") == "[]"
+    expect ann.get("{film}/tasks").json_at("is_finished") == "true"
+
+    // Every space between words counts, even beside one that's invisible.
+    for at, longer in [text.replace("Bay", "Cove"), text.replace("Bay", "\u{200b} Bay")] {
+      _ = reword(ann, path, at + 1, longer)
+      asked = ann.get("{film}/tasks")
+      expect jobs(ann, film) == ["shorten"]
+      expect asked.int_at("tasks.0.characters") == 24 and asked.int_at("tasks.0.room_for") == 23
+    }
+  })
+}
+
+test "an invisible character takes no room on a line, and a joined emoji is one" with scenarios {
+  with_server(() => {
+    ann = sign_up("ann")
+    film = add_film(ann)
+    _ = ann.patch(film, `{"limits":{"line_length":12}}`)
+    word = each("Mitti\u{ad}matalik", "Mittimatali\u{1f469}\u{200d}\u{1f467}")
+    _ = add_passage(ann, film, 0, 4_000, "ii", word)
+    expect ann.get("{film}/subtitles").json_at("subtitles.0.flags") == "[]"
+    expect jobs(ann, film) == []
+  })
+}
+
 test "what shortening can't mend gets a job of its own" with scenarios {
   with_server(() => {
     ann = sign_up("ann")

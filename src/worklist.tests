@@ -275,3 +275,86 @@ test "a passage that's still to be translated is laid out as one with no text" (
   expect entries.map(entry => entry.layout) == expected
   expect tasks_for(entries[1], limits).map(task => task.job) == [:translate]
 }
+
+// The Korean letters make one character together, and so does the Thai one with what's before it.
+const pieces: List<Text> = [
+  "we",
+  "Igloolik",
+  "ᓯᓚ",
+  "e\u{301}",
+  "\u{301}",
+  "\u{1100}",
+  "\u{1161}",
+  "\u{e33}",
+  "(\u{1f469}\u{200d}\u{1f467})",
+  ".",
+  ",",
+  "”",
+]
+
+const invisibles: List<Text> = [
+  "\u{ad}",
+  "\u{34f}",
+  "\u{200b}",
+  "\u{200c}",
+  "\u{200d}",
+  "\u{200e}",
+  "\u{2060}",
+  "\u{3164}",
+  "\u{fe0f}",
+  "\u{feff}",
+  "\u{e0001}",
+]
+
+// Part of a word, with an invisible character on each side.
+data Piece { before: u8, seen: u8, after: u8, ends_word: Bool }
+type Pieces = List<Piece> where it.size <= 40
+
+fn Piece.typed(self) -> Text {
+  invisibles[@before % invisibles.size]
+    + pieces[@seen % pieces.size]
+    + invisibles[@after % invisibles.size]
+    + if @ends_word { " " } else { "" }
+}
+
+fn without_invisibles(text: Str) -> Text {
+  var seen = copy text
+  for invisible in invisibles { seen = seen.replace(invisible, "") }
+
+  seen.replace("\u{1f469}\u{1f467}", "\u{1f469}\u{200d}\u{1f467}")
+}
+
+// All that a viewer and the translator can see of a film's subtitles and tasks.
+fn as_seen(film: Film, passages: [(Text, Passage)]) -> List<Text> {
+  var seen = List<Text>()
+  for entry in script.lay_out(film, passages) {
+    for subtitle in entry.layout.subtitles {
+      text = without_invisibles(subtitle.lines.map(line => line.text).join("/"))
+      seen.push("{subtitle.time} {entry.flags(subtitle)} {text}")
+    }
+
+    for task in tasks_for(entry, film.limits) {
+      words = without_invisibles((task.words else []).join(" "))
+      seen.push("{task.job} {task.characters else -1} {task.room_for else -1} {words}")
+    }
+  }
+
+  seen
+}
+
+test "invisible characters in or beside its words change nothing that's seen of a film" (
+  speeches: [(Small, Small, List<Small>); 3],
+  texts: [Pieces; 3],
+  cuts: [Small; 2],
+  other_limits: Limits?,
+) {
+  limits = other_limits else Limits { line_length: 16 }
+  film = Film { title: "Sila", limits, shot_changes: cuts.map(cut => cut * 700) }
+  var typed = passages_of(speeches), plain = passages_of(speeches)
+  for at, text in texts {
+    typed[at].1.translation = text.map(piece => piece.typed()).join("")
+    plain[at].1.translation = without_invisibles(typed[at].1.translation)
+  }
+
+  expect as_seen(film, typed) == as_seen(film, plain)
+}

@@ -27,11 +27,16 @@ None.
 15. Saving a translation unchanged loses its short form only if the request says so.
 16. A request that names an old revision changes nothing.
 17. What an elder has left unanswered never changes which new places they're brought.
+18. An invisible character between two letters never changes a subtitle's times or flags, or a task's
+    numbers.
 
 ## Other rules
 - A translation's word is what lies between ASCII spaces, tabs or line breaks. A hyphen or a
   no-break space isn't a place to break, and a line break in a translation is just a space.
 - A character is what a viewer sees as one. Spaces count, and for reading time so does a line break.
+- The invisible characters that a search ignores, such as a soft hyphen or a direction mark, count for
+  nothing, and are no place to break. They stay in the subtitles as typed. One that stands alone is
+  still a word, so the spaces on both sides of it count.
 - Only a passage is timed, so its words are taken to be spoken at an even pace. A subtitle changes
   on a shot change within half a second of a word's start, where both sides can still be read.
 - In slow speech, words stay near when they're spoken, so four words over 30 s become four

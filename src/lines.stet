@@ -2,6 +2,7 @@
 part lines_proofs
 
 import unicode
+import ./characters
 import ./partition
 
 // `length` counts the characters that a viewer sees, so a syllabic or an accented letter is one.
@@ -15,7 +16,7 @@ pub fn words_of(text: Str) -> List<Word> {
   claim result.map(word => word.text) == text.word_list()
   claim spelled(result) == text.word_list()
 
-  words = text.words().map(word => Word { text: word, length: unicode.grapheme_count(word) })
+  words = text.words().map(word => Word { text: word, length: characters.count(word) })
   proof spells_words_of(words, text)
   words
 }
@@ -23,12 +24,12 @@ pub fn words_of(text: Str) -> List<Word> {
 pub type Line { pub readonly words: List<Word>, pub readonly text: Text, pub readonly length: Size }
   // The text that's served has just these words, and is what was measured.
   claim @text.word_list() == spelled(@words)
-  claim @length == unicode.grapheme_count(@text)
+  claim @length == characters.count(@text)
 
 fn Line.new(take words: List<Word>) -> Line {
   text = words.map(word => word.text).join(" ")
   proof joining_keeps_words(words)
-  Line { words, text, length: unicode.grapheme_count(text) }
+  Line { words, text, length: characters.count(text) }
 }
 
 // How much it disturbs a reader if the text breaks off after a word.
@@ -41,7 +42,10 @@ pub table Break | cost: Int {
 const closing_marks: List<Char> = ['"', '\'', '”', '’', '»', ')', ']']
 
 pub fn Word.break_after(self) -> Break {
-  last = unicode.trim_where(@text, c => closing_marks.has(c)).char_list().last()
+  last = unicode
+    .trim_where(@text, c => closing_marks.has(c) or unicode.is_default_ignorable(c))
+    .char_list()
+    .last()
   match last else return :mid_phrase {
     '.' | '?' | '!' | '…' | '᙮' => :sentence
     ',' | ';' | ':' | '—' => :clause

@@ -1,10 +1,10 @@
 // The routes for a film's timed subtitle list, as JSON and as WebVTT.
 import json { Json }
-import unicode
 import server/http { Request, Response, SignedIn }
 import server/verbs { Verbs }
 import ./access
 import ./borrowing { Track }
+import ./characters
 import ./limits { Limits }
 import ./lines
 import ./passage { Passage }
@@ -49,11 +49,11 @@ spec fn never_overlap(list: [SubtitleView]) -> Bool {
 // It has the flag for each limit that its text misses, and for no other.
 spec fn is_flagged_rightly(view: SubtitleView, limits: Limits) -> Bool {
   duration = view.end_ms - view.start_ms
-  lengths = view.lines.map(line => unicode.grapheme_count(line))
-  characters = lengths.sum() + lengths.size - 1
+  lengths = view.lines.map(line => characters.count(line))
+  total = lengths.sum() + lengths.size - 1
   view.flags.has("line_too_long") == (any length in lengths { length > limits.line_length })
     and view.flags.has("too_many_lines") == (lengths.size > limits.max_lines)
-    and view.flags.has("too_fast") == (characters * 1_000 > limits.characters_per_second * duration)
+    and view.flags.has("too_fast") == (total * 1_000 > limits.characters_per_second * duration)
     and view.flags.has("too_brief") == (duration < limits.min_duration_ms)
     and duration <= limits.max_duration_ms
 }

@@ -1,0 +1,30 @@
+// What a viewer sees of a translation. The invisible characters are those that a search ignores.
+import unicode
+
+const joiner: Char = '\u{200d}'
+
+// A syllabic, an accented letter or a joined emoji is one, and an invisible character is none.
+pub fn count(text: Str) -> Size {
+  if text.is_ascii() { return unicode.grapheme_count(text) }
+
+  // Invisible characters are taken out first, since one could part a letter from its accent. But a
+  // joiner between two symbols stays, as it may make them one emoji.
+  var seen = "", previous: Char = ' ', is_joined = false
+  for c in text.chars {
+    if unicode.is_default_ignorable(c) {
+      is_joined = is_joined or c == joiner
+      continue
+    }
+
+    if is_joined
+        and unicode.is_punctuation_or_symbol(previous)
+        and unicode.is_punctuation_or_symbol(c) {
+      seen.push_char(joiner)
+    }
+
+    seen.push_char(c)
+    (previous, is_joined) = (c, false)
+  }
+
+  unicode.grapheme_count(seen)
+}

@@ -92,6 +92,22 @@ test "an invisible character takes no room on a line, and a joined emoji is one"
   })
 }
 
+test "a short form or a translation that's all invisible is blank" with scenarios {
+  with_server(() => {
+    ann = sign_up("ann")
+    film = add_film(ann)
+    path = add_passage(ann, film, 0, 4_000, "ii", "")
+    _ = reword(ann, path, 1, "We left.", "\u{200e}")
+    expect ann.get("{film}/subtitles").json_at("subtitles.0.lines") == `["We left."]`
+
+    expect reword(ann, path, 2, "\u{200e} \u{ad}", "Left.").status() == 400
+    expect reword(ann, path, 2, "\u{200e} \u{ad}", each("", "\u{200e}")).status() == 200
+    expect ann.get("{film}/subtitles").int_at("subtitles.size") == 0
+    expect jobs(ann, film) == ["translate"]
+    expect ann.get("{film}/tasks").json_at("is_finished") == "false"
+  })
+}
+
 test "what shortening can't mend gets a job of its own" with scenarios {
   with_server(() => {
     ann = sign_up("ann")

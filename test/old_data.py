@@ -1,11 +1,13 @@
 #!/usr/bin/env python3
-"""Joins passages that were saved when a sitting named the passage of each occurrence.
+"""Opens films that earlier versions saved.
 
-before_joins.tar.gz was written by the program at commit 078ba57. Ann's film has the passages
-`siku sila` and `una sila`, and both places of `sila` are in Uqi's open sitting. The first has the
-ruling "The air", which Ann has settled.
+before_joins.tar.gz was written by the program at commit 078ba57, when a sitting named the passage of
+each occurrence. Ann's film has the passages `siku sila` and `una sila`, and both places of `sila` are
+in Uqi's open sitting. The first has the ruling "The air", which Ann has settled.
+
+before_blanks.tar.gz was written at commit 589adb4, which took invisible characters for text.
 """
-import json, os, subprocess, urllib.error, urllib.request
+import json, os, shutil, subprocess, urllib.error, urllib.request
 
 
 def start():
@@ -14,13 +16,19 @@ def start():
     return server
 
 
-def call(token, path, body=None, refusal=None):
+def unpack(name):
+    shutil.rmtree("data", ignore_errors=True)
+    subprocess.run(["tar", "-xzf", os.path.join(os.path.dirname(__file__), name)], check=True)
+
+
+def call(token, path, body=None, refusal=None, method=None):
     headers = {"content-type": "application/json"}
     if token:
         headers["authorization"] = "Bearer " + token
     data = None if body is None else json.dumps(body).encode()
+    request = urllib.request.Request(os.environ["URL"] + path, data, headers, method=method)
     try:
-        reply = json.load(urllib.request.urlopen(urllib.request.Request(os.environ["URL"] + path, data, headers)))
+        reply = json.load(urllib.request.urlopen(request))
     except urllib.error.HTTPError as refused:
         reply = json.load(refused)
     assert reply.get("error") == refusal, (path, reply)
@@ -39,7 +47,7 @@ def meanings(occurrences):
     return [each.get("ruling", {}).get("meaning") for each in occurrences]
 
 
-subprocess.run(["tar", "-xzf", os.path.join(os.path.dirname(__file__), "before_joins.tar.gz")], check=True)
+unpack("before_joins.tar.gz")
 server = start()
 try:
     ann, uqi = log_in("ann"), log_in("uqi")
@@ -72,5 +80,26 @@ try:
         ("review", first["id"])
     ]
     assert len(call(ann, film + "/doubts", {"expression": "sila una"})["occurrences"]) == 1
+
+    server.kill()
+    server.wait()
+    unpack("before_blanks.tar.gz")
+    server = start()
+    ann = log_in("ann")
+    film = "/films/" + call(ann, "/films")["films"][0]["id"]
+    passages = call(ann, film + "/passages")["passages"]
+    assert [(each["translation"], each["shortened"]) for each in passages] == [
+        ("We left.", "\u200e"),
+        ("\u200e \u00ad", ""),
+        ("\u200e", "Yes."),
+    ]
+    assert [each["lines"] for each in call(ann, film + "/subtitles")["subtitles"]] == [["We left."], ["Yes."]]
+    assert [(task["job"], task["passage"]) for task in call(ann, film + "/tasks")["tasks"]] == [
+        ("translate", passages[1]),
+        ("translate", passages[2]),
+    ]
+    unchanged = {"revision": 2, "translation": "\u200e"}
+    saved = call(ann, f"{film}/passages/{passages[2]['id']}/translation", unchanged, method="PUT")
+    assert saved["shortened"] == "Yes."
 finally:
     server.kill()

@@ -142,6 +142,23 @@ test "a blank side adds nothing" {
   expect joined(said(blank, blank, blank), said(blank, blank, blank)).text_size() == 0
 }
 
+test "a wording that's all invisible is split and joined as one of only spaces" {
+  unseen = each("\u{200e}", "\u{ad} \u{200f}", "\u{a0}\u{3164}\u{fe0f}")
+  (first, second) = split(said("", unseen, unseen), after("", each("", unseen), ""))
+  expect first.text_size() == 0 and second.text_size() == 0
+  expect split(said("", "{unseen} a"), after("", unseen)) fails :bad_split(:translation)
+  expect split(said("", "a b", "a {unseen}"), after("", "a", "a")) fails :bad_split(:shortened)
+
+  expect joined(said("", unseen, unseen), said("", "", unseen)).text_size() == 0
+  expect joined(said("", unseen), said("", "a")) fails :half_translated
+  expect joined(said("", "a"), said("", unseen)) fails :half_translated
+  expect joined(said("", "a", unseen), said("", "b", unseen)).shortened == ""
+  expect joined(said("", "a", unseen), said("", "b c", "b")).shortened == "a b"
+
+  // Speech is kept as it was typed.
+  expect joined(said(unseen), said("a")).speech == "{unseen} a"
+}
+
 test "the joined short form is what the two showed, if either has one" {
   expect joined(said("", "a b", "a"), said("", "c d", " ")).shortened == "a c d"
   expect joined(said("", "a b"), said("", "c d", "c")).shortened == "a b c"

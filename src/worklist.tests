@@ -275,9 +275,14 @@ test "a short wording fits just when the task said that there was room for it" (
 
 const blanks: List<Text> = [" ", "\n", "\u{a0}", "\u{2009}", "\u{3000}", "\u{200b}", "\u{feff}"]
 
-test "a passage that's still to be translated is laid out as one with no text" (
+fn blank_of(picks: [u8]) -> Text {
+  unseen = blanks + invisibles
+  picks.map(pick => unseen[pick % unseen.size]).join("")
+}
+
+test "a blank translation or short form is laid out as an empty one" (
   speeches: [(Small, Small, List<Small>); 3],
-  picks: [u8; 2],
+  picks: [[u8; 3]; 3],
   limits: Limits,
 ) {
   film = Film { title: "Sila", limits, shot_changes: [] }
@@ -285,8 +290,9 @@ test "a passage that's still to be translated is laid out as one with no text" (
   passages[1].1.translation = ""
   expected = script.lay_out(film, passages).map(entry => entry.layout)
 
-  passages[1].1.translation = blanks[picks[0] % blanks.size]
-  passages[1].1.shortened = blanks[picks[1] % blanks.size]
+  passages[1].1.translation = blank_of(picks[0])
+  passages[1].1.shortened = blank_of(picks[1])
+  passages[2].1.shortened = blank_of(picks[2])
   entries = script.lay_out(film, passages)
   expect entries.map(entry => entry.layout) == expected
   expect tasks_for(entries[1], limits).map(task => task.job) == [:translate]

@@ -1,7 +1,9 @@
 # Notes
 
 ## Open questions about the spec
-None.
+- An earlier version let a translation of only invisible characters have a short form. That translation
+  is blank now, and gets a `translate` task. Should its short form still be shown? Here it is, since
+  those are the translator's words (rule 3).
 
 ## Rules that must always hold
 1. Two subtitles are never on the screen at once.
@@ -54,8 +56,9 @@ None.
 - The gap between subtitles is given up only where a subtitle has less time than the gap itself.
 - A passage that hasn't even a millisecond for each subtitle, besides the gap after its last, is
   shown as one subtitle, with flags.
-- A passage with no translation, or only spaces of any kind, has no subtitle, and its speech isn't lent
-  as a pause.
+- A translation or a short form is blank if it has only spaces of any kind and invisible characters,
+  also in a split or a join. A passage with neither has no subtitle, and its speech isn't lent as a
+  pause.
 - `room_for` counts all the time that the passage could borrow, so using all of it may leave the next
   passage short. It's an estimate for a passage of several subtitles.
 - A reopened passage's only task is `review`. Saving its translation settles it, even unchanged, but

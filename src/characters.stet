@@ -3,6 +3,34 @@ import unicode
 
 const joiner: Char = '\u{200d}'
 
+pub spec fn is_unseen(code: Int) -> Bool {
+  opaque
+
+  claim if is_blank_char(code) { result }
+
+  is_blank_char(code) or unicode.is_default_ignorable_spec(code)
+}
+
+fn shows_nothing(c: Char) -> Bool {
+  claim result == is_unseen(Int(c))
+
+  c.is_space() or unicode.is_default_ignorable(c)
+}
+
+// Whether a translation or a short form shows nothing. `Str.is_blank` misses a direction mark.
+pub fn is_blank(text: Str) -> Bool {
+  claim result == every code in utf8_chars(text) { is_unseen(code) }
+
+  for c in text.chars {
+    invariant (every code in utf8_chars(text) { is_unseen(code) })
+      == every code in utf8_chars(_rest) { is_unseen(code) }
+
+    if not shows_nothing(c) { return false }
+  }
+
+  true
+}
+
 // A syllabic, an accented letter or a joined emoji is one, and an invisible character is none.
 pub fn count(text: Str) -> Size {
   if text.is_ascii() { return unicode.grapheme_count(text) }

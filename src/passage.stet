@@ -1,4 +1,5 @@
 // A passage: one timed stretch of speech, with its translation.
+import ./characters
 import ./expressions { Place }
 import ./timing { Span }
 
@@ -48,8 +49,8 @@ pub data Passage {
 
 // A blank translation is none, even if it has a no-break space, which would count as a word.
 pub fn Passage.subtitle_text(self) -> Str {
-  if not @shortened.is_blank() { return @shortened }
-  if @translation.is_blank() { "" } else { @translation }
+  if not characters.is_blank(@shortened) { return @shortened }
+  if characters.is_blank(@translation) { "" } else { @translation }
 }
 
 pub fn Passage.text_size(self) -> Size { @speech.size + @translation.size + @shortened.size }

@@ -5,6 +5,7 @@ import server/http { Created, Reply, Request, Response, SignedIn }
 import server/verbs { Verbs }
 import ./access { Viewer }
 import ./changes
+import ./characters
 import ./doubts
 import ./passage { Passage, Prose, Refusal, Speaker, SplitField }
 import ./regrouping { Join, Split }
@@ -172,8 +173,9 @@ fn correct(
 }
 
 data Wording { revision: Int, translation: Prose, shortened: Prose? = none }
-  where shortened is not some(text) or text.is_blank() or not translation.is_blank(),
-    "there's no translation to shorten"
+  where shortened is not some(text)
+      or characters.is_blank(text)
+      or not characters.is_blank(translation), "there's no translation to shorten"
 
 Wording is Json { null_is_none = false }
 

@@ -3,6 +3,7 @@ part regrouping_proofs
 
 import json { Json }
 import ./changes
+import ./characters
 import ./expressions { Place }
 import ./passage { Occurrence, Passage, Prose, Refusal, Speaker }
 import ./timing { Span }
@@ -25,7 +26,7 @@ pub Join is Json
 
 // A blank text has no words, even if it has a no-break space.
 spec fn words_in(text: Str) -> [[u8]] {
-  if text.is_blank() { [] } else { text.word_list() }
+  if characters.is_blank(text) { [] } else { text.word_list() }
 }
 
 // The whole's translation and subtitles have just the words of the two parts', in order.
@@ -42,14 +43,19 @@ fn moved(occurrence: Occurrence, by: Int) -> Occurrence {
 
 // Returns what's kept and the rest, without the spaces between them. It's none unless `kept` is
 // the beginning of the text up to a word's end, and neither part is blank.
-fn split_text(text: Str, kept: Str, is_word_end: fn(Size) -> Bool) -> (Text, Text)? {
-  if text.is_blank() {
-    return if kept.is_blank() { ("", "") } else { none }
+fn split_text(
+  text: Str,
+  kept: Str,
+  is_blank: fn(Str) -> Bool,
+  is_word_end: fn(Size) -> Bool,
+) -> (Text, Text)? {
+  if is_blank(text) {
+    return if is_blank(kept) { ("", "") } else { none }
   }
 
   first = kept.trim_end()
   second = (try text.strip_prefix(first)).trim_start()
-  if first.is_blank() or second.is_blank() or not is_word_end(first.size) { return none }
+  if is_blank(first) or is_blank(second) or not is_word_end(first.size) { return none }
   (first, second)
 }
 
@@ -67,17 +73,17 @@ fn split_speech(speech: Str, kept: Str) -> (Text, Text)? {
     }
   }
 
-  split_text(speech, kept, at => expressions.is_word_end(speech, at))
+  split_text(speech, kept, text => text.is_blank(), at => expressions.is_word_end(speech, at))
 }
 
 fn split_wording(wording: Str, kept: Str) -> (Text, Text)? {
   claim if result is some((first, second)) {
-    first.is_blank() == wording.is_blank()
-      and second.is_blank() == wording.is_blank()
+    characters.is_blank(first) == characters.is_blank(wording)
+      and characters.is_blank(second) == characters.is_blank(wording)
       and words_in(wording) == words_in(first) + words_in(second)
   }
 
-  split_text(wording, kept, at => wording[at].is_space())
+  split_text(wording, kept, characters.is_blank, at => wording[at].is_space())
 }
 
 // The first part takes the passage's place, and the second is a new passage.
@@ -143,19 +149,19 @@ pub fn split(whole: Passage, at: Split) -> (Passage, Passage) {
   (first, second)
 }
 
-fn unless_blank(text: Str) -> Str {
-  if text.is_blank() { "" } else { text }
+fn unless_blank(wording: Str) -> Str {
+  if characters.is_blank(wording) { "" } else { wording }
 }
 
 // An early version could mark an invisible character, so a blank speech may have words to keep.
 fn speech_to_join(passage: Passage) -> Str {
-  if passage.occurrences.is_empty() { unless_blank(passage.speech) } else { passage.speech }
+  if passage.occurrences.is_empty() and passage.speech.is_blank() { "" } else { passage.speech }
 }
 
 fn join_text(first: Str, second: Str) -> Prose {
   claim if succeeds { result.word_list() == first.word_list() + second.word_list() }
   claim if succeeds {
-    result.is_blank() == (first.is_blank() and second.is_blank())
+    characters.is_blank(result) == (characters.is_blank(first) and characters.is_blank(second))
   }
 
   claim if succeeds {
@@ -210,10 +216,13 @@ pub fn join(first: Passage, second: Passage, asked: Join, is_next: Bool) -> Pass
   if first.is_reopened() or second.is_reopened() { fail Refusal.awaits_review }
   if not is_next { fail Refusal.not_next }
   if asked.speaker is none and first.speaker != second.speaker { fail Refusal.different_speakers }
-  if first.translation.is_blank() != second.translation.is_blank() { fail Refusal.half_translated }
+  if characters.is_blank(first.translation) != characters.is_blank(second.translation) {
+    fail Refusal.half_translated
+  }
 
   speech = join_text(speech_to_join(first), speech_to_join(second))
-  is_shortened = not first.shortened.is_blank() or not second.shortened.is_blank()
+  is_shortened =
+    not characters.is_blank(first.shortened) or not characters.is_blank(second.shortened)
 
   // The second's speech may lose spaces at its start, but not at its end.
   later = second.occurrences.map(each => moved(each, speech.size - second.speech.size))

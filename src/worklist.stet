@@ -3,6 +3,7 @@ import json { Json }
 import server/http { Request, Response, SignedIn }
 import server/verbs { Verbs }
 import ./access
+import ./characters { is_blank }
 import ./limits { Limits }
 import ./lines
 import ./passage { Passage }
@@ -90,7 +91,7 @@ fn tasks_for(entry: Entry, limits: Limits) -> List<Task> {
   if entry.passage.is_reopened() { return [Task(:review, entry)] }
 
   var found = List<Task>()
-  if entry.passage.translation.is_blank() { found.push(Task(:translate, entry)) }
+  if is_blank(entry.passage.translation) { found.push(Task(:translate, entry)) }
 
   if is_shown_late(entry) { found.push(Task(:untangle, entry)) }
 

@@ -45,6 +45,11 @@ test "slow speech is covered by several subtitles" {
     == ["Long ago, before", "the ships came"]
 }
 
+test "an invisible character that stands alone gets no subtitle to itself" {
+  text = each("\u{200e} Yes.", "Yes. \u{feff} \u{200e}")
+  expect texts(drafts_for(text, 30_000)) == [text]
+}
+
 test "the quickest division gives up a break that costs time" {
   text = "Yes. We stayed out there until the ice began to break up and the first geese came back"
   total = drafts_for(text, 9_000, aim: :quickest).sum(draft => draft.need)

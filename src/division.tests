@@ -50,6 +50,25 @@ test "an invisible character that stands alone gets no subtitle to itself" {
   expect texts(drafts_for(text, 30_000)) == [text]
 }
 
+// Each word may have an invisible one before it and after it.
+test "every subtitle shows something, where its words leave room for that" (
+  words: List<(Bool, u8, Bool)>,
+  seconds: u8,
+  cut: u16,
+  aim: Aim,
+) {
+  text = words
+    .map(((before, length, after)) => {
+      (if before { "\u{200e} " } else { "" })
+        + "a".repeat(length % 8 + 1)
+        + if after { ". \u{ad}" } else { "" }
+    })
+    .join(" ")
+
+  drafts = drafts_for(text, 1 + Int(seconds) * 1_000, [cut], aim)
+  expect texts(drafts).all(shown => shown.contains("a"))
+}
+
 test "the quickest division gives up a break that costs time" {
   text = "Yes. We stayed out there until the ice began to break up and the first geese came back"
   total = drafts_for(text, 9_000, aim: :quickest).sum(draft => draft.need)

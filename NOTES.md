@@ -38,7 +38,8 @@
 - A character is what a viewer sees as one. Spaces count, and for reading time so does a line break.
 - The invisible characters that a search ignores, such as a soft hyphen or a direction mark, count for
   nothing, and are no place to break. They stay in the subtitles as typed. One that stands alone is
-  still a word, so the spaces on both sides of it count.
+  still a word, so the spaces on both sides of it count. It gets a subtitle to itself only if it
+  doesn't fit in a neighbor's.
 - Only a passage is timed, so its words are taken to be spoken at an even pace. A subtitle changes
   on a shot change within half a second of a word's start, where both sides can still be read.
 - In slow speech, words stay near when they're spoken, so four words over 30 s become four

@@ -20,6 +20,10 @@ const shot_change_reach_ms = 500
 const subtitle_cost = 100
 const shot_change_bonus = 300
 
+// This outweighs the others for the longest speech. The quickest division doesn't need it, since a
+// subtitle that shows nothing only takes time.
+const empty_cost = 100_000_000
+
 // One millisecond of screen time outweighs all other costs when the aim is :quickest.
 const millisecond_cost = 1_000_000_000
 
@@ -96,8 +100,9 @@ pub fn divide(
       cost = awkwardness(characters, cues[to].time - cues[from].time, limits)
         + breaks[to - 1]
         - if cues[to].is_shot_change { shot_change_bonus } else { 0 }
+      is_only_spaces = characters == to - from - 1
       match aim {
-        :natural => cost
+        :natural => cost + if is_only_spaces { empty_cost } else { 0 }
         :quickest => cost + need_for(characters, limits) * millisecond_cost
       }
     },

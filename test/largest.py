@@ -146,6 +146,33 @@ def respell_the_most_doubts():
     assert respell(path, "Yes", "No")["replaced"] == 3
 
 
+def respell_among_invisible_characters():
+    text = "\u00ad" * 999 + "a" + "\u00ad" * 999
+    path, _ = add_film("The most invisible characters to pass over", [passage(i * 2_000, 2_000, "", text) for i in range(500)])
+    assert respell(path, "a", "b")["replaced"] == 500
+    assert call(owner, "GET", path + "/tasks")["is_finished"]
+    assert len(call(owner, "GET", path + "/subtitles")["subtitles"]) == 500
+
+
+def book_after_the_most_repeats():
+    path, saved = add_film("The most to book again", [passage(i * 9, 9, f"sila{i % 50}", "a " * 95) for i in range(9_500)])
+    elder_id = call(owner, "POST", path + "/crew", {"name": "uqi", "role": "elder"}, 201)["id"]
+    for number in range(50):
+        call(owner, "POST", path + "/doubts", {"expression": f"sila{number}"})
+
+    # A sitting has time for just one expression, so each is new once before the first comes again.
+    for number in range(51):
+        sitting = call(owner, "POST", path + "/sittings", {"elder": elder_id, "minutes": 120}, 201)
+        assert [topic["expression"] for topic in sitting["topics"]] == [f"sila{number % 50}"]
+        call(owner, "POST", f"{path}/sittings/{sitting['id']}/close", status=204)
+
+    last = f"{path}/passages/{saved[-1]['id']}"
+    call(owner, "PUT", last + "/translation", {"revision": 1, "translation": "a" * 4_000, "shortened": "b" * 4_000})
+    assert call(owner, "PUT", last + "/translation", {"revision": 2, "translation": "a" * 4_000})["shortened"]
+    call(owner, "PATCH", last, {"revision": 3, "speaker": "A" * 200})
+    call(owner, "DELETE", last + "?revision=4", status=204)
+
+
 def passage(start, length, speech, translation):
     return {"start_ms": start, "end_ms": start + length, "speech": speech, "translation": translation}
 
@@ -196,6 +223,8 @@ try:
     respell_the_most_doubts()
     respell_in_a_full_film()
     respell_far_past_the_quota()
+    respell_among_invisible_characters()
+    book_after_the_most_repeats()
 
     before = call(owner, "GET", feature + "/subtitles.vtt")
     print(*[line for line in open(f"/proc/{server.pid}/status") if "VmHWM" in line])

@@ -32,7 +32,7 @@ pub fn is_blank(text: Str) -> Bool {
 }
 
 // A syllabic, an accented letter or a joined emoji is one, and an invisible character is none.
-pub fn count(text: Str) -> Size {
+pub fn count(text: Str) -> Int {
   if text.is_ascii() { return unicode.grapheme_count(text) }
 
   // Invisible characters are taken out first, since one could part a letter from its accent. But a

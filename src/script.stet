@@ -2,6 +2,7 @@
 // stored, so they can't fall behind a change to the text, the shot changes or the limits.
 import server/http
 import ./borrowing { Track }
+import ./lines
 import ./passage { Passage }
 import ./state { Film }
 import ./subtitles { Layout, Source, Subtitle }
@@ -40,6 +41,11 @@ pub fn lay_out(film: Film, passages: [(Text, Passage)]) -> List<Entry> {
   proved require timing.start_in_order(speeches_of(passages))
   claim result.size == passages.size and every at, entry in result {
     entry.id == passages[at].0 and entry.passage == passages[at].1
+  }
+
+  claim every at, entry in result {
+    lines.spelled(subtitles.words_shown(entry.layout.subtitles))
+      == passages[at].1.subtitle_text().word_list()
   }
 
   claim every at, entry in result {

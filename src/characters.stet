@@ -22,9 +22,6 @@ pub fn is_blank(text: Str) -> Bool {
   claim result == every code in utf8_chars(text) { is_unseen(code) }
 
   for c in text.chars {
-    invariant (every code in utf8_chars(text) { is_unseen(code) })
-      == every code in utf8_chars(_rest) { is_unseen(code) }
-
     if not shows_nothing(c) { return false }
   }
 

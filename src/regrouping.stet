@@ -141,9 +141,6 @@ pub fn split(whole: Passage, at: Split) -> (Passage, Passage) {
   }
 
   prove changes.shares_occurrences(whole, first, second, first_to, second_from)
-  prove if whole.speech.is_blank() {
-    whole.occurrences.filter(each => each.place.to <= first_to).size == 0
-  }
 
   prove if whole.speech.is_blank() { whole.occurrences.size == 0 }
   (first, second)

@@ -6,8 +6,6 @@ proof fn trimming_keeps_blankness(text: Str) {
   claim characters.is_blank(text.trim_start()) == characters.is_blank(text)
 
   trimming_both_ends_keeps_blankness(text)
-  trimming_both_ends_keeps_blankness(text.trim_end())
-  trimming_both_ends_keeps_blankness(text.trim_start())
   prove text.trim_end().trim() == text.trim()
   prove text.trim_start().trim() == text.trim()
 }
@@ -16,10 +14,6 @@ proof fn trimming_both_ends_keeps_blankness(text: Str) {
   claim characters.is_blank(text.trim()) == characters.is_blank(text)
 
   utf8_chars_trimmed(text, char => not characters.is_unseen(char))
-  prove characters.is_blank(text)
-    == (utf8_chars(text).filter(char => not characters.is_unseen(char)).size == 0)
-  prove characters.is_blank(text.trim())
-    == (utf8_chars(text.trim()).filter(char => not characters.is_unseen(char)).size == 0)
 }
 
 proof fn spaces_part_words(head: [u8], gap: [u8], tail: [u8]) {

@@ -246,6 +246,9 @@ pub fn join(first: Passage, second: Passage, asked: Join, is_next: Bool) -> Pass
     each.place.from >= whole.speech.size - tail.size and each.place.to > head.size
   }
 
+  // These two steps keep the proof quick.
+  prove first.occurrences.filter(each => each.place.to > head.size).size == 0
+  prove shifted.filter(each => each.place.to > head.size) == shifted
   prove whole.occurrences.filter(each => each.place.to <= head.size) == first.occurrences
   prove whole.occurrences.filter(each => each.place.to > head.size) == shifted
   prove changes.shares_occurrences(whole, first, second, head.size, whole.speech.size - tail.size)

@@ -86,6 +86,9 @@ fn tasks_for(entry: Entry, limits: Limits) -> List<Task> {
       or first.time.start >= entry.passage.time.end)
   claim result.count(task => task.job is :untangle)
     == if is_behind and not entry.passage.is_reopened() { 1 } else { 0 }
+  claim if is_behind {
+    any task in result { task.job is :untangle | :review }
+  }
 
   // Its wording may be about to change, so other work on it would be wasted.
   if entry.passage.is_reopened() { return [Task(:review, entry)] }

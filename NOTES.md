@@ -58,8 +58,8 @@
 - A passage that hasn't even a millisecond for each subtitle, besides the gap after its last, is
   shown as one subtitle, with flags.
 - A translation or a short form is blank if it has only spaces of any kind and invisible characters,
-  also in a split or a join. A passage with neither has no subtitle, and its speech isn't lent as a
-  pause.
+  also in a split or a join. If both are blank, the passage has no subtitle, and its speech isn't lent
+  as a pause.
 - `room_for` counts all the time that the passage could borrow, so using all of it may leave the next
   passage short. It's an estimate for a passage of several subtitles.
 - A reopened passage's only task is `review`. Saving its translation settles it, even unchanged, but

@@ -43,7 +43,7 @@ pub fn add_passage(
     + client.post("{film}/passages", "\{\"passages\":[{passage}]}").text_at("passages.0.id")
 }
 
-pub fn reword(
+pub fn save_translation(
   client: TestClient,
   passage: Str,
   revision: Int,

@@ -8,7 +8,7 @@ import server/two_worlds
 import server/verbs { Verbs }
 import ./clients {
   Interview, add_film, add_passage, add_to_crew, book_sitting, doubt, join_passages, respell_name,
-  reword, rule, sign_up, split_passage, with_server,
+  rule, save_translation, sign_up, split_passage, with_server,
 }
 import ./expressions { Place }
 import ./limits { Limits }
@@ -51,7 +51,7 @@ fn set_up_customer(name: Str) -> Customer {
   _ = rule(elder, book_sitting(owner, film, elder_id, minutes: 2), "wisdom of {name}", [
     occurrences[0],
   ])
-  _ = reword(translator, passages[0], 2, "wisdom of {name}")
+  _ = save_translation(translator, passages[0], 2, "wisdom of {name}")
   long = add_passage(translator, film, 20_000, 26_000, "ii {name}", "")
   _ = split_passage(translator, long, Split {
     revision: 1,

@@ -2,9 +2,10 @@ import json
 import tasks
 import server/scenarios { kill, start, TestClient }
 import ./clients {
-  add_film, add_passage, add_to_crew, book_sitting, doubt, id_in, join_passages, respell_name,
-  reword, rule, sign_up, split_passage, with_server,
+  add_film, add_passage, add_to_crew, book_sitting, doubt, id_in, join_passages, respell_name, rule,
+  save_translation, sign_up, split_passage, with_server,
 }
+import ./replies { columns, jobs, refusal_in, timed_flags, wordings }
 
 with scenarios
 
@@ -47,8 +48,10 @@ test "of two who reword a passage at once, one is told to read it again" {
   with_server(() => {
     ann = sign_up("ann")
     passage = add_passage(ann, add_film(ann), 0, 900, "ii", "")
-    statuses =
-      simulate(only: [], () => tasks.map_index(2, i => reword(ann, passage, 1, "Yes {i}").status()))
+    statuses = simulate(
+      only: [],
+      () => tasks.map_index(2, i => save_translation(ann, passage, 1, "Yes {i}").status()),
+    )
     expect statuses.sorted() == [200, 409]
     expect ann.get(passage).text_at("translation")
       == if statuses[0] == 200 { "Yes 0" } else { "Yes 1" }
@@ -59,32 +62,16 @@ test "a new translation doesn't keep the old one's short form" {
   with_server(() => {
     ann = sign_up("ann")
     passage = add_passage(ann, add_film(ann), 0, 900, "ii", "")
-    expect reword(ann, passage, 1, "", "Yes.").status() == 400
+    expect save_translation(ann, passage, 1, "", "Yes.").status() == 400
     expect ann.put("{passage}/translation", `{"revision":1,"translation":"Yes","shortened":null}`)
         .status()
       == 400
-    expect reword(ann, passage, 1, "Yes, it is so.", "Yes.").text_at("shortened") == "Yes."
+    expect save_translation(ann, passage, 1, "Yes, it is so.", "Yes.").text_at("shortened")
+      == "Yes."
     expect ann.put("{passage}/translation", `{"revision":2,"translation":"No."}`)
         .text_at("shortened")
       == ""
   })
-}
-
-fn refusal_in(reply: scenarios.Reply) -> Text { "{reply.status()} {reply.text_at("error")}" }
-
-// These fields of each item in one of a reply's lists, with a bar between the fields.
-fn columns(reply: scenarios.Reply, list: Str, fields: [Str]) -> List<Text> {
-  List.filled_by(reply.int_at("{list}.size"), at => {
-    fields.map(field => copy reply.json_at("{list}.{at}.{field}").trim_chars(`"`)).join("|")
-  })
-}
-
-fn timed_flags(client: TestClient, film: Str) -> List<Text> {
-  columns(client.get("{film}/subtitles"), "subtitles", ["start_ms", "end_ms", "flags"])
-}
-
-fn jobs(client: TestClient, film: Str) -> List<Text> {
-  columns(client.get("{film}/tasks"), "tasks", ["job", "passage.speech"])
 }
 
 const weather = "The weather is not at all what it used to be."
@@ -96,11 +83,11 @@ test "answering a ruling keeps the short form, until it's cleared or the transla
     elder_id = add_to_crew(ann, film, "uqi", "elder")
     _ = ann.patch(film, `{"shot_changes_ms":[900,3200]}`)
     path = add_passage(ann, film, 1_000, 3_000, "sila", weather)
-    _ = reword(ann, path, 1, weather, "The weather has changed.")
+    _ = save_translation(ann, path, 1, weather, "The weather has changed.")
     ids = doubt(ann, film, "sila")
     _ = rule(uqi, book_sitting(ann, film, elder_id), "The air", ids)
 
-    expect reword(ann, path, 3, weather).int_at("revision") == 4
+    expect save_translation(ann, path, 3, weather).int_at("revision") == 4
     if each(false, true) {
       kill()
       start([])
@@ -110,9 +97,12 @@ test "answering a ruling keeps the short form, until it's cleared or the transla
     expect ann.get("{film}/tasks").json_at("is_finished") == "true"
 
     (saved, task) = if each(false, true) {
-      (reword(ann, path, 4, weather, ""), "shorten|45|39")
+      (save_translation(ann, path, 4, weather, ""), "shorten|45|39")
     } else {
-      (reword(ann, path, 4, "The world is not at all what it used to be."), "shorten|43|39")
+      (
+        save_translation(ann, path, 4, "The world is not at all what it used to be."),
+        "shorten|43|39",
+      )
     }
 
     expect saved.text_at("shortened") == ""
@@ -136,14 +126,15 @@ test "a short form changes only if a save sends one, or changes the translation"
     film = add_film(ann)
     path = add_passage(ann, film, 0, 4_000, "ii", "")
     var revision = 2, translation = translations[0], shortened = short_forms[2]
-    _ = reword(ann, path, 1, translation, shortened)
+    _ = save_translation(ann, path, 1, translation, shortened)
     for save in saves {
       sent = if save.translation is some(at) { translations[at] } else { translation }
       short_form = save.shortened.map(at => short_forms[at])
       if save.is_stale {
-        expect refusal_in(reword(ann, path, revision - 1, sent, short_form)) == "409 stale_revision"
+        expect refusal_in(save_translation(ann, path, revision - 1, sent, short_form))
+          == "409 stale_revision"
       } else {
-        expect reword(ann, path, revision, sent, short_form).status() == 200
+        expect save_translation(ann, path, revision, sent, short_form).status() == 200
         if sent != translation { shortened = "" }
         if short_form is some(text) { shortened = text }
         (revision, translation) = (revision + 1, sent)
@@ -218,7 +209,7 @@ test "a settled ruling goes with its words into the second part" {
     expect refusal_in(split_passage(ann, answer, Split { ..around_question, revision: 2 }))
       == "409 awaits_review"
 
-    _ = reword(ann, answer, 2, dogs)
+    _ = save_translation(ann, answer, 2, dogs)
     _ = ann.post("{sitting}/close", "")
     parts = split_passage(ann, answer, Split { ..around_question, revision: 3 })
     fields: List<Str> = ["id", "question", "before", "words", "after", "awaits_review"]
@@ -302,7 +293,7 @@ const good_year = "That was a very good year for hunting seals."
 // Adds three passages, of which the second is too brief to read, and returns their paths.
 fn add_seal_talk(ann: TestClient, film: Str) -> (Text, Text, Text) {
   first = add_passage(ann, film, 0, 3_000, "Nattiqsiuqtugut", good_year, "A")
-  _ = reword(ann, first, 1, good_year, "It was a good year for seals.")
+  _ = save_translation(ann, first, 1, good_year, "It was a good year for seals.")
   second = add_passage(ann, film, 3_050, 3_400, "Ii", "Yes.", "A")
   (first, second, add_passage(ann, film, 3_450, 6_000, "Arraagu?", "And the next year?", "Q"))
 }
@@ -542,7 +533,7 @@ fn Write.send(self, ann: TestClient, film: Str, ids: [Text], revision: Int) -> s
   (path, read) = ("{film}/passages/{ids[1]}", json.object().put("revision", revision))
   match self {
     :delete => ann.delete("{path}?revision={revision}")
-    :save => reword(ann, path, revision, "The sky.")
+    :save => save_translation(ann, path, revision, "The sky.")
     :speech => ann.patch(path, read.put("speech", "siku una").finish())
     :speaker => ann.patch(path, read.put("speaker", "A").finish())
     :time => ann.patch(path, read.put("start_ms", 7_000).finish())
@@ -667,7 +658,7 @@ test "after any splits, joins and rulings, each word has its own occurrence and 
         :settle(word) => {
           at = model.passage_of(word)
           revision = listed.int_at("passages.{at}.revision")
-          _ = reword(ann, paths[at], revision, translated(model.words_in(at)))
+          _ = save_translation(ann, paths[at], revision, translated(model.words_in(at)))
           model.awaiting = model.awaiting.difference(Set.of(model.words_in(at)))
         }
       }
@@ -696,13 +687,9 @@ test "after any splits, joins and rulings, each word has its own occurrence and 
 fn add_journey(ann: TestClient, film: Str) -> List<Text> {
   thin_ice = "Igloolik's ice was thin, so we left Igloolik."
   third = add_passage(ann, film, 10_000, 16_000, "siku", thin_ice)
-  _ = reword(ann, third, 1, thin_ice, "We left Igloolik.")
+  _ = save_translation(ann, third, 1, thin_ice, "We left Igloolik.")
   second = add_passage(ann, film, 5_000, 9_000, "ikkii", "It was cold.")
   [add_passage(ann, film, 0, 4_000, "ii", "We went to Igloolik."), second, third]
-}
-
-fn wordings(reply: scenarios.Reply) -> List<Text> {
-  columns(reply, "passages", ["revision", "translation", "shortened"])
 }
 
 const respelled_journey: List<Text> = [
@@ -728,7 +715,7 @@ test "a name is respelled in every translation and short form, and that outlasts
     expect wordings(ann.get("{film}/passages")) == respelled_journey
     expect columns(ann.get("{film}/subtitles"), "subtitles", ["lines"])
       == [`["We went to Iglulik."]`, `["It was cold."]`, `["We left Iglulik."]`]
-    expect refusal_in(reword(ann, paths[0], 1, "We went.")) == "409 stale_revision"
+    expect refusal_in(save_translation(ann, paths[0], 1, "We went.")) == "409 stale_revision"
 
     again = respell_name(ann, film, "Igloolik", "Iglulik")
     expect again.status() == 200 and again.body == `{"replaced":0,"passages":[]}`
@@ -805,7 +792,7 @@ test "a reopened passage is respelled, but stays reopened until its translation 
     expect jobs(ann, film) == ["review|Kunuk sila"]
     expect timed_flags(ann, film) == [`0|4000|["reopened"]`]
 
-    expect reword(ann, path, 3, "Kunnuk knows the world.").status() == 200
+    expect save_translation(ann, path, 3, "Kunnuk knows the world.").status() == 200
     expect ann.get("{film}/tasks").json_at("is_finished") == "true"
   })
 }
@@ -872,7 +859,7 @@ test "a translation that's saved at the same time as a respelling is respelled o
       if at == 0 {
         respell_name(ann, film, "Kunuk", "Kunnuk").status()
       } else {
-        reword(ann, path, 1, "Ask Kunuk.").status()
+        save_translation(ann, path, 1, "Ask Kunuk.").status()
       }
     }))
 

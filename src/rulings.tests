@@ -1,7 +1,8 @@
 import tasks
 import server/scenarios
 import ./clients {
-  Interview, add_passage, add_to_crew, book_sitting, doubt, reword, rule, sign_up, with_server,
+  Interview, add_passage, add_to_crew, book_sitting, doubt, rule, save_translation, sign_up,
+  with_server,
 }
 
 with scenarios
@@ -28,7 +29,7 @@ test "a ruling reopens the passages that the elder selected, and touches nothing
     expect rule(elder, second, "weather", [occurrences[1]]).status() == 201
 
     for passage in passages {
-      expect reword(owner, passage, 2, "As the elder said").status() == 200
+      expect save_translation(owner, passage, 2, "As the elder said").status() == 200
     }
 
     expect owner.get("{film}/tasks").json_at("is_finished") == "true"
@@ -80,7 +81,7 @@ test "only a sitting's elder rules, and may think again while it's open" {
     expect rule(other, sitting, "air", occurrences).status() == 403
 
     expect rule(elder, sitting, "air", occurrences).status() == 201
-    expect reword(owner, passages[0], 2, "Air").status() == 200
+    expect save_translation(owner, passages[0], 2, "Air").status() == 200
     expect rule(elder, sitting, "wisdom", [occurrences[0]]).status() == 201
     expect owner.get(passages[0]).json_at("occurrences.0.awaits_review") == "true"
     expect owner.get(passages[1]).text_at("occurrences.0.ruling.meaning") == "air"
@@ -98,7 +99,7 @@ test "a ruling can't be lost unseen, even to a save that comes at the same time"
       if at == 0 {
         rule(elder, sitting, "wisdom", occurrences)
       } else {
-        reword(owner, passages[0], 1, "Sky")
+        save_translation(owner, passages[0], 1, "Sky")
       }
     }))
 
@@ -119,10 +120,10 @@ test "nothing but saving its translation settles a reopened passage" {
     expect owner.post("{film}/doubts", `{"expression":"sila","question":"Air?"}`).status() == 200
     expect owner.delete("{passages[0]}/occurrences/{other_word}").status() == 200
     expect owner.delete("{film}/doubts?expression=sila").status() == 204
-    expect reword(elder, passages[0], 4, "Wisdom").status() == 403
+    expect save_translation(elder, passages[0], 4, "Wisdom").status() == 403
     expect owner.get("{film}/tasks").text_at("tasks.0.job") == "review"
 
-    expect reword(owner, passages[0], 4, "Wisdom").status() == 200
+    expect save_translation(owner, passages[0], 4, "Wisdom").status() == 200
     expect owner.get("{film}/tasks").json_at("is_finished") == "true"
   })
 }

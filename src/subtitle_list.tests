@@ -1,5 +1,5 @@
 import server/scenarios
-import ./clients { add_film, add_passage, reword, sign_up, with_server }
+import ./clients { add_film, add_passage, save_translation, sign_up, with_server }
 import ./timing { Span }
 
 with scenarios
@@ -18,7 +18,7 @@ test "the list follows a change to the shot changes, the limits or the wording" 
     expect hurried.json_at("subtitles.0.lines") == `["We followed the","tracks all morning"]`
     expect hurried.json_at("subtitles.0.flags") == `["too_fast"]`
 
-    _ = reword(ann, passage, 1, "We followed the tracks all morning", "We tracked it")
+    _ = save_translation(ann, passage, 1, "We followed the tracks all morning", "We tracked it")
     shortened = ann.get("{film}/subtitles")
     expect shortened.json_at("subtitles.0.lines") == `["We tracked it"]`
     expect shortened.json_at("subtitles.0.flags") == "[]"

@@ -1,11 +1,7 @@
-import server/scenarios { TestClient }
-import ./clients { add_film, add_passage, reword, sign_up, with_server }
+import server/scenarios
+import ./clients { add_film, add_passage, save_translation, sign_up, with_server }
+import ./replies { jobs }
 import ./timing { Span }
-
-fn jobs(client: TestClient, film: Str) -> List<Text> {
-  reply = client.get("{film}/tasks")
-  List.filled_by(reply.int_at("tasks.size"), at => reply.text_at("tasks.{at}.job"))
-}
 
 test "the translator is asked to shorten only what borrowing can't save" with scenarios {
   with_server(() => {
@@ -18,12 +14,13 @@ test "the translator is asked to shorten only what borrowing can't save" with sc
 
     _ = ann.patch(film, `{"shot_changes_ms":[9000,10500]}`)
     asked = ann.get("{film}/tasks")
-    expect jobs(ann, film) == ["shorten"] and tight.ends_with(asked.text_at("tasks.0.passage.id"))
+    expect jobs(ann, film) == ["shorten|tumit"]
+      and tight.ends_with(asked.text_at("tasks.0.passage.id"))
     expect asked.int_at("tasks.0.characters") == 34 and asked.int_at("tasks.0.room_for") == 25
 
-    _ = reword(ann, tight, 1, long, "We tracked it all morning.")  // 26 characters
+    _ = save_translation(ann, tight, 1, long, "We tracked it all morning.")  // 26 characters
     expect ann.get("{film}/tasks").json_at("is_finished") == "false"
-    _ = reword(ann, tight, 2, long, "We tracked it all morning")
+    _ = save_translation(ann, tight, 2, long, "We tracked it all morning")
     expect ann.get("{film}/tasks").json_at("is_finished") == "true"
   })
 }
@@ -46,7 +43,7 @@ test "a translation that's only a no-break space takes no time from its neighbor
     _ = ann.patch(film, `{"shot_changes_ms":[1000,3000]}`)
     _ = add_passage(ann, film, 1_000, 1_200, "ii", "\u{a0}")
     _ = add_passage(ann, film, 2_100, 3_000, "tumit", "We followed the tracks")
-    expect jobs(ann, film) == ["translate"]
+    expect jobs(ann, film) == ["translate|ii"]
     expect ann.get("{film}/subtitles").int_at("subtitles.size") == 1
   })
 }
@@ -72,9 +69,9 @@ test "an invisible character takes no time to read, and stays in the subtitle" w
 
     // Every space between words counts, even beside one that's invisible.
     for at, longer in [text.replace("Bay", "Cove"), text.replace("Bay", "\u{200b} Bay")] {
-      _ = reword(ann, path, at + 1, longer)
+      _ = save_translation(ann, path, at + 1, longer)
       asked = ann.get("{film}/tasks")
-      expect jobs(ann, film) == ["shorten"]
+      expect jobs(ann, film) == ["shorten|ii"]
       expect asked.int_at("tasks.0.characters") == 24 and asked.int_at("tasks.0.room_for") == 23
     }
   })
@@ -97,13 +94,13 @@ test "a short form or a translation that's all invisible is blank" with scenario
     ann = sign_up("ann")
     film = add_film(ann)
     path = add_passage(ann, film, 0, 4_000, "ii", "")
-    _ = reword(ann, path, 1, "We left.", "\u{200e}")
+    _ = save_translation(ann, path, 1, "We left.", "\u{200e}")
     expect ann.get("{film}/subtitles").json_at("subtitles.0.lines") == `["We left."]`
 
-    expect reword(ann, path, 2, "\u{200e} \u{ad}", "Left.").status() == 400
-    expect reword(ann, path, 2, "\u{200e} \u{ad}", each("", "\u{200e}")).status() == 200
+    expect save_translation(ann, path, 2, "\u{200e} \u{ad}", "Left.").status() == 400
+    expect save_translation(ann, path, 2, "\u{200e} \u{ad}", each("", "\u{200e}")).status() == 200
     expect ann.get("{film}/subtitles").int_at("subtitles.size") == 0
-    expect jobs(ann, film) == ["translate"]
+    expect jobs(ann, film) == ["translate|ii"]
     expect ann.get("{film}/tasks").json_at("is_finished") == "false"
   })
 }
@@ -116,7 +113,7 @@ test "what shortening can't mend gets a job of its own" with scenarios {
     _ = add_passage(ann, film, 0, 400, "ii", "Yes.")
     _ = add_passage(ann, film, 400, 3_000, "Kangiqsualujjuami", "in Kangiqsualujjuaq")
     _ = add_passage(ann, film, 5_000, 6_000, "aakka", "")
-    expect jobs(ann, film) == ["translate", "retime", "reword"]
+    expect jobs(ann, film) == ["translate|aakka", "retime|ii", "reword|Kangiqsualujjuami"]
     expect ann.get("{film}/tasks").json_at("tasks.2.words") == `["Kangiqsualujjuaq"]`
   })
 }
@@ -130,7 +127,7 @@ test "a remark that's talked over is raised, but a slight overlap isn't" with sc
     expect jobs(ann, film) == []
 
     _ = add_passage(ann, film, 1_000, 1_500, "ii", "Yes.")
-    expect jobs(ann, film) == ["untangle"]
+    expect jobs(ann, film) == ["untangle|ii"]
   })
 }
 
@@ -154,7 +151,7 @@ test "a film isn't finished while a subtitle is over two seconds late" with scen
       if start == 10_000 {
         expect jobs(ann, film) == [] and asked.json_at("is_finished") == "true"
       } else {
-        expect jobs(ann, film) == ["untangle"] and asked.json_at("is_finished") == "false"
+        expect jobs(ann, film) == ["untangle|namut"] and asked.json_at("is_finished") == "false"
         expect question.ends_with(asked.text_at("tasks.0.passage.id"))
         expect asked.text_at("tasks.0.advice").contains("correct the times")
       }
@@ -176,7 +173,7 @@ test "a passage is untangled once, whether it's shown late, after it's said, or 
     second = add_passage(ann, film, start, end, "namut", translation)
     list = ann.get("{film}/subtitles")
     expect list.int_at("subtitles.{list.int_at("subtitles.size") - 1}.start_ms") == 12_000
-    expect jobs(ann, film) == ["untangle"]
+    expect jobs(ann, film) == ["untangle|namut"]
     expect second.ends_with(ann.get("{film}/tasks").text_at("tasks.0.passage.id"))
   })
 }
@@ -188,10 +185,10 @@ test "the room for a shorter wording includes the time that it would get back" w
     long = "We went out on the ice and waited for a seal. "
     first = add_passage(ann, film, 0, 600, "utaqqijugut", long)
     _ = add_passage(ann, film, 1_100, 3_000, "nattiq", long.repeat(2))
-    expect jobs(ann, film) == ["shorten", "shorten"]
+    expect jobs(ann, film) == ["shorten|utaqqijugut", "shorten|nattiq"]
     expect ann.get("{film}/tasks").int_at("tasks.0.room_for") == 17
 
-    _ = reword(ann, first, 1, long, "We waited for it.")
+    _ = save_translation(ann, first, 1, long, "We waited for it.")
     expect ann.get("{film}/subtitles").json_at("subtitles.0.flags") == "[]"
 
     // These ten seconds are lent to an interruption only while the text is too long for them.

@@ -22,6 +22,15 @@ pub fn add_to_crew(owner: TestClient, film: Str, name: Str, role: Str) -> Text {
     .text_at("id")
 }
 
+// An empty film with an owner and an elder, whose names begin with `name`.
+pub data Team { owner: TestClient, elder: TestClient, elder_id: Text, film: Text }
+
+pub fn Team.new(name: Str = "ann") -> Team {
+  (owner, elder) = (sign_up(name), sign_up("{name}_elder"))
+  film = add_film(owner, "Film by {name}")
+  Team { owner, elder, elder_id: add_to_crew(owner, film, "{name}_elder", "elder"), film }
+}
+
 // Returns the new passage's path.
 pub fn add_passage(
   client: TestClient,
@@ -94,37 +103,20 @@ pub fn book_sitting(client: TestClient, film: Str, elder: Str, minutes: Int = 15
   "{film}/sittings/" + client.post("{film}/sittings", body).text_at("id")
 }
 
-// A film with an owner, an elder, and three passages that each have the doubtful word "sila".
-pub data Interview {
-  owner: TestClient,
-  elder: TestClient,
-  elder_id: Text,
-  film: Text,
-  passages: List<Text>,
-  occurrences: List<Text>,
-}
-
-pub fn Interview.new(name: Str = "ann") -> Interview {
-  (owner, elder) = (sign_up(name), sign_up("{name}_elder"))
-  film = add_film(owner, "Film by {name}")
-  elder_id = add_to_crew(owner, film, "{name}_elder", "elder")
-  passages = List.filled_by(3, at => {
-    add_passage(
-      owner,
-      film,
-      at * 5_000,
-      at * 5_000 + 3_000,
-      "sila {name} {at}",
-      "weather {name} {at}",
-    )
-  })
-
-  Interview { owner, elder, elder_id, film, passages, occurrences: doubt(owner, film, "sila") }
-}
-
 pub fn rule(client: TestClient, sitting: Str, meaning: Str, occurrences: [Text]) -> Reply {
   client.post(
     "{sitting}/rulings",
     json.object().put("meaning", meaning).put("occurrences", copy occurrences).finish(),
   )
+}
+
+// Adds three passages that each have the doubtful word "sila". Returns their paths, and the ids of
+// its occurrences.
+pub fn add_interview(owner: TestClient, film: Str, name: Str = "ann") -> (List<Text>, List<Text>) {
+  passages = List.filled_by(3, at => {
+    start = at * 5_000
+    add_passage(owner, film, start, start + 3_000, "sila {name} {at}", "weather {name} {at}")
+  })
+
+  (passages, doubt(owner, film, "sila"))
 }

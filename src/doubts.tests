@@ -1,7 +1,5 @@
 import server/scenarios { TestClient }
-import ./clients {
-  add_film, add_passage, add_to_crew, book_sitting, doubt, rule, sign_up, with_server,
-}
+import ./clients { Team, add_film, add_passage, book_sitting, doubt, rule, sign_up, with_server }
 
 with scenarios
 
@@ -102,18 +100,16 @@ test "a hesitation parts an expression's words as a space does" {
 
 test "two occurrences with no space between them are ruled on apart" {
   with_server(() => {
-    (ann, uqi) = (sign_up("ann"), sign_up("uqi"))
-    film = add_film(ann)
-    elder_id = add_to_crew(ann, film, "uqi", "elder")
-    passage = add_passage(ann, film, 0, 3_000, "sila,sila", "The weather, the world")
-    ids = doubt(ann, film, "sila")
-    expect rule(uqi, book_sitting(ann, film, elder_id), "wisdom", [ids[1]]).status() == 201
+    Team { owner, elder, elder_id, film } = Team()
+    passage = add_passage(owner, film, 0, 3_000, "sila,sila", "The weather, the world")
+    ids = doubt(owner, film, "sila")
+    expect rule(elder, book_sitting(owner, film, elder_id), "wisdom", [ids[1]]).status() == 201
 
-    ruled = ann.get(passage)
+    ruled = owner.get(passage)
     expect not ruled.json_at("occurrences.0").contains("ruling")
     expect ruled.text_at("occurrences.1.before") == "sila,"
     expect ruled.text_at("occurrences.1.ruling.meaning") == "wisdom"
-    expect ann.get("{film}/subtitles").json_at("subtitles.0.flags") == `["in_doubt","reopened"]`
+    expect owner.get("{film}/subtitles").json_at("subtitles.0.flags") == `["in_doubt","reopened"]`
   })
 }
 

@@ -7,8 +7,8 @@ import server/scenarios { anonymous, Reply, TestClient }
 import server/two_worlds
 import server/verbs { Verbs }
 import ./clients {
-  Interview, add_film, add_passage, add_to_crew, book_sitting, doubt, join_passages, respell_name,
-  rule, save_translation, sign_up, split_passage, with_server,
+  Team, add_film, add_interview, add_passage, add_to_crew, book_sitting, doubt, join_passages,
+  respell_name, rule, save_translation, sign_up, split_passage, with_server,
 }
 import ./expressions { Place }
 import ./limits { Limits }
@@ -19,7 +19,8 @@ with scenarios
 
 test "whatever fails, a ruling is saved whole or not at all, and a retry doesn't repeat it" {
   with_server(() => {
-    Interview { owner, elder, elder_id, film, passages, occurrences } = Interview()
+    Team { owner, elder, elder_id, film } = Team()
+    (passages, occurrences) = add_interview(owner, film)
     sitting = book_sitting(owner, film, elder_id)
     keyed = elder.with_header("idempotency-key", "k")
     reply = simulate(() => rule(keyed, sitting, "wisdom", occurrences))
@@ -35,7 +36,8 @@ test "whatever fails, a ruling is saved whole or not at all, and a retry doesn't
 
 // A collective with one film, which has been through each step once.
 fn set_up_customer(name: Str) -> Customer {
-  Interview { owner, elder, elder_id, film, passages, occurrences } = Interview(name)
+  Team { owner, elder, elder_id, film } = Team(name)
+  (passages, occurrences) = add_interview(owner, film, name)
   (translator, spare) = (sign_up("{name}_translator"), sign_up("{name}_spare"))
   _ = add_to_crew(owner, film, "{name}_translator", "translator")
   spare_id = add_to_crew(owner, film, "{name}_spare", "translator")
@@ -96,15 +98,14 @@ test "no sequence of requests breaks a rule" (seed: request_search.Seed) {
 // The secret is made by the film's owner, who is given the paths of the film and of its sitting.
 fn expect_hidden(make_secret: concurrent fn(TestClient, Str, Str) -> Reply) {
   two_worlds.run(with_server, worlds => {
-    (ann, _, bo) = (sign_up("ann"), sign_up("uqi"), sign_up("bo"))
-    film = add_film(ann)
-    elder_id = add_to_crew(ann, film, "uqi", "elder")
-    _ = add_passage(ann, film, 1_000, 2_000, "sila", "")
-    _ = doubt(ann, film, "sila")
-    sitting = book_sitting(ann, film, elder_id)
+    Team { owner, elder_id, film, .. } = Team()
+    bo = sign_up("bo")
+    _ = add_passage(owner, film, 1_000, 2_000, "sila", "")
+    _ = doubt(owner, film, "sila")
+    sitting = book_sitting(owner, film, elder_id)
 
     outsiders = [bo, anonymous()]
-    _ = worlds.secretly(owner: ann, outsiders: outsiders, () => make_secret(ann, film, sitting))
+    _ = worlds.secretly(owner: owner, outsiders: outsiders, () => make_secret(owner, film, sitting))
 
     // These need several ids that agree, which the test can't find by itself.
     for outsider in outsiders {
@@ -180,21 +181,19 @@ fn add_old_occurrence(owner: TestClient, film: Str, speech: Str, expression: Str
 
 test "occurrences under an old spelling keep their ids and rulings, and can be withdrawn" {
   scenarios.run(main_with_old_keys, () => {
-    (ann, uqi) = (sign_up("ann"), sign_up("uqi"))
-    film = add_film(ann)
-    elder_id = add_to_crew(ann, film, "uqi", "elder")
-    ids = List.filled_by(2, _ => add_old_occurrence(ann, film, "ma’na", "ma’na"))
-    expect rule(uqi, book_sitting(ann, film, elder_id), "now", [ids[0]]).status() == 201
-    stored = ann.get("{film}/passages").body
+    Team { owner, elder, elder_id, film } = Team()
+    ids = List.filled_by(2, _ => add_old_occurrence(owner, film, "ma’na", "ma’na"))
+    expect rule(elder, book_sitting(owner, film, elder_id), "now", [ids[0]]).status() == 201
+    stored = owner.get("{film}/passages").body
 
-    expect doubt(ann, film, "ma'na") == ids
-    expect ann.get("{film}/passages").body == stored
-    again = ann.post("{film}/doubts", `{"expression":"ma'na","question":"Now?"}`)
+    expect doubt(owner, film, "ma'na") == ids
+    expect owner.get("{film}/passages").body == stored
+    again = owner.post("{film}/doubts", `{"expression":"ma'na","question":"Now?"}`)
     expect again.text_at("occurrences.0.ruling.meaning") == "now"
     expect again.text_at("occurrences.1.question") == "Now?"
 
-    expect ann.delete("{film}/doubts?expression={"ma’na".percent_encode()}").status() == 204
-    left = ann.get("{film}/doubts")
+    expect owner.delete("{film}/doubts?expression={"ma’na".percent_encode()}").status() == 204
+    left = owner.get("{film}/doubts")
     expect left.int_at("doubts.size") == 1 and left.int_at("doubts.0.occurrences.size") == 1
     expect left.text_at("doubts.0.occurrences.0.id") == ids[0]
   })

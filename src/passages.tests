@@ -2,8 +2,8 @@ import json
 import tasks
 import server/scenarios { kill, start, TestClient }
 import ./clients {
-  add_film, add_passage, add_to_crew, book_sitting, doubt, id_in, join_passages, respell_name, rule,
-  save_translation, sign_up, split_passage, with_server,
+  Team, add_film, add_passage, add_to_crew, book_sitting, doubt, id_in, join_passages, respell_name,
+  rule, save_translation, sign_up, split_passage, with_server,
 }
 import ./replies { columns, jobs, refusal_in, timed_flags, wordings }
 
@@ -78,35 +78,33 @@ const weather = "The weather is not at all what it used to be."
 
 test "answering a ruling keeps the short form, until it's cleared or the translation changes" {
   with_server(() => {
-    (ann, uqi) = (sign_up("ann"), sign_up("uqi"))
-    film = add_film(ann)
-    elder_id = add_to_crew(ann, film, "uqi", "elder")
-    _ = ann.patch(film, `{"shot_changes_ms":[900,3200]}`)
-    path = add_passage(ann, film, 1_000, 3_000, "sila", weather)
-    _ = save_translation(ann, path, 1, weather, "The weather has changed.")
-    ids = doubt(ann, film, "sila")
-    _ = rule(uqi, book_sitting(ann, film, elder_id), "The air", ids)
+    Team { owner, elder, elder_id, film } = Team()
+    _ = owner.patch(film, `{"shot_changes_ms":[900,3200]}`)
+    path = add_passage(owner, film, 1_000, 3_000, "sila", weather)
+    _ = save_translation(owner, path, 1, weather, "The weather has changed.")
+    ids = doubt(owner, film, "sila")
+    _ = rule(elder, book_sitting(owner, film, elder_id), "The air", ids)
 
-    expect save_translation(ann, path, 3, weather).int_at("revision") == 4
+    expect save_translation(owner, path, 3, weather).int_at("revision") == 4
     if each(false, true) {
       kill()
       start([])
     }
 
-    expect ann.get(path).text_at("shortened") == "The weather has changed."
-    expect ann.get("{film}/tasks").json_at("is_finished") == "true"
+    expect owner.get(path).text_at("shortened") == "The weather has changed."
+    expect owner.get("{film}/tasks").json_at("is_finished") == "true"
 
     (saved, task) = if each(false, true) {
-      (save_translation(ann, path, 4, weather, ""), "shorten|45|39")
+      (save_translation(owner, path, 4, weather, ""), "shorten|45|39")
     } else {
       (
-        save_translation(ann, path, 4, "The world is not at all what it used to be."),
+        save_translation(owner, path, 4, "The world is not at all what it used to be."),
         "shorten|43|39",
       )
     }
 
     expect saved.text_at("shortened") == ""
-    expect columns(ann.get("{film}/tasks"), "tasks", ["job", "characters", "room_for"]) == [task]
+    expect columns(owner.get("{film}/tasks"), "tasks", ["job", "characters", "room_for"]) == [task]
   })
 }
 
@@ -147,23 +145,10 @@ test "a short form changes only if a save sends one, or changes the translation"
 
 const dogs = "We went out with the dogs in the spring, and stayed until the ice broke up."
 
-// A film with a long answer, and a question that interrupts it.
-data Interrupted {
-  ann: TestClient,
-  uqi: TestClient,
-  elder_id: Text,
-  film: Text,
-  answer: Text,
-  question: Text,
-}
-
-fn Interrupted.new() -> Interrupted {
-  (ann, uqi) = (sign_up("ann"), sign_up("uqi"))
-  film = add_film(ann)
-  elder_id = add_to_crew(ann, film, "uqi", "elder")
-  answer = add_passage(ann, film, 0, 12_000, "sila qimmiit...sila siku", dogs, "A")
-  question = add_passage(ann, film, 6_000, 7_000, "Ilaa?", "Really?", "Q")
-  Interrupted { ann, uqi, elder_id, film, answer, question }
+// Adds a long answer, and a question that interrupts it. Returns their paths.
+fn add_interruption(owner: TestClient, film: Str) -> (Text, Text) {
+  answer = add_passage(owner, film, 0, 12_000, "sila qimmiit...sila siku", dogs, "A")
+  (answer, add_passage(owner, film, 6_000, 7_000, "Ilaa?", "Really?", "Q"))
 }
 
 const around_question = Split {
@@ -176,10 +161,11 @@ const around_question = Split {
 
 test "splitting an answer around a question finishes the film, and isn't repeated" {
   with_server(() => {
-    Interrupted { ann, film, answer, .. } = Interrupted()
-    expect jobs(ann, film) == ["untangle|Ilaa?"]
+    Team { owner, film, .. } = Team()
+    (answer, _) = add_interruption(owner, film)
+    expect jobs(owner, film) == ["untangle|Ilaa?"]
 
-    keyed = ann.with_header("idempotency-key", "k")
+    keyed = owner.with_header("idempotency-key", "k")
     parts = split_passage(keyed, answer, around_question)
     expect parts.status() == 201 and parts.text_at("passages.0.id") == id_in(answer)
     expect columns(parts, "passages", [
@@ -190,28 +176,29 @@ test "splitting an answer around a question finishes the film, and isn't repeate
         "7200|12000|1|A|sila siku|and stayed until the ice broke up.",
       ]
 
-    expect timed_flags(ann, film) == ["0|5800|[]", "6000|7000|[]", "7200|12000|[]"]
-    expect ann.get("{film}/tasks").json_at("is_finished") == "true"
+    expect timed_flags(owner, film) == ["0|5800|[]", "6000|7000|[]", "7200|12000|[]"]
+    expect owner.get("{film}/tasks").json_at("is_finished") == "true"
 
     expect split_passage(keyed, answer, around_question).body == parts.body
-    expect refusal_in(split_passage(ann, answer, around_question)) == "409 stale_revision"
-    expect ann.get("{film}/passages").int_at("passages.size") == 3
+    expect refusal_in(split_passage(owner, answer, around_question)) == "409 stale_revision"
+    expect owner.get("{film}/passages").int_at("passages.size") == 3
   })
 }
 
 test "a settled ruling goes with its words into the second part" {
   with_server(() => {
-    Interrupted { ann, uqi, elder_id, film, answer, .. } = Interrupted()
-    _ = ann.post("{film}/doubts", `{"expression":"sila","question":"Air?"}`)
-    ids = doubt(ann, film, "sila")
-    sitting = book_sitting(ann, film, elder_id)
-    ruling = rule(uqi, sitting, "wisdom", [ids[1]]).text_at("id")
-    expect refusal_in(split_passage(ann, answer, Split { ..around_question, revision: 2 }))
+    Team { owner, elder, elder_id, film } = Team()
+    (answer, _) = add_interruption(owner, film)
+    _ = owner.post("{film}/doubts", `{"expression":"sila","question":"Air?"}`)
+    ids = doubt(owner, film, "sila")
+    sitting = book_sitting(owner, film, elder_id)
+    ruling = rule(elder, sitting, "wisdom", [ids[1]]).text_at("id")
+    expect refusal_in(split_passage(owner, answer, Split { ..around_question, revision: 2 }))
       == "409 awaits_review"
 
-    _ = save_translation(ann, answer, 2, dogs)
-    _ = ann.post("{sitting}/close", "")
-    parts = split_passage(ann, answer, Split { ..around_question, revision: 3 })
+    _ = save_translation(owner, answer, 2, dogs)
+    _ = owner.post("{sitting}/close", "")
+    parts = split_passage(owner, answer, Split { ..around_question, revision: 3 })
     fields: List<Str> = ["id", "question", "before", "words", "after", "awaits_review"]
     expect columns(parts, "passages.0.occurrences", fields)
       == ["{ids[0]}|Air?||sila| qimmiit...|false"]
@@ -219,42 +206,44 @@ test "a settled ruling goes with its words into the second part" {
     expect not parts.json_at("passages.0").contains("ruling")
     expect columns(parts, "passages.1.occurrences", ["ruling.id", "ruling.meaning"])
       == ["{ruling}|wisdom"]
-    expect timed_flags(ann, film) == [`0|5800|["in_doubt"]`, "6000|7000|[]", "7200|12000|[]"]
+    expect timed_flags(owner, film) == [`0|5800|["in_doubt"]`, "6000|7000|[]", "7200|12000|[]"]
 
-    shown = uqi.get(sitting)
+    shown = elder.get(sitting)
     expect columns(shown, "topics.0.contexts", ["occurrence"])
       == columns(parts, "passages", ["occurrences.0"])
-    expect doubt(ann, film, "sila") == ids
+    expect doubt(owner, film, "sila") == ids
   })
 }
 
 test "an open sitting follows a split, and its ruling reopens only the part that has the words" {
   with_server(() => {
-    Interrupted { ann, uqi, elder_id, film, answer, question } = Interrupted()
-    ids = doubt(ann, film, "sila")
-    sitting = book_sitting(ann, film, elder_id)
+    Team { owner, elder, elder_id, film } = Team()
+    (answer, question) = add_interruption(owner, film)
+    ids = doubt(owner, film, "sila")
+    sitting = book_sitting(owner, film, elder_id)
     second =
-      "{film}/passages/" + split_passage(ann, answer, around_question).text_at("passages.1.id")
+      "{film}/passages/" + split_passage(owner, answer, around_question).text_at("passages.1.id")
 
-    shown = uqi.get(sitting)
+    shown = elder.get(sitting)
     expect columns(shown, "topics.0.contexts", ["occurrence.id", "passage.speech"])
       == ["{ids[0]}|sila qimmiit...", "{ids[1]}|sila siku"]
     expect shown.int_at("estimated_seconds") == 120
     expect shown.text_at("topics.0.contexts.1.previous.speech") == "Ilaa?"
-    expect refusal_in(ann.post("{film}/sittings", json.object().put("elder", elder_id).finish()))
+    expect refusal_in(owner.post("{film}/sittings", json.object().put("elder", elder_id).finish()))
       == "409 nothing_to_ask"
 
-    expect rule(uqi, sitting, "wisdom", [ids[1]]).status() == 201
-    expect jobs(ann, film) == ["review|sila siku", "ask_elder|sila qimmiit..."]
-    expect refusal_in(join_passages(ann, question, second)) == "409 awaits_review"
+    expect rule(elder, sitting, "wisdom", [ids[1]]).status() == 201
+    expect jobs(owner, film) == ["review|sila siku", "ask_elder|sila qimmiit..."]
+    expect refusal_in(join_passages(owner, question, second)) == "409 awaits_review"
   })
 }
 
 test "a split that's refused names what's wrong, and changes nothing" {
   with_server(() => {
-    Interrupted { ann, uqi, film, answer, .. } = Interrupted()
-    _ = doubt(ann, film, "qimmiit sila")
-    before = ann.get("{film}/passages").body
+    Team { owner, elder, film, .. } = Team()
+    (answer, _) = add_interruption(owner, film)
+    _ = doubt(owner, film, "qimmiit sila")
+    before = owner.get("{film}/passages").body
     wrong: List<(Text, Split)> = [
       ("speech", Split { ..around_question, speech: "sila qimm" }),
       ("speech", Split { ..around_question, speech: "sila qimmiit." }),
@@ -274,17 +263,18 @@ test "a split that's refused names what's wrong, and changes nothing" {
     ]
 
     for (field, at) in wrong {
-      reply = split_passage(ann, answer, at)
+      reply = split_passage(owner, answer, at)
       expect refusal_in(reply) == "400 bad_split" and reply.text_at("message").starts_with(field)
     }
 
-    expect refusal_in(ann.post("{answer}/split", `{"revision":1,"until_ms":5800,"speech":"sila"}`))
-      == "400 bad_split"
-    expect refusal_in(split_passage(ann, answer, around_question)) == "409 splits_occurrence"
-    expect split_passage(uqi, answer, around_question).status() == 403
+    expect refusal_in(
+      owner.post("{answer}/split", `{"revision":1,"until_ms":5800,"speech":"sila"}`)
+    ) == "400 bad_split"
+    expect refusal_in(split_passage(owner, answer, around_question)) == "409 splits_occurrence"
+    expect split_passage(elder, answer, around_question).status() == 403
     expect split_passage(sign_up("bo"), answer, around_question).status() == 404
-    expect split_passage(ann, "{film}/passages/none", around_question).status() == 404
-    expect ann.get("{film}/passages").body == before
+    expect split_passage(owner, "{film}/passages/none", around_question).status() == 404
+    expect owner.get("{film}/passages").body == before
   })
 }
 
@@ -334,26 +324,24 @@ test "joining a brief passage to its neighbor finishes the film, and a split und
 
 test "only neighbors are joined, and two speakers only under one name" {
   with_server(() => {
-    (ann, uqi) = (sign_up("ann"), sign_up("uqi"))
-    film = add_film(ann)
-    _ = add_to_crew(ann, film, "uqi", "elder")
-    (first, second, third) = add_seal_talk(ann, film)
-    elsewhere = add_passage(ann, add_film(ann), 3_010, 3_020, "Ii", "Yes.", "A")
-    before = ann.get("{film}/passages").body
+    Team { owner, elder, film, .. } = Team()
+    (first, second, third) = add_seal_talk(owner, film)
+    elsewhere = add_passage(owner, add_film(owner), 3_010, 3_020, "Ii", "Yes.", "A")
+    before = owner.get("{film}/passages").body
 
     for (one, other) in [(first, third), (first, first), (second, first), (third, first)] {
-      expect refusal_in(join_passages(ann, one, other)) == "409 not_next"
+      expect refusal_in(join_passages(owner, one, other)) == "409 not_next"
     }
 
-    expect refusal_in(join_passages(ann, second, third)) == "409 different_speakers"
-    expect join_passages(ann, first, elsewhere).status() == 404
-    expect join_passages(uqi, first, second).status() == 403
+    expect refusal_in(join_passages(owner, second, third)) == "409 different_speakers"
+    expect join_passages(owner, first, elsewhere).status() == 404
+    expect join_passages(elder, first, second).status() == 403
     stale = json.encode(Join { revision: 2, next: id_in(second), next_revision: 2 })
-    expect refusal_in(ann.post("{first}/join", stale)) == "409 stale_revision"
+    expect refusal_in(owner.post("{first}/join", stale)) == "409 stale_revision"
     expect sign_up("bo").post("{first}/join", stale).status() == 404
-    expect ann.get("{film}/passages").body == before
+    expect owner.get("{film}/passages").body == before
 
-    expect join_passages(ann, second, third, "A and Q").text_at("speaker") == "A and Q"
+    expect join_passages(owner, second, third, "A and Q").text_at("speaker") == "A and Q"
   })
 }
 
@@ -407,9 +395,10 @@ test "a join that would pass the film's quota of doubts is refused" {
 
 test "whatever fails, a split or a join is saved whole or not at all, and a retry doesn't repeat it" {
   with_server(() => {
-    Interrupted { ann, film, answer, question, .. } = Interrupted()
-    ids = doubt(ann, film, "sila")
-    speeches = columns(ann.get("{film}/passages"), "passages", ["speech"])
+    Team { owner, film, .. } = Team()
+    (answer, question) = add_interruption(owner, film)
+    ids = doubt(owner, film, "sila")
+    speeches = columns(owner.get("{film}/passages"), "passages", ["speech"])
     (route, body, wanted): (Str, Text, List<Text>) = if each(false, true) {
       ("split", json.encode(around_question), ["sila qimmiit...", "Ilaa?", "sila siku"])
     } else {
@@ -417,14 +406,14 @@ test "whatever fails, a split or a join is saved whole or not at all, and a retr
       ("join", json.encode(asked), ["sila qimmiit...sila siku Ilaa?"])
     }
 
-    keyed = ann.with_header("idempotency-key", "k")
+    keyed = owner.with_header("idempotency-key", "k")
     reply = simulate(() => keyed.post("{answer}/{route}", body))
-    saved = columns(ann.get("{film}/passages"), "passages", ["speech"])
+    saved = columns(owner.get("{film}/passages"), "passages", ["speech"])
     expect saved == wanted or saved == speeches and reply.end is not :status(200 | 201)
 
     expect keyed.post("{answer}/{route}", body).status() == if route == "split" { 201 } else { 200 }
-    expect columns(ann.get("{film}/passages"), "passages", ["speech"]) == wanted
-    expect columns(ann.get("{film}/doubts"), "doubts.0.occurrences", ["id"]) == ids
+    expect columns(owner.get("{film}/passages"), "passages", ["speech"]) == wanted
+    expect columns(owner.get("{film}/doubts"), "doubts.0.occurrences", ["id"]) == ids
   })
 }
 
@@ -446,75 +435,77 @@ test "of two joins at once that share a passage, only one is made" {
 
 test "a ruling that comes at the same time as a split reaches just its own words" {
   with_server(() => {
-    Interrupted { ann, uqi, elder_id, film, answer, .. } = Interrupted()
-    ids = doubt(ann, film, "sila")
-    sitting = book_sitting(ann, film, elder_id)
+    Team { owner, elder, elder_id, film } = Team()
+    (answer, _) = add_interruption(owner, film)
+    ids = doubt(owner, film, "sila")
+    sitting = book_sitting(owner, film, elder_id)
     statuses = simulate(only: [], () => tasks.map_index(2, at => {
       if at == 0 {
-        rule(uqi, sitting, "wisdom", [ids[1]]).status()
+        rule(elder, sitting, "wisdom", [ids[1]]).status()
       } else {
-        split_passage(ann, answer, around_question).status()
+        split_passage(owner, answer, around_question).status()
       }
     }))
 
-    reopened = jobs(ann, film)[0]
+    reopened = jobs(owner, film)[0]
     expect statuses == [201, 201] and reopened == "review|sila siku"
       or statuses == [201, 409] and reopened == "review|sila qimmiit...sila siku"
-    expect columns(uqi.get(sitting), "topics.0.contexts", ["occurrence.awaits_review"])
+    expect columns(elder.get(sitting), "topics.0.contexts", ["occurrence.awaits_review"])
       == ["false", "true"]
   })
 }
 
 test "a correction or a deletion from before a join is refused, and erases nothing" {
   with_server(() => {
-    (ann, uqi, bo) = (sign_up("ann"), sign_up("uqi"), sign_up("bo"))
-    film = add_film(ann)
-    _ = add_to_crew(ann, film, "uqi", "elder")
-    path = add_passage(ann, film, 0, 2_000, "sila una", "")
-    whole = join_passages(ann, path, add_passage(ann, film, 2_000, 4_000, "siku nanuq", ""))
+    Team { owner, elder, film, .. } = Team()
+    bo = sign_up("bo")
+    path = add_passage(owner, film, 0, 2_000, "sila una", "")
+    whole = join_passages(owner, path, add_passage(owner, film, 2_000, 4_000, "siku nanuq", ""))
     expect whole.int_at("revision") == 2
 
-    expect refusal_in(ann.delete("{path}?revision=1")) == "409 stale_revision"
+    expect refusal_in(owner.delete("{path}?revision=1")) == "409 stale_revision"
     for query in ["", "?revision=", "?revision=x", "?revision=2.5"] {
-      expect ann.delete("{path}{query}").status() == 400
+      expect owner.delete("{path}{query}").status() == 400
     }
 
     for change in [`"speech":"Sila una."`, `"speaker":"A"`, `"start_ms":1`, `"end_ms":2100`] {
-      expect refusal_in(ann.patch(path, "\{\"revision\":1,{change}}")) == "409 stale_revision"
+      expect refusal_in(owner.patch(path, "\{\"revision\":1,{change}}")) == "409 stale_revision"
       for revision in ["", `"revision":"x",`, `"revision":2.5,`, `"revision":null,`] {
-        expect ann.patch(path, "\{{revision}{change}}").status() == 400
+        expect owner.patch(path, "\{{revision}{change}}").status() == 400
       }
     }
 
-    for (client, status) in [(uqi, 403), (bo, 404)] {
+    for (client, status) in [(elder, 403), (bo, 404)] {
       for revision in ["1", "2", "null"] {
         expect client.patch(path, "\{\"revision\":{revision},\"speech\":\"ii\"}").status() == status
         expect client.delete("{path}?revision={revision}").status() == status
       }
     }
 
-    expect ann.get(path).body == whole.body
-    corrected = ann.patch(path, `{"revision":2,"speech":"Sila una, siku nanuq."}`)
+    expect owner.get(path).body == whole.body
+    corrected = owner.patch(path, `{"revision":2,"speech":"Sila una, siku nanuq."}`)
     expect corrected.int_at("revision") == 3
     expect corrected.text_at("speech") == "Sila una, siku nanuq."
-    expect ann.delete("{path}?revision=3").status() == 204 and ann.get(path).status() == 404
+    expect owner.delete("{path}?revision=3").status() == 204 and owner.get(path).status() == 404
   })
 }
 
 test "a correction or a deletion from before a ruling is stale, whatever else is wrong with it" {
   with_server(() => {
-    Asked { ann, uqi, film, path, sitting, doubt: id } = Asked()
-    _ = rule(uqi, sitting, "The air", [id])
-    expect refusal_in(ann.patch(path, `{"revision":1,"speech":"siku"}`)) == "409 stale_revision"
-    expect refusal_in(ann.patch(path, `{"revision":2,"speech":"siku"}`)) == "409 speech_is_marked"
+    Team { owner, elder, elder_id, film } = Team()
+    path = add_passage(owner, film, 0, 4_000, "una sila", "The weather.")
+    ids = doubt(owner, film, "sila")
+    _ = rule(elder, book_sitting(owner, film, elder_id), "The air", ids)
+    expect refusal_in(owner.patch(path, `{"revision":1,"speech":"siku"}`)) == "409 stale_revision"
+    expect refusal_in(owner.patch(path, `{"revision":2,"speech":"siku"}`)) == "409 speech_is_marked"
 
     // The passage might have ended later when it was read.
-    expect refusal_in(ann.patch(path, `{"revision":1,"start_ms":4000}`)) == "409 stale_revision"
-    expect refusal_in(ann.patch(path, `{"revision":2,"start_ms":4000}`)) == "400 bad_request"
+    expect refusal_in(owner.patch(path, `{"revision":1,"start_ms":4000}`)) == "409 stale_revision"
+    expect refusal_in(owner.patch(path, `{"revision":2,"start_ms":4000}`)) == "400 bad_request"
 
-    expect refusal_in(ann.delete("{path}?revision=1")) == "409 stale_revision"
-    expect jobs(ann, film) == ["review|Kunuk sila"]
-    expect ann.delete("{path}?revision=2").status() == 204
+    expect refusal_in(owner.delete("{path}?revision=1")) == "409 stale_revision"
+    expect jobs(owner, film) == ["review|una sila"]
+    expect owner.delete("{path}?revision=2").status() == 204
   })
 }
 
@@ -617,24 +608,22 @@ test "after any splits, joins and rulings, each word has its own occurrence and 
   steps: Steps,
 ) {
   with_server(() => {
-    (ann, uqi) = (sign_up("ann"), sign_up("uqi"))
-    film = add_film(ann)
-    elder_id = add_to_crew(ann, film, "uqi", "elder")
-    _ = add_passage(ann, film, 0, 10_000, spoken.join(""), translated([0, 1, 2, 3, 4]))
-    ids = doubt(ann, film, "sila")
-    sitting = book_sitting(ann, film, elder_id)
+    Team { owner, elder, elder_id, film } = Team()
+    _ = add_passage(owner, film, 0, 10_000, spoken.join(""), translated([0, 1, 2, 3, 4]))
+    ids = doubt(owner, film, "sila")
+    sitting = book_sitting(owner, film, elder_id)
     var model = Model {}
     for number, step in steps {
-      listed = ann.get("{film}/passages")
+      listed = owner.get("{film}/passages")
       paths = columns(listed, "passages", ["id"]).map(id => "{film}/passages/{id}")
       match step {
         :regroup(gap) => {
           at = model.passage_of(gap - 1)
           is_join = model.starts.has(gap)
           reply = if is_join {
-            join_passages(ann, paths[at], paths[at + 1])
+            join_passages(owner, paths[at], paths[at + 1])
           } else {
-            split_passage(ann, paths[at], Split {
+            split_passage(owner, paths[at], Split {
               revision: listed.int_at("passages.{at}.revision"),
               until_ms: gap * 2_000,
               speech: listed.text_at("passages.{at}.occurrences.{gap - model.starts[at]}.before"),
@@ -651,22 +640,22 @@ test "after any splits, joins and rulings, each word has its own occurrence and 
           }
         }
         :rule_on(word) => {
-          expect rule(uqi, sitting, "meaning {number}", [ids[word]]).status() == 201
+          expect rule(elder, sitting, "meaning {number}", [ids[word]]).status() == 201
           model.meanings[word] = "meaning {number}"
           model.awaiting.add(word)
         }
         :settle(word) => {
           at = model.passage_of(word)
           revision = listed.int_at("passages.{at}.revision")
-          _ = save_translation(ann, paths[at], revision, translated(model.words_in(at)))
+          _ = save_translation(owner, paths[at], revision, translated(model.words_in(at)))
           model.awaiting = model.awaiting.difference(Set.of(model.words_in(at)))
         }
       }
     }
 
-    expect ann.get("{film}/passages").int_at("passages.size") == model.starts.size
-    expect doubt(ann, film, "sila") == ids
-    shown = json.parse(uqi.get(sitting).body)
+    expect owner.get("{film}/passages").int_at("passages.size") == model.starts.size
+    expect doubt(owner, film, "sila") == ids
+    shown = json.parse(elder.get(sitting).body)
     for word in 0..5 {
       context = shown.at("topics").item(0).at("contexts").item(word)
       (occurrence, words) = (context.at("occurrence"), model.words_in(model.passage_of(word)))
@@ -755,45 +744,45 @@ test "a longer spelling may need shortening, until it's respelled back" {
   })
 }
 
-// A film whose one passage names its speaker, and has a doubt that's waiting in an open sitting.
-data Asked { ann: TestClient, uqi: TestClient, film: Text, path: Text, sitting: Text, doubt: Text }
-
-fn Asked.new() -> Asked {
-  (ann, uqi) = (sign_up("ann"), sign_up("uqi"))
-  film = add_film(ann)
-  elder_id = add_to_crew(ann, film, "uqi", "elder")
-  path = add_passage(ann, film, 0, 4_000, "Kunuk sila", "Kunuk knows the weather.", "Kunuk")
-  marked = ann.post("{film}/doubts", `{"expression":"sila","question":"What did Kunuk mean?"}`)
-  sitting = book_sitting(ann, film, elder_id)
-  Asked { ann, uqi, film, path, sitting, doubt: marked.text_at("occurrences.0.id") }
+// Adds a passage that names its speaker, and has a doubt. Returns its path and the occurrence's id.
+fn add_doubt_about_kunuk(owner: TestClient, film: Str) -> (Text, Text) {
+  path = add_passage(owner, film, 0, 4_000, "Kunuk sila", "Kunuk knows the weather.", "Kunuk")
+  marked = owner.post("{film}/doubts", `{"expression":"sila","question":"What did Kunuk mean?"}`)
+  (path, marked.text_at("occurrences.0.id"))
 }
 
 test "a respelling leaves the speaker, the speech and the doubts, and a sitting shows it" {
   with_server(() => {
-    Asked { ann, uqi, film, path, sitting, .. } = Asked()
-    occurrence = ann.get(path).json_at("occurrences.0")
-    expect respell_name(ann, film, "Kunuk", "Kunnuk").int_at("replaced") == 1
-    expect columns(ann.get("{film}/passages"), "passages", ["speaker", "speech", "occurrences"])
+    Team { owner, elder, elder_id, film } = Team()
+    (path, _) = add_doubt_about_kunuk(owner, film)
+    sitting = book_sitting(owner, film, elder_id)
+    occurrence = owner.get(path).json_at("occurrences.0")
+    expect respell_name(owner, film, "Kunuk", "Kunnuk").int_at("replaced") == 1
+    expect columns(owner.get("{film}/passages"), "passages", ["speaker", "speech", "occurrences"])
       == ["Kunuk|Kunuk sila|[{occurrence}]"]
-    expect columns(uqi.get(sitting), "topics.0.contexts", ["occurrence", "passage.translation"])
+    expect columns(elder.get(sitting), "topics.0.contexts", ["occurrence", "passage.translation"])
       == ["{occurrence}|Kunnuk knows the weather."]
   })
 }
 
 test "a reopened passage is respelled, but stays reopened until its translation is saved" {
   with_server(() => {
-    Asked { ann, uqi, film, path, sitting, doubt: id } = Asked()
-    _ = rule(uqi, sitting, "Kunuk meant the world", [id])
-    (occurrences, rulings) = (ann.get(path).json_at("occurrences"), ann.get("{film}/rulings").body)
+    Team { owner, elder, elder_id, film } = Team()
+    (path, id) = add_doubt_about_kunuk(owner, film)
+    sitting = book_sitting(owner, film, elder_id)
+    _ = rule(elder, sitting, "Kunuk meant the world", [id])
+    (occurrences, rulings) =
+      (owner.get(path).json_at("occurrences"), owner.get("{film}/rulings").body)
 
-    expect wordings(respell_name(ann, film, "Kunuk", "Kunnuk")) == ["3|Kunnuk knows the weather.|"]
-    expect ann.get(path).json_at("occurrences") == occurrences
-    expect ann.get("{film}/rulings").body == rulings
-    expect jobs(ann, film) == ["review|Kunuk sila"]
-    expect timed_flags(ann, film) == [`0|4000|["reopened"]`]
+    expect wordings(respell_name(owner, film, "Kunuk", "Kunnuk"))
+      == ["3|Kunnuk knows the weather.|"]
+    expect owner.get(path).json_at("occurrences") == occurrences
+    expect owner.get("{film}/rulings").body == rulings
+    expect jobs(owner, film) == ["review|Kunuk sila"]
+    expect timed_flags(owner, film) == [`0|4000|["reopened"]`]
 
-    expect save_translation(ann, path, 3, "Kunnuk knows the world.").status() == 200
-    expect ann.get("{film}/tasks").json_at("is_finished") == "true"
+    expect save_translation(owner, path, 3, "Kunnuk knows the world.").status() == 200
+    expect owner.get("{film}/tasks").json_at("is_finished") == "true"
   })
 }
 
@@ -812,25 +801,24 @@ test "if one text would be too long, no passage is respelled" {
 
 test "a respelling that's refused changes nothing, and none reaches another film" {
   with_server(() => {
-    (ann, uqi) = (sign_up("ann"), sign_up("uqi"))
-    (film, other_film) = (add_film(ann), add_film(ann))
-    _ = add_to_crew(ann, film, "uqi", "elder")
-    _ = add_journey(ann, film)
-    _ = add_journey(ann, other_film)
-    before = wordings(ann.get("{film}/passages"))
+    Team { owner, elder, film, .. } = Team()
+    other_film = add_film(owner)
+    _ = add_journey(owner, film)
+    _ = add_journey(owner, other_film)
+    before = wordings(owner.get("{film}/passages"))
 
     wrong: List<Text> = ["", "...", "Igloolik ", "Pond\nInlet", "a".repeat(201), "Igloolik"]
     for text in wrong {
-      expect respell_name(ann, film, text, "Igloolik").status() == 400
-      expect respell_name(ann, film, "Igloolik", text).status() == 400
+      expect respell_name(owner, film, text, "Igloolik").status() == 400
+      expect respell_name(owner, film, "Igloolik", text).status() == 400
     }
 
-    expect respell_name(uqi, film, "Igloolik", "Iglulik").status() == 403
+    expect respell_name(elder, film, "Igloolik", "Iglulik").status() == 403
     expect respell_name(sign_up("bo"), film, "Igloolik", "Iglulik").status() == 404
-    expect wordings(ann.get("{film}/passages")) == before
+    expect wordings(owner.get("{film}/passages")) == before
 
-    expect respell_name(ann, film, "Igloolik", "Iglulik").int_at("replaced") == 4
-    expect wordings(ann.get("{other_film}/passages")) == before
+    expect respell_name(owner, film, "Igloolik", "Iglulik").int_at("replaced") == 4
+    expect wordings(owner.get("{other_film}/passages")) == before
   })
 }
 
@@ -854,16 +842,18 @@ test "whatever fails, a respelling is saved whole or not at all, and a retry doe
 
 test "a translation that's saved at the same time as a respelling is respelled or refused" {
   with_server(() => {
-    Asked { ann, film, path, .. } = Asked()
+    Team { owner, elder_id, film, .. } = Team()
+    (path, _) = add_doubt_about_kunuk(owner, film)
+    _ = book_sitting(owner, film, elder_id)
     statuses = simulate(only: [], () => tasks.map_index(2, at => {
       if at == 0 {
-        respell_name(ann, film, "Kunuk", "Kunnuk").status()
+        respell_name(owner, film, "Kunuk", "Kunnuk").status()
       } else {
-        save_translation(ann, path, 1, "Ask Kunuk.").status()
+        save_translation(owner, path, 1, "Ask Kunuk.").status()
       }
     }))
 
-    saved = wordings(ann.get("{film}/passages"))
+    saved = wordings(owner.get("{film}/passages"))
     expect statuses == [200, 200] and saved == ["3|Ask Kunnuk.|"]
       or statuses == [200, 409] and saved == ["2|Kunnuk knows the weather.|"]
   })
@@ -871,15 +861,17 @@ test "a translation that's saved at the same time as a respelling is respelled o
 
 test "two respellings and a ruling at once are all kept, and the ruling awaits review" {
   with_server(() => {
-    Asked { ann, uqi, film, sitting, doubt: id, .. } = Asked()
+    Team { owner, elder, elder_id, film } = Team()
+    (_, id) = add_doubt_about_kunuk(owner, film)
+    sitting = book_sitting(owner, film, elder_id)
     statuses = simulate(only: [], () => tasks.map_index(3, at => match at {
-      0 => respell_name(ann, film, "Kunuk", "Kunnuk").status()
-      1 => respell_name(ann, film, "weather", "Weather").status()
-      else => rule(uqi, sitting, "The world", [id]).status()
+      0 => respell_name(owner, film, "Kunuk", "Kunnuk").status()
+      1 => respell_name(owner, film, "weather", "Weather").status()
+      else => rule(elder, sitting, "The world", [id]).status()
     }))
 
     expect statuses == [200, 200, 201]
-    expect wordings(ann.get("{film}/passages")) == ["4|Kunnuk knows the Weather.|"]
-    expect jobs(ann, film) == ["review|Kunuk sila"]
+    expect wordings(owner.get("{film}/passages")) == ["4|Kunnuk knows the Weather.|"]
+    expect jobs(owner, film) == ["review|Kunuk sila"]
   })
 }

@@ -1,15 +1,16 @@
 import tasks
 import server/scenarios
 import ./clients {
-  Interview, add_passage, add_to_crew, book_sitting, doubt, rule, save_translation, sign_up,
-  with_server,
+  Team, add_interview, add_passage, add_to_crew, book_sitting, doubt, rule, save_translation,
+  sign_up, with_server,
 }
 
 with scenarios
 
 test "a ruling reopens the passages that the elder selected, and touches nothing else" {
   with_server(() => {
-    Interview { owner, elder, elder_id, film, passages, occurrences } = Interview()
+    Team { owner, elder, elder_id, film } = Team()
+    (passages, occurrences) = add_interview(owner, film)
     sitting = book_sitting(owner, film, elder_id)
     untouched = owner.get(passages[1]).body
     expect rule(elder, sitting, "wisdom", [occurrences[0], occurrences[2]]).status() == 201
@@ -39,7 +40,8 @@ test "a ruling reopens the passages that the elder selected, and touches nothing
 
 test "two occurrences in one passage are ruled on apart, and a later one inherits nothing" {
   with_server(() => {
-    Interview { owner, elder, elder_id, film, .. } = Interview()
+    Team { owner, elder, elder_id, film } = Team()
+    _ = add_interview(owner, film)
     twice = add_passage(owner, film, 20_000, 23_000, "siku siku", "ice")
     ids = doubt(owner, film, "siku")
     expect rule(elder, book_sitting(owner, film, elder_id), "sea ice", [ids[1]]).status() == 201
@@ -53,7 +55,8 @@ test "two occurrences in one passage are ruled on apart, and a later one inherit
 
 test "a bad selection changes nothing" {
   with_server(() => {
-    Interview { owner, elder, elder_id, film, passages, occurrences } = Interview()
+    Team { owner, elder, elder_id, film } = Team()
+    (passages, occurrences) = add_interview(owner, film)
     other_word = doubt(owner, film, "0")[0]
     sitting = book_sitting(owner, film, elder_id)
     unseen = doubt(owner, film, "1")[0]
@@ -73,7 +76,8 @@ test "a bad selection changes nothing" {
 
 test "only a sitting's elder rules, and may think again while it's open" {
   with_server(() => {
-    Interview { owner, elder, elder_id, film, passages, occurrences } = Interview()
+    Team { owner, elder, elder_id, film } = Team()
+    (passages, occurrences) = add_interview(owner, film)
     other = sign_up("uqi")
     _ = add_to_crew(owner, film, "uqi", "elder")
     sitting = book_sitting(owner, film, elder_id)
@@ -93,7 +97,8 @@ test "only a sitting's elder rules, and may think again while it's open" {
 
 test "a ruling can't be lost unseen, even to a save that comes at the same time" {
   with_server(() => {
-    Interview { owner, elder, elder_id, film, passages, occurrences } = Interview()
+    Team { owner, elder, elder_id, film } = Team()
+    (passages, occurrences) = add_interview(owner, film)
     sitting = book_sitting(owner, film, elder_id)
     _ = simulate(only: [], () => tasks.map_index(2, at => {
       if at == 0 {
@@ -111,7 +116,8 @@ test "a ruling can't be lost unseen, even to a save that comes at the same time"
 
 test "nothing but saving its translation settles a reopened passage" {
   with_server(() => {
-    Interview { owner, elder, elder_id, film, passages, occurrences } = Interview()
+    Team { owner, elder, elder_id, film } = Team()
+    (passages, occurrences) = add_interview(owner, film)
     other_word = doubt(owner, film, "0")[0]
     _ = rule(elder, book_sitting(owner, film, elder_id), "wisdom", [occurrences[0]])
 

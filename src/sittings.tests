@@ -2,7 +2,7 @@ import json
 import tasks
 import server/scenarios { TestClient }
 import ./clients {
-  Interview, add_film, add_passage, add_to_crew, book_sitting, doubt, rule, sign_up, with_server,
+  Team, add_interview, add_passage, add_to_crew, book_sitting, doubt, rule, sign_up, with_server,
 }
 
 with scenarios
@@ -13,7 +13,8 @@ fn try_to_book(client: TestClient, film: Str, elder: Str) -> scenarios.Reply {
 
 test "an elder sees each occurrence with the speech around it" {
   with_server(() => {
-    Interview { owner, elder, elder_id, film, passages, .. } = Interview()
+    Team { owner, elder, elder_id, film } = Team()
+    (passages, _) = add_interview(owner, film)
     sitting = book_sitting(owner, film, elder_id)
     shown = elder.get(sitting)
     expect shown.int_at("estimated_seconds") == 150 and shown.int_at("topics.0.contexts.size") == 3
@@ -30,7 +31,8 @@ test "an elder sees each occurrence with the speech around it" {
 
 test "a sitting doesn't announce an expression that's been withdrawn" {
   with_server(() => {
-    Interview { owner, elder, elder_id, film, .. } = Interview()
+    Team { owner, elder, elder_id, film } = Team()
+    _ = add_interview(owner, film)
     _ = doubt(owner, film, "2")
     sitting = book_sitting(owner, film, elder_id)
     _ = owner.delete("{film}/doubts?expression=sila")
@@ -41,7 +43,8 @@ test "a sitting doesn't announce an expression that's been withdrawn" {
 
 test "however its doubts are withdrawn, a sitting's estimate and summary are of what's left" {
   with_server(() => {
-    Interview { owner, elder, elder_id, film, passages, occurrences } = Interview()
+    Team { owner, elder, elder_id, film } = Team()
+    (passages, occurrences) = add_interview(owner, film)
     _ = doubt(owner, film, "2")
     sitting = book_sitting(owner, film, elder_id)
     withdrawals = [
@@ -70,7 +73,8 @@ test "however its doubts are withdrawn, a sitting's estimate and summary are of 
 
 test "what a sitting has no time for comes first in the next" {
   with_server(() => {
-    Interview { owner, elder, elder_id, film, occurrences, .. } = Interview()
+    Team { owner, elder, elder_id, film } = Team()
+    (_, occurrences) = add_interview(owner, film)
     first = book_sitting(owner, film, elder_id, minutes: 2)
     expect elder.get(first).int_at("topics.0.contexts.size") == 2
     expect elder.post("{first}/close", "").status() == 204
@@ -111,44 +115,41 @@ fn agenda_of(client: TestClient, sitting: Str) -> List<Text> {
 
 test "a second sitting brings what's new to its elder, and repeats only in the time that's left" {
   with_server(() => {
-    (ann, uqi, _) = (sign_up("ann"), sign_up("uqi"), sign_up("iqa"))
-    film = add_film(ann)
-    same = add_to_crew(ann, film, "uqi", "elder")
-    other = add_to_crew(ann, film, "iqa", "elder")
-    ids = add_doubts(ann, film, "sila", 1, 40)
-    _ = add_doubts(ann, film, "siku", 41, 45)
-    _ = add_doubts(ann, film, "nanuq", 46, 48)
-    first = book_sitting(ann, film, same)
-    expect agenda_of(ann, first) == ["sila" + numbers(1, 28), "900 s"]
-    _ = rule(uqi, first, "The air", ids[..10])
-    _ = uqi.post("{first}/close", "")
+    Team { owner, elder, elder_id, film } = Team()
+    _ = sign_up("iqa")
+    other = add_to_crew(owner, film, "iqa", "elder")
+    ids = add_doubts(owner, film, "sila", 1, 40)
+    _ = add_doubts(owner, film, "siku", 41, 45)
+    _ = add_doubts(owner, film, "nanuq", 46, 48)
+    first = book_sitting(owner, film, elder_id)
+    expect agenda_of(owner, first) == ["sila" + numbers(1, 28), "900 s"]
+    _ = rule(elder, first, "The air", ids[..10])
+    _ = elder.post("{first}/close", "")
 
     (sila, siku, nanuq) = ("sila" + numbers(29, 40), "siku 41 42 43 44 45", "nanuq 46 47 48")
-    (elder, minutes, wanted): (Text, Int, List<Text>) = match each(0..5) {
-      0 => (same, 15, [sila, siku, nanuq, "780 s"])
-      1 => (same, 21, [sila, siku, nanuq, "780 s"])
-      2 => (same, 22, [sila + numbers(11, 28), siku, nanuq, "1320 s"])
-      3 => (same, 10, [sila, nanuq, "570 s"])
+    (booked, minutes, wanted): (Text, Int, List<Text>) = match each(0..5) {
+      0 => (elder_id, 15, [sila, siku, nanuq, "780 s"])
+      1 => (elder_id, 21, [sila, siku, nanuq, "780 s"])
+      2 => (elder_id, 22, [sila + numbers(11, 28), siku, nanuq, "1320 s"])
+      3 => (elder_id, 10, [sila, nanuq, "570 s"])
       else => (other, 15, ["sila" + numbers(11, 38), "900 s"])
     }
 
-    expect agenda_of(ann, book_sitting(ann, film, elder, minutes)) == wanted
+    expect agenda_of(owner, book_sitting(owner, film, booked, minutes)) == wanted
   })
 }
 
 test "an expression's repeat isn't brought without its new places" {
   with_server(() => {
-    (ann, _) = (sign_up("ann"), sign_up("uqi"))
-    film = add_film(ann)
-    elder_id = add_to_crew(ann, film, "uqi", "elder")
-    _ = add_doubts(ann, film, "siku", 1, 1)
-    _ = ann.post("{book_sitting(ann, film, elder_id)}/close", "")
-    _ = add_doubts(ann, film, "sila", 2, 5)
-    _ = add_doubts(ann, film, "siku", 6, 8)
+    Team { owner, elder_id, film, .. } = Team()
+    _ = add_doubts(owner, film, "siku", 1, 1)
+    _ = owner.post("{book_sitting(owner, film, elder_id)}/close", "")
+    _ = add_doubts(owner, film, "sila", 2, 5)
+    _ = add_doubts(owner, film, "siku", 6, 8)
     if each(false, true) {
-      expect agenda_of(ann, book_sitting(ann, film, elder_id, 5)) == ["sila 2 3 4 5", "180 s"]
+      expect agenda_of(owner, book_sitting(owner, film, elder_id, 5)) == ["sila 2 3 4 5", "180 s"]
     } else {
-      expect agenda_of(ann, book_sitting(ann, film, elder_id, 6))
+      expect agenda_of(owner, book_sitting(owner, film, elder_id, 6))
         == ["sila 2 3 4 5", "siku 6 7 8 1", "360 s"]
     }
   })
@@ -156,7 +157,8 @@ test "an expression's repeat isn't brought without its new places" {
 
 test "two bookings at once don't ask about the same occurrence" {
   with_server(() => {
-    Interview { owner, elder_id, film, .. } = Interview()
+    Team { owner, elder_id, film, .. } = Team()
+    _ = add_interview(owner, film)
     statuses =
       simulate(only: [], () => tasks.map_index(2, _ => try_to_book(owner, film, elder_id).status()))
     expect statuses.sorted() == [201, 409]
@@ -165,7 +167,8 @@ test "two bookings at once don't ask about the same occurrence" {
 
 test "a sitting is for an elder in the crew, and ends if they leave" {
   with_server(() => {
-    Interview { owner, elder, elder_id, film, .. } = Interview()
+    Team { owner, elder, elder_id, film } = Team()
+    _ = add_interview(owner, film)
     other = sign_up("uqi")
     other_id = add_to_crew(owner, film, "uqi", "elder")
     expect try_to_book(owner, film, "nobody").status() == 400

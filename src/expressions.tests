@@ -1,5 +1,5 @@
 import ./passage { Occurrence, Passage }
-import ./timing { Span }
+import ./samples { invisibles, plain_occurrence, plain_passage }
 
 fn found(expression: Str, speech: Str, within_words: Bool = false) -> List<Text> {
   find(key_of(expression), speech, within_words).map(place => copy speech[place.from..place.to])
@@ -41,15 +41,6 @@ test "any word is found in speech that has it" (
   if key_of(word).is_empty() { return }
   expect not found(word, "{before} {word} {after}", within_words).is_empty()
 }
-
-const invisibles: List<Text> = [
-  "\u{ad}",
-  "\u{200b}",
-  "\u{200e}",
-  "\u{2060}",
-  "\u{fe0f}",
-  "\u{feff}",
-]
 
 test "a word is found by how it looks, whatever invisible character it has" (
   before: Text,
@@ -163,18 +154,15 @@ fn old_words(text: Str) -> List<SaidWord> {
 }
 
 fn marked_of_old(speech: Str, key: Str, places: [Place]) -> Passage {
-  occurrences =
-    places.map(place => Occurrence { id: "old {place.from}", expression: key, place, question: "" })
-  Passage { time: Span { start: 0, end: 1 }, speaker: "", speech, translation: "", occurrences }
+  occurrences = places.map(place => plain_occurrence("old {place.from}", key, place.from, place.to))
+  Passage { ..plain_passage(speech), occurrences }
 }
 
 // Marks an expression as the route does, and returns the ids that it would reply with.
 fn Passage.doubt(edit self, expression: Str, within_words: Bool) -> List<Text> {
   var ids = List<Text>()
   for (key, place) in @search(key_of(expression), within_words) {
-    ids.push(
-      @mark(Occurrence { id: "{@occurrences.size}", expression: key, place, question: "" }).id
-    )
+    ids.push(@mark(plain_occurrence("{@occurrences.size}", key, place.from, place.to)).id)
   }
 
   ids

@@ -1,7 +1,8 @@
 import ./passage { Answer }
+import ./samples { plain_occurrence, plain_passage }
 
 fn said(speech: Str, translation: Str = "", shortened: Str = "") -> Passage {
-  Passage { time: Span { start: 0, end: 9_000 }, speaker: "A", speech, translation, shortened }
+  Passage { ..plain_passage(speech, translation, shortened), speaker: "A" }
 }
 
 // The passage, with each place of the expression marked. The ids are the expression and a number.
@@ -105,12 +106,7 @@ test "each occurrence goes with its words, whatever order they were marked in" {
 
 test "an occurrence isn't split, even one that an earlier search took for one word" {
   var whole = said("sila,sila una")
-  whole.occurrences.push(Occurrence {
-    id: "o",
-    expression: "sila",
-    place: Place { from: 0, to: 9 },
-    question: "",
-  })
+  whole.occurrences.push(plain_occurrence("o", "sila", 0, 9))
 
   expect split(whole, after("sila,")) fails :splits_occurrence
   expect marks(split(whole, after("sila,sila")).0) == ["[o:sila,sila]"]
@@ -174,12 +170,7 @@ test "occurrences stay on their words, however many spaces a join drops or adds"
 
 test "an invisible character that an early version marked isn't lost" {
   var invisible = said("\u{200b}")
-  invisible.occurrences.push(Occurrence {
-    id: "o",
-    expression: "\u{200b}",
-    place: Place { from: 0, to: 3 },
-    question: "",
-  })
+  invisible.occurrences.push(plain_occurrence("o", "\u{200b}", 0, 3))
 
   expect marks(joined(said("ii"), invisible)) == ["ii [o:\u{200b}]"]
   expect marks(joined(invisible, said("ii"))) == ["[o:\u{200b}] ii"]

@@ -1,5 +1,5 @@
 import ./expressions
-import ./timing { Span }
+import ./samples { plain_passage }
 
 test respell_text {
   "(Igloolik) Igloolik—Igloolik-born Igloolikmiut igloolik Igloolik2", "Igloolik", "Iglulik" =>
@@ -116,13 +116,7 @@ test "a name is respelled just where a search would take it for a whole word" (
 }
 
 fn translated(translation: Str, shortened: Str) -> Passage {
-  Passage {
-    time: Span { start: 0, end: 900 },
-    speaker: "Bay",
-    speech: "Bay",
-    translation,
-    shortened,
-  }
+  Passage { ..plain_passage("Bay", translation, shortened), speaker: "Bay" }
 }
 
 const bay_as_cove = Respelling { from: "Bay", to: "Cove" }

@@ -3,7 +3,7 @@
 import ./agenda { Spot }
 import ./expressions { Place }
 import ./passage { Answer, Occurrence }
-import ./timing { Span }
+import ./samples { plain_occurrence, plain_passage }
 
 const film = Film { title: "Sila", limits: Limits {}, shot_changes: [] }
 
@@ -24,22 +24,8 @@ const ruling = Ruling {
 }
 
 fn marked_passage() -> Passage {
-  occurrences = List.filled_by(2, at => {
-    Occurrence {
-      id: "o{at}",
-      expression: "ii",
-      place: Place { from: at * 3, to: at * 3 + 2 },
-      question: "",
-    }
-  })
-
-  Passage {
-    time: Span { start: 0, end: 900 },
-    speaker: "",
-    speech: "ii ii",
-    translation: "Yes",
-    occurrences,
-  }
+  occurrences = [plain_occurrence("o0", "ii", 0, 2), plain_occurrence("o1", "ii", 3, 5)]
+  Passage { ..plain_passage("ii ii", "Yes"), occurrences }
 }
 
 // The same, once the earlier ruling has reached its second occurrence.

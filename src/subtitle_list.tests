@@ -1,5 +1,6 @@
 import server/scenarios
 import ./clients { add_film, add_passage, save_translation, sign_up, with_server }
+import ./samples { plain_passage }
 import ./timing { Span }
 
 with scenarios
@@ -141,15 +142,7 @@ test "a player reads the same subtitles in the WebVTT as the JSON list has" (
     .sorted_by(speech => speech.0)
     .map(((start, length, picks)) => {
       translation = picks.first_items(500).map(pick => awkward[pick % awkward.size]).join("")
-      (
-        "",
-        Passage {
-          time: Span { start, end: start + 1 + length },
-          speaker: "",
-          speech: "",
-          translation,
-        },
-      )
+      ("", plain_passage(translation: translation, time: Span { start, end: start + 1 + length }))
     })
 
   list = subtitles_of(Film { title: "Sila", limits, shot_changes: [] }, passages)

@@ -1,6 +1,7 @@
 import server/scenarios
 import ./clients { add_film, add_passage, save_translation, sign_up, with_server }
 import ./replies { jobs }
+import ./samples { invisibles, plain_passage }
 import ./timing { Span }
 
 test "the translator is asked to shorten only what borrowing can't save" with scenarios {
@@ -224,9 +225,7 @@ fn passages_of(speeches: [(Small, Small, List<Small>)]) -> List<(Text, Passage)>
     start += step * 500
     translation = "a " + word_lengths.map(n => "a".repeat(n * n)).join(" ")
     time = Span { start, end: start + 1 + length * 500 }
-    passages.push(
-      ("", Passage { time, speaker: "", speech: "", translation: translation.first_bytes(4_000) })
-    )
+    passages.push(("", plain_passage(translation: translation.first_bytes(4_000), time: time)))
   }
 
   passages
@@ -309,20 +308,6 @@ const pieces: List<Text> = [
   ".",
   ",",
   "”",
-]
-
-const invisibles: List<Text> = [
-  "\u{ad}",
-  "\u{34f}",
-  "\u{200b}",
-  "\u{200c}",
-  "\u{200d}",
-  "\u{200e}",
-  "\u{2060}",
-  "\u{3164}",
-  "\u{fe0f}",
-  "\u{feff}",
-  "\u{e0001}",
 ]
 
 // Part of a word, with an invisible character on each side.

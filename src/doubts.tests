@@ -1,5 +1,8 @@
 import server/scenarios { TestClient }
-import ./clients { Team, add_film, add_passage, book_sitting, doubt, rule, sign_up, with_server }
+import ./clients {
+  Team, add_film, add_passage, book_sitting, doubt, rule, save_translation, sign_up, with_server,
+}
+import ./replies { columns, jobs }
 
 with scenarios
 
@@ -136,6 +139,18 @@ test "an ampersand at the start of an expression is part of it" {
   })
 }
 
+test "a withdrawal's ampersand is part of its expression, if it's sent as %26" {
+  with_server(() => {
+    ann = sign_up("ann")
+    film = film_saying(ann, ["ak ak&aq"])
+    _ = doubt(ann, film, "ak")
+    _ = doubt(ann, film, "ak&aq")
+    expect ann.delete("{film}/doubts?expression=ak%26aq").status() == 204
+    expect columns(ann.get("{film}/doubts"), "doubts", ["expression"]) == ["ak"]
+    expect marked(ann, film) == ["[ak] ak&aq"]
+  })
+}
+
 test "marked speech can't change under its occurrences" {
   with_server(() => {
     ann = sign_up("ann")
@@ -146,6 +161,27 @@ test "marked speech can't change under its occurrences" {
     expect ann.patch(passage, `{"revision":1,"end_ms":3500}`).status() == 200
     expect ann.delete("{passage}/occurrences/{id}").status() == 200
     expect ann.patch(passage, `{"revision":2,"speech":"siku"}`).status() == 200
+  })
+}
+
+test "speech that's corrected after a ruling is asked about afresh, and the ruling stays listed" {
+  with_server(() => {
+    Team { owner, elder, elder_id, film } = Team()
+    path = add_passage(owner, film, 0, 4_000, "sila", "Weather.")
+    ids = doubt(owner, film, "sila")
+    sitting = book_sitting(owner, film, elder_id)
+    ruling = rule(elder, sitting, "The air", ids).body
+    expect save_translation(owner, path, 2, "Weather.").int_at("revision") == 3
+    expect owner.delete("{path}/occurrences/{ids[0]}").int_at("revision") == 3
+    expect owner.patch(path, `{"revision":3,"speech":"Sila."}`).int_at("revision") == 4
+
+    again = doubt(owner, film, "sila")
+    expect again.size == 1 and again != ids
+    expect not owner.get(path).json_at("occurrences.0").contains("ruling")
+    expect jobs(owner, film) == ["ask_elder|Sila."]
+    expect owner.get("{film}/rulings").json_at("rulings") == "[{ruling}]"
+    expect owner.get(sitting).int_at("topics.size") == 0
+    expect owner.get(sitting).int_at("estimated_seconds") == 0
   })
 }
 

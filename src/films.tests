@@ -1,5 +1,6 @@
 import server/scenarios
-import ./clients { add_film, sign_up, with_server }
+import ./clients { add_film, add_to_crew, id_in, sign_up, with_server }
+import ./replies { columns }
 
 with scenarios
 
@@ -55,5 +56,23 @@ test "a member owns at most 100 films" {
     for _ in 0..100 { _ = add_film(ann) }
 
     expect ann.post("/films", `{"title":"One more"}`).status() == 409
+  })
+}
+
+test "an elder's films are listed 100 at a time, whoever owns them" {
+  with_server(() => {
+    (owners, uqi) = ([sign_up("ann"), sign_up("bo")], sign_up("uqi"))
+    var ids = List<Text>()
+    for at in 0..101 {
+      film = add_film(owners[at % 2])
+      _ = add_to_crew(owners[at % 2], film, "uqi", "elder")
+      ids.push(id_in(film))
+    }
+
+    first = uqi.get("/films")
+    last = uqi.get("/films?from={first.text_at("next").percent_encode()}")
+    expect first.int_at("films.size") == 100 and not last.body.contains(`"next"`)
+    expect (columns(first, "films", ["id"]) + columns(last, "films", ["id"])).sorted()
+      == ids.sorted()
   })
 }

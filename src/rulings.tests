@@ -4,6 +4,7 @@ import ./clients {
   Team, add_interview, add_passage, add_to_crew, book_sitting, doubt, rule, save_translation,
   sign_up, with_server,
 }
+import ./replies { columns }
 
 with scenarios
 
@@ -131,5 +132,21 @@ test "nothing but saving its translation settles a reopened passage" {
 
     expect save_translation(owner, passages[0], 4, "Wisdom").status() == 200
     expect owner.get("{film}/tasks").json_at("is_finished") == "true"
+  })
+}
+
+test "a film's rulings are listed 100 at a time, oldest first" {
+  with_server(() => {
+    Team { owner, elder, elder_id, film } = Team()
+    (_, occurrences) = add_interview(owner, film)
+    sitting = book_sitting(owner, film, elder_id)
+    meanings = List.filled_by(101, at => "meaning {at}")
+    for meaning in meanings { _ = rule(elder, sitting, meaning, [occurrences[0]]) }
+
+    first = owner.get("{film}/rulings")
+    expect columns(first, "rulings", ["meaning"]) == meanings[..100]
+    last = owner.get("{film}/rulings?from={first.text_at("next").percent_encode()}")
+    expect columns(last, "rulings", ["meaning"]) == meanings[100..]
+    expect not last.body.contains(`"next"`)
   })
 }

@@ -84,6 +84,29 @@ test "what a sitting has no time for comes first in the next" {
   })
 }
 
+test "a sitting has 2 to 120 minutes, or usually 15, and may be closed twice" {
+  with_server(() => {
+    Team { owner, elder_id, film, .. } = Team()
+    _ = add_passage(owner, film, 0, 9_000, "sila ".repeat(240), "")
+    expect doubt(owner, film, "sila").size == 240
+    for minutes in [1, 121] {
+      asked = json.object().put("elder", elder_id).put("minutes", minutes).finish()
+      expect owner.post("{film}/sittings", asked).status() == 400
+    }
+
+    (sitting, places, seconds) = match each(0..3) {
+      0 => ("{film}/sittings/" + try_to_book(owner, film, elder_id).text_at("id"), 28, 900)
+      1 => (book_sitting(owner, film, elder_id, minutes: 2), 2, 120)
+      else => (book_sitting(owner, film, elder_id, minutes: 120), 238, 7_200)
+    }
+
+    shown = owner.get(sitting)
+    expect shown.int_at("topics.0.contexts.size") == places
+    expect shown.int_at("estimated_seconds") == seconds
+    for _ in 0..2 { expect owner.post("{sitting}/close", "").status() == 204 }
+  })
+}
+
 // Adds a passage for each of these numbers, which begins at that second, and marks its one word.
 fn add_doubts(owner: TestClient, film: Str, word: Str, first: Int, last: Int) -> List<Text> {
   for number in first..=last {

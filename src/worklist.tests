@@ -1,5 +1,7 @@
 import server/scenarios
-import ./clients { add_film, add_passage, save_translation, sign_up, with_server }
+import ./clients {
+  Team, add_film, add_passage, book_sitting, doubt, rule, save_translation, sign_up, with_server,
+}
 import ./replies { jobs }
 import ./samples { invisibles, plain_passage }
 import ./timing { Span }
@@ -116,6 +118,39 @@ test "what shortening can't mend gets a job of its own" with scenarios {
     _ = add_passage(ann, film, 5_000, 6_000, "aakka", "")
     expect jobs(ann, film) == ["translate|aakka", "retime|ii", "reword|Kangiqsualujjuami"]
     expect ann.get("{film}/tasks").json_at("tasks.2.words") == `["Kangiqsualujjuaq"]`
+  })
+}
+
+test "the jobs are listed in the order in which they're best done" with scenarios {
+  with_server(() => {
+    Team { owner, elder, elder_id, film } = Team()
+    settings = `{"limits":{"line_length":12},"shot_changes_ms":[10000,11000,30000,30400]}`
+    _ = owner.patch(film, settings)
+    _ = add_passage(owner, film, 0, 3_000, "sila", "Yes.")
+    _ = add_passage(owner, film, 10_000, 11_000, "qimmiit", "We went out with the dogs.")
+    _ = add_passage(owner, film, 20_000, 24_000, "nuna", "Kangiqsualujjuaq")
+    _ = add_passage(owner, film, 30_000, 30_400, "ii", "Yes.")
+    _ = add_passage(owner, film, 40_000, 46_000, "utaqqijugut", "We waited.")
+    _ = add_passage(owner, film, 41_000, 41_500, "ilaa", "Yes.")
+    _ = add_passage(owner, film, 50_000, 53_000, "aakka", "")
+    _ = add_passage(owner, film, 60_000, 63_000, "siku", "Ice.")
+    _ = doubt(owner, film, "sila")
+    ids = doubt(owner, film, "siku")
+    _ = rule(elder, book_sitting(owner, film, elder_id), "Sea ice", ids)
+    expect jobs(owner, film) == [
+      "review|siku", "translate|aakka", "untangle|ilaa", "retime|ii", "reword|nuna",
+      "shorten|qimmiit", "ask_elder|sila",
+    ]
+  })
+}
+
+test "a film with no passages has no tasks and no subtitles, but isn't finished" with scenarios {
+  with_server(() => {
+    ann = sign_up("ann")
+    film = add_film(ann)
+    expect ann.get("{film}/tasks").body == `{"is_finished":false,"tasks":[]}`
+    expect ann.get("{film}/subtitles").body == `{"subtitles":[]}`
+    expect ann.get("{film}/subtitles.vtt").body == "WEBVTT\n"
   })
 }
 

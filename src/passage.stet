@@ -1,6 +1,7 @@
 // A passage: one timed stretch of speech, with its translation.
 import ./characters
 import ./expressions { Place }
+import ./refusals { Refusal }
 import ./timing { Span }
 
 // A control character can't be shown, and some would start a line that no limit has counted.
@@ -68,21 +69,6 @@ pub fn Passage.is_reopened(self) -> Bool { @occurrences.any(each => each.awaits_
 spec fn stays_reopened(was: Passage, now: Passage) -> Bool {
   every each in was.occurrences { not each.awaits_review or now.occurrences.has(each) }
 }
-
-pub type SplitField = until_ms | resume_ms | speech | translation | shortened
-
-pub type Refusal =
-  | stale_revision
-  | ends_too_soon
-  | speech_is_marked
-  | no_such_occurrence
-  | awaits_review
-  | bad_split(SplitField)
-  | splits_occurrence
-  | not_next
-  | different_speakers
-  | half_translated
-  | too_long
 
 // `revision` is the one that the translator was looking at, so that nobody saves over something
 // that they haven't seen. Saving settles the passage if a ruling had reopened it.

@@ -5,7 +5,8 @@ import json { Json }
 import ./changes
 import ./characters
 import ./expressions { Place }
-import ./passage { Occurrence, Passage, Prose, Refusal, Speaker }
+import ./passage { Occurrence, Passage, Prose, Speaker }
+import ./refusals { Refusal }
 import ./timing { Span }
 
 // Where to split a passage. Each text is what the first part keeps.
@@ -178,7 +179,7 @@ fn join_text(first: Str, second: Str) -> Prose {
   proof spaces_part_words(first.trim_end(), " ", second.trim_start())
   proof utf8_chars_join(first.trim_end(), " ")
   proof utf8_chars_join(first.trim_end().bytes + " ".bytes, second.trim_start())
-  Prose.of(text) else fail Refusal.too_long
+  Prose.of(text) else fail Refusal.too_long(:join)
 }
 
 // The result takes the first passage's place. `is_next` says whether the film's list has the second

@@ -180,9 +180,9 @@ test "an invisible character that an early version marked isn't lost" {
 test "any of the three joined texts may have 4,000 bytes, and no more" {
   (long, short) = ("a".repeat(2_000), "a".repeat(1_999))
   expect joined(said(long, long, long), said(short, short, short)).text_size() == 12_000
-  expect joined(said(long), said(long)) fails :too_long
-  expect joined(said("", long), said("", long)) fails :too_long
-  expect joined(said("", "a", long), said("", long)) fails :too_long
+  expect joined(said(long), said(long)) fails :too_long(:join)
+  expect joined(said("", long), said("", long)) fails :too_long(:join)
+  expect joined(said("", "a", long), said("", long)) fails :too_long(:join)
 }
 
 test "a join's refusals come in order" {
@@ -200,5 +200,5 @@ test "a join's refusals come in order" {
   expect join(first, second, asked, false) fails :not_next
   expect join(first, second, asked, true) fails :different_speakers
   expect join(first, second, Join { ..asked, speaker: "" }, true) fails :half_translated
-  expect join(said(long), second, Join { ..asked, speaker: "" }, true) fails :too_long
+  expect join(said(long), second, Join { ..asked, speaker: "" }, true) fails :too_long(:join)
 }

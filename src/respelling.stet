@@ -3,6 +3,7 @@ import json { Json }
 import unicode
 import ./expressions
 import ./passage { Passage, Prose }
+import ./refusals { Refusal }
 
 type Spelling = Text
   where it.size <= 200 and is_spelling(it),
@@ -10,9 +11,6 @@ type Spelling = Text
 
 pub data Respelling { from: Spelling, to: Spelling } where from != to, "from and to must differ"
 pub Respelling is Json
-
-// A text would have more bytes than a passage may.
-pub data TooLong {}
 
 // Unlike a translation, it can't have a tab or a line break.
 fn is_spelling(text: Str) -> Bool {
@@ -149,8 +147,8 @@ pub fn respell(was: Passage, asked: Respelling) -> (Passage, Size) {
 
   now = Passage {
     ..was,
-    translation: Prose.of(translation) else fail TooLong {},
-    shortened: Prose.of(shortened) else fail TooLong {},
+    translation: Prose.of(translation) else fail Refusal.too_long(:respelling),
+    shortened: Prose.of(shortened) else fail Refusal.too_long(:respelling),
     revision: was.revision + 1,
   }
 

@@ -132,8 +132,8 @@ test "a passage is revised once if either of its texts has the name, and otherwi
 test "a translation and a short form may each come to 4,000 bytes" {
   fits = "ᓯ".repeat(1_331) + "   Bay"
   expect respell(translated(fits, fits), bay_as_cove).0.shortened.size == 4_000
-  expect respell(translated(" {fits}", "Bay"), bay_as_cove) fails TooLong {}
-  expect respell(translated("Bay", " {fits}"), bay_as_cove) fails TooLong {}
+  expect respell(translated(" {fits}", "Bay"), bay_as_cove) fails :too_long(:respelling)
+  expect respell(translated("Bay", " {fits}"), bay_as_cove) fails :too_long(:respelling)
 }
 
 test "a spelling has a letter or a digit, fits on a line, and has spaces only inside" {

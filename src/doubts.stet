@@ -6,6 +6,7 @@ import server/verbs { Verbs }
 import ./access { Viewer }
 import ./expressions
 import ./passage { is_only_marked, is_only_withdrawn, Occurrence, Passage, Question }
+import ./quotas
 import ./state { database, State }
 import ./views { OccurrenceView }
 
@@ -45,12 +46,6 @@ fn passages_to_search(state: State, viewer: Viewer, ids: List<Text>?) -> List<(T
   chosen
 }
 
-pub fn check_quota(state: State, film: Str) {
-  if not state.has_room_for_doubts(film) {
-    fail error.conflict("the film would have too many doubts", code: "too_many_doubts")
-  }
-}
-
 fn mark(caller: SignedIn<Text>, request: Request, film: Str, new: NewDoubt) -> Response {
   expression = expressions.key_of(new.expression)
   database.write(request, caller, (state, tx) => {
@@ -83,7 +78,7 @@ fn mark(caller: SignedIn<Text>, request: Request, film: Str, new: NewDoubt) -> R
       prove viewer.stored_passage(state, id) == some(passage)
 
       // The store's rule would refuse this too, but only after a common word had filled the memory.
-      check_quota(state, film)
+      quotas.check_doubts(state, film)
     }
 
     if marked.is_empty() {

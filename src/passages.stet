@@ -6,8 +6,8 @@ import server/verbs { Verbs }
 import ./access { Viewer }
 import ./changes
 import ./characters
-import ./doubts
 import ./passage { Passage, Prose, Speaker }
+import ./quotas
 import ./refusals { error_for, Refusal }
 import ./regrouping { Join, Split }
 import ./respelling { is_respelled, Respelling }
@@ -229,7 +229,7 @@ fn join(caller: SignedIn<Text>, request: Request, film: Str, id: Str, asked: Joi
     whole = join_stored(edit state, access.admit(state, tx, film, :translate), id, asked)
 
     // Each occurrence is counted with its passage's speech, which is longer now.
-    doubts.check_quota(state, film)
+    quotas.check_doubts(state, film)
     http.json_of(200, PassageView(id, whole))
   })
 }
@@ -281,9 +281,7 @@ fn respell_stored(edit state: State, viewer: Viewer, asked: Respelling) -> Respe
     done.passages.push(PassageView(id, passage))
 
     // The store's rule would refuse this too, but only after a long name had filled the memory.
-    if not state.has_room_for_text(viewer.film_id()) {
-      fail error.conflict("A film may have 10,000 passages, and 2 MB of text.")
-    }
+    quotas.check_text(state, viewer.film_id())
   }
 
   done

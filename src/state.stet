@@ -8,6 +8,7 @@ import ./agenda { Topic }
 import ./changes
 import ./limits { Limits }
 import ./passage { Answer, Meaning, Occurrence, Passage }
+import ./quotas
 
 pub type Title = Text where 1 <= it.size <= 400
 
@@ -95,14 +96,6 @@ pub fn State.add_sitting(edit self, film: Str, id: Str, sitting: Sitting) {
 
 pub fn State.save_sitting(edit self, film: Str, id: Str, sitting: Sitting) {
   @sittings.put((film, id), Private(film, sitting))
-}
-
-pub fn State.has_room_for_text(self, film: Str) -> Bool {
-  @passages.sum_by(it => it.text_size, film) <= 2_000_000
-}
-
-pub fn State.has_room_for_doubts(self, film: Str) -> Bool {
-  @passages.sum_by(it => it.doubts_size, film) <= 4_000_000
 }
 
 pub fn State.remove_film(edit self, film: Str) {
@@ -401,28 +394,6 @@ pub State is saved_state.Stored {
     )
     proved require kept_reaches_selected
 
-    few_rulings =
-      rulings.all_changes(before.rulings, ((film, _), _, _) => rulings.count_under(film) <= 10_000)
-    tx.guard_rule(
-      "a film has at most 10,000 rulings",
-      few_rulings,
-      message: "The film has too many rulings.",
-    )
-
-    short_films = passages.all_changes(before.passages, ((film, _), _, _) => {
-      passages.count_under(film) <= 10_000 and after.has_room_for_text(film)
-    })
-
-    tx.guard_rule(
-      "a film's script has a limit",
-      short_films,
-      message: "A film may have 10,000 passages, and 2 MB of text.",
-    )
-
-    few_doubts =
-      passages.all_changes(before.passages, ((film, _), _, _) => after.has_room_for_doubts(film))
-    tx.guard_rule("a film's doubts have a limit", few_doubts)
-
     by_crew = sittings.all_changes(
       before.sittings,
       ((film, _), _, _) => before.role(film, tx.user_id) is not none,
@@ -444,20 +415,6 @@ pub State is saved_state.Stored {
       tx.keeps_rule("a sitting is booked for an elder, and after that it's only closed", as_booked)
     proved require kept_as_booked
 
-    few_sittings = sittings.all_changes(
-      before.sittings,
-      ((film, _), _, _) => sittings.count_under(film) <= 1_000,
-    )
-    tx.guard_rule(
-      "a film has at most 1,000 sittings",
-      few_sittings,
-      message: "The film has too many sittings.",
-    )
-
-    small_crews = crew.all_changes(before.crew, ((film, _), _, _) => crew.count_under(film) <= 200)
-    tx.guard_rule("a crew has at most 200 members", small_crews, message: "The crew is full.")
-
-    few_films = crew.count_by(it => it.owner, tx.user_id) <= 100
-    tx.guard_rule("a member owns at most 100 films", few_films, message: "You have too many films.")
+    quotas.guard(before, after, edit tx)
   }
 }

@@ -15,6 +15,7 @@ import ./crew
 import ./films
 import ./passage
 import ./passages
+import ./regrouping_routes
 import ./respelling_routes
 import ./subtitle_list
 import ./worklist
@@ -34,6 +35,7 @@ fn add_routes(edit router: http.Router<Text>) {
   films.add_routes(edit router)
   crew.add_routes(edit router)
   passages.add_routes(edit router)
+  regrouping_routes.add_routes(edit router)
   respelling_routes.add_routes(edit router)
   subtitle_list.add_routes(edit router)
   worklist.add_routes(edit router)

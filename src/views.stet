@@ -64,3 +64,6 @@ pub fn PassageView.new(id: Str, passage: Passage) -> PassageView {
     occurrences: occurrences.map(occurrence => OccurrenceView(id, passage, occurrence)),
   }
 }
+
+pub data PassageList { passages: List<PassageView> }
+pub PassageList is Json

@@ -15,6 +15,7 @@ import ./crew
 import ./films
 import ./passage
 import ./passages
+import ./translations
 import ./regrouping_routes
 import ./respelling_routes
 import ./subtitle_list
@@ -28,13 +29,14 @@ import ./state { database }
 claim never uses private_rows.read_as except [access.admit_member, state.State.rules]
 
 // Only a translator's own request to save a translation settles a reopened passage.
-claim never uses passage.Passage.translate except [passages.translate]
+claim never uses passage.Passage.translate except [translations.save]
 
 fn add_routes(edit router: http.Router<Text>) {
   accounts.add_routes(edit router)
   films.add_routes(edit router)
   crew.add_routes(edit router)
   passages.add_routes(edit router)
+  translations.add_routes(edit router)
   regrouping_routes.add_routes(edit router)
   respelling_routes.add_routes(edit router)
   subtitle_list.add_routes(edit router)

@@ -1,13 +1,10 @@
-// The routes for a film's timed speech and its translation.
+// The routes that add, show, correct and delete a film's passages.
 import error
 import json { Json }
 import server/http { Created, Reply, Request, Response, SignedIn }
 import server/verbs { Verbs }
 import ./access { Viewer }
-import ./changes
-import ./characters
 import ./passage { Passage, Prose, Speaker }
-import ./quotas
 import ./refusals { error_for, Refusal }
 import ./state { database, Millis, State }
 import ./timing { Span }
@@ -17,7 +14,6 @@ pub fn add_routes(edit router: http.Router<Text>) {
   router.read("GET /films/:film/passages", list)
   router.read("GET /films/:film/passages/:id", show)
   router.write("PATCH /films/:film/passages/:id", correct)
-  router.write("PUT /films/:film/passages/:id/translation", translate)
   router.write("DELETE /films/:film/passages/:id", delete)
   router.write("DELETE /films/:film/passages/:id/occurrences/:occurrence", withdraw)
   router.with(http.Options { max_body: 8_000_000, cpu: 2s }, group => {
@@ -85,7 +81,7 @@ fn show(caller: SignedIn<Text>, request: Request, film: Str, id: Str) -> Passage
 }
 
 // Changes one passage for a translator, and responds with it.
-fn update(
+pub fn update(
   caller: SignedIn<Text>,
   request: Request,
   film: Str,
@@ -127,25 +123,6 @@ fn correct(
       new.speaker else passage.speaker,
       new.speech else passage.speech,
     )
-  })
-}
-
-data Wording { revision: Int, translation: Prose, shortened: Prose? = none }
-  where shortened is not some(text)
-      or characters.is_blank(text)
-      or not characters.is_blank(translation), "there's no translation to shorten"
-
-Wording is Json { null_is_none = false }
-
-fn translate(
-  caller: SignedIn<Text>,
-  request: Request,
-  film: Str,
-  id: Str,
-  wording: Wording,
-) -> Response {
-  update(caller, request, film, id, passage => {
-    passage.translate(wording.revision, wording.translation, wording.shortened)
   })
 }
 

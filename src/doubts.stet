@@ -5,6 +5,7 @@ import server/http { Request, Response, SignedIn }
 import server/verbs { Verbs }
 import ./access { Viewer }
 import ./expressions
+import ./old_data
 import ./passage { is_only_marked, is_only_withdrawn, Occurrence, Passage, Question }
 import ./quotas
 import ./state { database, State }
@@ -105,31 +106,23 @@ fn list(caller: SignedIn<Text>, request: Request, film: Str) -> DoubtList {
   })
 }
 
-// The spellings under which a film lists this expression. An old one may be no `Expression` today,
-// but it still names its own occurrences.
-fn spellings_of(named: Str, script: [(Text, Passage)]) -> Set<Text> {
-  var listed =
-    Set.of(script.flat_map(((_, passage)) => passage.occurrences.map(each => each.expression)))
-  if not listed.has(named) {
-    _ = error.check_field(
-      "expression",
-      Expression.of(named),
-      "it must have a word, and at most 400 bytes",
-    )
-  }
-
-  key = expressions.key_of(named)
-  listed.retain(each => each == named or expressions.is_same(each, key))
-  listed
-}
-
 data Named is http.Query { expression: Text }
+
+fn check_expression(text: Str) {
+  _ = error.check_field(
+    "expression",
+    Expression.of(text),
+    "it must have a word, and at most 400 bytes",
+  )
+}
 
 fn withdraw_all(caller: SignedIn<Text>, request: Request, film: Str, named: Named) -> Response {
   database.write(request, caller, (state, tx) => {
     viewer = access.admit(state, tx, film, :translate)
     script = viewer.script(state)
-    spellings = spellings_of(named.expression, script)
+    spellings = old_data.spellings_of(named.expression, script)
+    if not spellings.has(named.expression) { check_expression(named.expression) }
+
     spec before = state
     for (id, found) in script {
       invariant viewer.edits_passages(before, state, is_only_withdrawn)

@@ -71,12 +71,6 @@ pub fn key_of(expression: Str) -> Text {
     .join(" ")
 }
 
-// Whether a stored key is of the same expression as this one. An earlier version of `key_of` may
-// have made it, so it may be spelled differently.
-pub fn is_same(stored: Str, key: Str) -> Bool {
-  not key.is_empty() and (stored == key or key_of(stored) == key)
-}
-
 // Returns each place where the expression with this key is spoken. Inuktitut builds long words
 // from many parts, so with `within_words` it also finds the words that merely contain it.
 pub fn find(key: Str, speech: Str, within_words: Bool) -> List<Place> {
@@ -104,13 +98,4 @@ pub fn find(key: Str, speech: Str, within_words: Bool) -> List<Place> {
   }
 
   found
-}
-
-// Where the expression is spoken inside a place that was stored for it. That may have other words
-// too, since earlier versions took `sila—una` for one word.
-pub fn find_inside(key: Str, speech: Str, stored: Place) -> List<Place> {
-  require not key.is_empty()
-
-  find(key, speech[stored.from..stored.to], within_words: true)
-    .map(place => Place { from: stored.from + place.from, to: stored.from + place.to })
 }

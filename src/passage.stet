@@ -1,6 +1,7 @@
 // A passage: one timed stretch of speech, with its translation.
 import ./characters
 import ./expressions { Place }
+import ./old_data
 import ./refusals { Refusal }
 import ./timing { Span }
 
@@ -151,15 +152,12 @@ pub spec fn is_only_marked(was: Passage, now: Passage) -> Bool {
     }
 }
 
-// Returns a key and a place to mark for each time that this expression is spoken. Where it's marked
-// already, they're that occurrence's own, however it was spelled and its words were divided.
+// Returns a key and a place to mark for each time that this expression is spoken. Where that
+// overlaps a place that's marked for it already, they're that occurrence's own.
 pub fn Passage.search(self, key: Str, within_words: Bool) -> List<(Text, Place)> {
   require not key.is_empty()
 
-  earlier = @occurrences
-    .filter(each => expressions.is_same(each.expression, key))
-    .map(each => (each, expressions.find_inside(key, @speech, each.place)))
-
+  earlier = old_data.marked_places(self, key)
   var found = List<(Text, Place)>()
   for place in expressions.find(key, @speech, within_words) {
     here = earlier.filter(((_, spoken)) => spoken.any(each => each.overlaps(place)))

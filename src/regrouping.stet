@@ -5,6 +5,7 @@ import json { Json }
 import ./changes
 import ./characters
 import ./expressions { Place }
+import ./old_data
 import ./passage { Occurrence, Passage, Prose, Speaker }
 import ./refusals { Refusal }
 import ./timing { Span }
@@ -151,11 +152,6 @@ fn unless_blank(wording: Str) -> Str {
   if characters.is_blank(wording) { "" } else { wording }
 }
 
-// An early version could mark an invisible character, so a blank speech may have words to keep.
-fn speech_to_join(passage: Passage) -> Str {
-  if passage.occurrences.is_empty() and passage.speech.is_blank() { "" } else { passage.speech }
-}
-
 fn join_text(first: Str, second: Str) -> Prose {
   claim if succeeds { result.word_list() == first.word_list() + second.word_list() }
   claim if succeeds {
@@ -199,7 +195,7 @@ pub fn join(first: Passage, second: Passage, asked: Join, is_next: Bool) -> Pass
 
   claim if succeeds {
     result.speech.word_list()
-      == speech_to_join(first).word_list() + speech_to_join(second).word_list()
+      == old_data.speech_to_join(first).word_list() + old_data.speech_to_join(second).word_list()
   }
 
   claim if succeeds {
@@ -218,7 +214,7 @@ pub fn join(first: Passage, second: Passage, asked: Join, is_next: Bool) -> Pass
     fail Refusal.half_translated
   }
 
-  speech = join_text(speech_to_join(first), speech_to_join(second))
+  speech = join_text(old_data.speech_to_join(first), old_data.speech_to_join(second))
   is_shortened =
     not characters.is_blank(first.shortened) or not characters.is_blank(second.shortened)
 

@@ -31,7 +31,7 @@ claim never uses private_rows.read_as except [access.admit_member, state.State.r
 // Only a translator's own request to save a translation settles a reopened passage.
 claim never uses passage.Passage.translate except [translations.save]
 
-fn add_routes(edit router: http.Router<Text>) {
+pub fn add_routes(edit router: http.Router<Text>) {
   accounts.add_routes(edit router)
   films.add_routes(edit router)
   crew.add_routes(edit router)
@@ -47,7 +47,7 @@ fn add_routes(edit router: http.Router<Text>) {
   router.health("/healthz", () => true)
 }
 
-fn sign_in(request: http.SignInRequest) -> auth.SignIn<Text> {
+pub fn sign_in(request: http.SignInRequest) -> auth.SignIn<Text> {
   members.identify_caller(request, database.members())
 }
 

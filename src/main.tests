@@ -1,18 +1,14 @@
 // Tests of the whole server: who may use each route, and what's kept when something fails.
-import json { Json }
-import tasks
+import json
 import server/access_test { Customer }
 import server/request_search
 import server/scenarios { anonymous, Reply, TestClient }
 import server/two_worlds
-import server/verbs { Verbs }
 import ./clients {
-  Team, add_film, add_interview, add_passage, add_to_crew, book_sitting, doubt, join_passages,
-  respell_name, rule, save_translation, sign_up, split_passage, with_server,
+  Team, add_interview, add_passage, add_to_crew, book_sitting, doubt, join_passages, respell_name,
+  rule, save_translation, sign_up, split_passage, with_server,
 }
-import ./expressions { Place }
 import ./limits { Limits }
-import ./passage { Occurrence }
 import ./regrouping { Split }
 
 with scenarios
@@ -126,104 +122,4 @@ test "nobody outside the crew can tell what a film has" {
 test "nobody outside the crew can tell whether a film exists" {
   set_time_limit(5m)
   expect_hidden((owner, film, _) => owner.delete(film))
-}
-
-data OldKey is Json { expression: Text }
-
-// Marks the whole of a passage's speech, under a key that today's search would never make.
-fn mark_under_old_key(
-  caller: http.SignedIn<Text>,
-  request: http.Request,
-  film: Str,
-  id: Str,
-  key: OldKey,
-) -> http.Response {
-  database.write(request, caller, (state, tx) => {
-    var marked = access.admit(state, tx, film, :translate).passage(state, id)
-    place = Place { from: 0, to: marked.speech.size }
-    occurrence = Occurrence { id: tx.new_id(), expression: key.expression, place, question: "" }
-    marked.occurrences.push(occurrence)
-    state.save_passage(film, id, marked)
-    http.text(200, occurrence.id)
-  })
-}
-
-fn add_routes_with_old_keys(edit router: http.Router<Text>) {
-  add_routes(edit router)
-  router.write("POST /films/:film/passages/:id/old_key", mark_under_old_key)
-}
-
-fn serve_with_old_keys() {
-  with saved_state.Store = database.open() {
-    http.serve(
-      "127.0.0.1",
-      8090,
-      http.Config {},
-      sign_in,
-      http.coded_errors,
-      add_routes_with_old_keys,
-      store: database.upkeep(),
-    )
-  }
-}
-
-// The server, with one more route that stores occurrences as earlier versions did.
-fn main_with_old_keys() -> u8 {
-  serve_with_old_keys() catch _ { return 1 }
-  0
-}
-
-// Adds a passage whose speech is marked under this key, and returns the occurrence's id.
-fn add_old_occurrence(owner: TestClient, film: Str, speech: Str, expression: Str) -> Text {
-  path = add_passage(owner, film, 0, 3_000, speech, "")
-  owner.post("{path}/old_key", json.encode(OldKey { expression })).body
-}
-
-test "occurrences under an old spelling keep their ids and rulings, and can be withdrawn" {
-  scenarios.run(main_with_old_keys, () => {
-    Team { owner, elder, elder_id, film } = Team()
-    ids = List.filled_by(2, _ => add_old_occurrence(owner, film, "ma’na", "ma’na"))
-    expect rule(elder, book_sitting(owner, film, elder_id), "now", [ids[0]]).status() == 201
-    stored = owner.get("{film}/passages").body
-
-    expect doubt(owner, film, "ma'na") == ids
-    expect owner.get("{film}/passages").body == stored
-    again = owner.post("{film}/doubts", `{"expression":"ma'na","question":"Now?"}`)
-    expect again.text_at("occurrences.0.ruling.meaning") == "now"
-    expect again.text_at("occurrences.1.question") == "Now?"
-
-    expect owner.delete("{film}/doubts?expression={"ma’na".percent_encode()}").status() == 204
-    left = owner.get("{film}/doubts")
-    expect left.int_at("doubts.size") == 1 and left.int_at("doubts.0.occurrences.size") == 1
-    expect left.text_at("doubts.0.occurrences.0.id") == ids[0]
-  })
-}
-
-test "words that were marked as one aren't marked again now that they're two" {
-  scenarios.run(main_with_old_keys, () => {
-    ann = sign_up("ann")
-    film = add_film(ann)
-
-    // A search within words gave these.
-    ids = ["sila—una", "sila,sila"].map(speech => add_old_occurrence(ann, film, speech, "sila"))
-    expect doubt(ann, film, "sila") == ids
-    expect ann.get("{film}/doubts").int_at("doubts.0.occurrences.size") == 2
-  })
-}
-
-test "whatever an occurrence is listed under withdraws it, even if that's no expression today" {
-  scenarios.run(main_with_old_keys, () => {
-    ann = sign_up("ann")
-    film = add_film(ann)
-    _ = add_old_occurrence(ann, film, "\u{2bc}\u{2bc}", "\u{2bc}\u{2bc}")
-
-    // The last is over 400 bytes, which a key can be since İ is longer in lower case.
-    listed = each("sila—una", "asij\u{ad}jiqtuq", "\u{2bc}", "i\u{307}".repeat(200))
-    _ = add_old_occurrence(ann, film, listed, listed)
-    expect ann.delete("{film}/doubts?expression={listed.percent_encode()}").status() == 204
-    expect ann.get("{film}/doubts").int_at("doubts.size") == 1
-
-    expect ann.delete("{film}/doubts?expression=%3F").text_at("field") == "expression"
-    expect ann.delete("{film}/doubts?expression={"a".repeat(401)}").status() == 400
-  })
 }

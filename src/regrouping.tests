@@ -1,5 +1,5 @@
 import ./passage { Answer }
-import ./samples { plain_occurrence, plain_passage }
+import ./samples { marks, plain_passage }
 
 fn said(speech: Str, translation: Str = "", shortened: Str = "") -> Passage {
   Passage { ..plain_passage(speech, translation, shortened), speaker: "A" }
@@ -21,15 +21,6 @@ fn marked(take passage: Passage, expression: Str) -> Passage {
 
 fn after(speech: Str, translation: Str = "", shortened: Str = "") -> Split {
   Split { revision: 1, until_ms: 4_000, speech, translation, shortened }
-}
-
-// Its speech for each occurrence, with the occurrence's id and words in brackets.
-fn marks(passage: Passage) -> List<Text> {
-  speech = passage.speech
-  passage.occurrences.map(each => {
-    Place { from, to } = each.place
-    "{speech[..from]}[{each.id}:{speech[from..to]}]{speech[to..]}"
-  })
 }
 
 test "the spaces at a split are dropped, whether or not they're sent, and no others are" {
@@ -104,14 +95,6 @@ test "each occurrence goes with its words, whatever order they were marked in" {
     == Occurrence { ..whole.occurrences[1], place: Place { from: 0, to: 4 } }
 }
 
-test "an occurrence isn't split, even one that an earlier search took for one word" {
-  var whole = said("sila,sila una")
-  whole.occurrences.push(plain_occurrence("o", "sila", 0, 9))
-
-  expect split(whole, after("sila,")) fails :splits_occurrence
-  expect marks(split(whole, after("sila,sila")).0) == ["[o:sila,sila]"]
-}
-
 test "a split is refused for its revision, then for a review, and only then for what it asks" {
   var whole = marked(said("sila una"), "sila una")
   expect split(whole, after("sila", "Air")) fails :bad_split(:translation)
@@ -166,15 +149,6 @@ test "occurrences stay on their words, however many spaces a join drops or adds"
   whole = joined(first, marked(said(each("", " ".repeat(20)) + "ᓯᑯ ii"), "ᓯᑯ"))
   expect marks(whole) == ["ᓯᑯ [sila0:sila] ᓯᑯ ii", "ᓯᑯ sila [ᓯᑯ0:ᓯᑯ] ii"]
   expect marks(joined(said(" "), marked(said(" ii"), "ii"))) == [" [ii0:ii]"]
-}
-
-test "an invisible character that an early version marked isn't lost" {
-  var invisible = said("\u{200b}")
-  invisible.occurrences.push(plain_occurrence("o", "\u{200b}", 0, 3))
-
-  expect marks(joined(said("ii"), invisible)) == ["ii [o:\u{200b}]"]
-  expect marks(joined(invisible, said("ii"))) == ["[o:\u{200b}] ii"]
-  expect split(invisible, after("")) fails :splits_occurrence
 }
 
 test "any of the three joined texts may have 4,000 bytes, and no more" {

@@ -18,6 +18,15 @@ pub fn plain_occurrence(id: Str, expression: Str, from: Size, to: Size) -> Occur
   Occurrence { id, expression, place: Place { from, to }, question: "" }
 }
 
+// Its speech for each occurrence, with the occurrence's id and words in brackets.
+pub fn marks(passage: Passage) -> List<Text> {
+  speech = passage.speech
+  passage.occurrences.map(each => {
+    Place { from, to } = each.place
+    "{speech[..from]}[{each.id}:{speech[from..to]}]{speech[to..]}"
+  })
+}
+
 pub const invisibles: List<Text> = [
   "\u{ad}",
   "\u{34f}",

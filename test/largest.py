@@ -1,34 +1,7 @@
 #!/usr/bin/env python3
 """Takes a feature film, and the largest films allowed, through every route of the built server."""
-import json, os, random, subprocess, time, urllib.error, urllib.request
-
-URL = os.environ["URL"]
-
-
-def start():
-    server = subprocess.Popen([os.environ["PROGRAM"]], stdout=subprocess.PIPE)
-    assert server.stdout.readline(), "the server didn't start"
-    return server
-
-
-def call(token, method, path, body=None, status=200):
-    headers = {"content-type": "application/json"}
-    if token:
-        headers["authorization"] = "Bearer " + token
-    data = None if body is None else json.dumps(body, ensure_ascii=False).encode()
-    began = time.time()
-    try:
-        reply = urllib.request.urlopen(urllib.request.Request(URL + path, data, headers, method=method))
-    except urllib.error.HTTPError as refusal:
-        reply = refusal
-    text = reply.read()
-    print(f"{time.time() - began:6.2f} s {len(text):9} bytes {method} {path.split('/')[-1]}", flush=True)
-    assert reply.status == status, (method, path, reply.status, text[:300])
-    return json.loads(text) if text.startswith(b"{") else text.decode()
-
-
-def join(name):
-    return call(None, "POST", "/join", {"name": name, "password": "a long password"})["token"]
+import random
+from harness import call, join_passages, running, sign_up
 
 
 def check_subtitles(subtitles, passages, limits):
@@ -74,11 +47,6 @@ def add_film(title, passages):
     return path, call(owner, "POST", path + "/passages", {"passages": passages}, 201)["passages"]
 
 
-def join_passages(path, first, second, status=200):
-    asked = {"revision": first["revision"], "next": second["id"], "next_revision": second["revision"]}
-    return call(owner, "POST", f"{path}/passages/{first['id']}/join", asked, status)
-
-
 def split_in_a_full_film():
     path, saved = add_film("No room to split", [passage(i * 9, 9, "ii ai", "a " * 95) for i in range(10_000)])
     first = f"{path}/passages/{saved[0]['id']}"
@@ -86,12 +54,12 @@ def split_in_a_full_film():
     refusal = call(owner, "POST", path + "/passages", {"passages": [passage(0, 1, "ii", "")]}, 409)
     assert call(owner, "POST", first + "/split", asked, 409) == refusal
     assert call(owner, "GET", first) == saved[0]
-    join_passages(path, saved[-2], saved[-1])
+    join_passages(owner, path, saved[-2], saved[-1])
     call(owner, "POST", first + "/split", asked, 201)
 
     # The store's rules search the film for the two passages when occurrences move.
     call(owner, "POST", path + "/doubts", {"expression": "ai", "passages": [saved[-4]["id"], saved[-3]["id"]]})
-    join_passages(path, saved[-4], saved[-3])
+    join_passages(owner, path, saved[-4], saved[-3])
     moved = {**asked, "revision": 2, "until_ms": saved[-4]["end_ms"]}
     call(owner, "POST", f"{path}/passages/{saved[-4]['id']}/split", moved, 201)
 
@@ -101,7 +69,7 @@ def move_the_most_doubts():
     marked = call(owner, "POST", path + "/doubts", {"expression": "a"})
     asked = {"revision": 1, "until_ms": 4, "speech": "ii"}
     parts = call(owner, "POST", f"{path}/passages/{whole['id']}/split", asked, 201)["passages"]
-    assert join_passages(path, *parts)["occurrences"] == marked["occurrences"]
+    assert join_passages(owner, path, *parts)["occurrences"] == marked["occurrences"]
 
 
 def respell(path, old, new, status=200):
@@ -155,7 +123,7 @@ def respell_among_invisible_characters():
 
 
 def book_after_the_most_repeats():
-    path, saved = add_film("The most to book again", [passage(i * 9, 9, f"sila{i % 50}", "a " * 95) for i in range(9_500)])
+    path, _ = add_film("The most to book again", [passage(i * 9, 9, f"sila{i % 50}", "a " * 95) for i in range(9_500)])
     elder_id = call(owner, "POST", path + "/crew", {"name": "uqi", "role": "elder"}, 201)["id"]
     for number in range(50):
         call(owner, "POST", path + "/doubts", {"expression": f"sila{number}"})
@@ -166,6 +134,10 @@ def book_after_the_most_repeats():
         assert [topic["expression"] for topic in sitting["topics"]] == [f"sila{number % 50}"]
         call(owner, "POST", f"{path}/sittings/{sitting['id']}/close", status=204)
 
+
+def change_one_passage_in_a_full_film():
+    path, saved = add_film("The longest texts to save", [passage(i * 9, 9, "sila", "a " * 95) for i in range(9_500)])
+    call(owner, "POST", path + "/doubts", {"expression": "sila"})
     last = f"{path}/passages/{saved[-1]['id']}"
     call(owner, "PUT", last + "/translation", {"revision": 1, "translation": "a" * 4_000, "shortened": "b" * 4_000})
     assert call(owner, "PUT", last + "/translation", {"revision": 2, "translation": "a" * 4_000})["shortened"]
@@ -182,9 +154,8 @@ def prose(count):
 
 
 random.seed(1)
-server = start()
-try:
-    owner, elder = join("ann"), join("uqi")
+with running() as server:
+    owner, elder = sign_up("ann"), sign_up("uqi")
     feature = subtitle_a_film(
         "Three hours of interviews",
         {},
@@ -199,7 +170,7 @@ try:
     )
     call(owner, "POST", most + "/passages", {"passages": [passage(0, 1, "ii", "")]}, 409)
     # It has just 2 MB of text, and a join adds a space.
-    assert "2 MB" in join_passages(most, *call(owner, "GET", most + "/passages")["passages"][-2:], 409)["message"]
+    assert "2 MB" in join_passages(owner, most, *call(owner, "GET", most + "/passages")["passages"][-2:], 409)["message"]
     call(owner, "DELETE", most, status=204)
     subtitle_a_film(
         "The most ways to divide the text",
@@ -225,14 +196,12 @@ try:
     respell_far_past_the_quota()
     respell_among_invisible_characters()
     book_after_the_most_repeats()
+    change_one_passage_in_a_full_film()
 
     before = call(owner, "GET", feature + "/subtitles.vtt")
     print(*[line for line in open(f"/proc/{server.pid}/status") if "VmHWM" in line])
-    server.kill()
-    server.wait()
-    server = start()
+
+with running() as server:
     assert call(owner, "GET", feature + "/subtitles.vtt") == before, "the film didn't outlast a kill"
     server.terminate()
     assert server.wait(20) == 0, "the server didn't stop cleanly"
-finally:
-    server.kill()

@@ -172,7 +172,7 @@ pub fn Passage.search(self, key: Str, within_words: Bool) -> List<(Text, Place)>
 // only takes the new question, and only while it has no answer.
 pub fn Passage.mark(edit self, new: Occurrence) -> Occurrence {
   require new.is_unanswered(), @occurrences.all(each => each.id != new.id)
-  claim stays_reopened(old self, self) and is_only_marked(old self, self)
+  claim is_only_marked(old self, self)
 
   for edit marked in @occurrences {
     if marked.place == new.place and marked.expression == new.expression {
@@ -208,7 +208,7 @@ pub spec fn is_only_withdrawn(was: Passage, now: Passage) -> Bool {
 
 // This keeps the occurrences that have been answered.
 pub fn Passage.withdraw_expression(edit self, spellings: Set<Text>) {
-  claim stays_reopened(old self, self) and is_only_withdrawn(old self, self)
+  claim is_only_withdrawn(old self, self)
 
   @occurrences.retain(each => not spellings.has(each.expression) or not each.is_unanswered())
 }

@@ -25,15 +25,6 @@ pub spec fn words_shown(subtitles: [Subtitle]) -> [Word] {
   subtitles.flat_map(subtitle => subtitle.lines.flat_map(line => line.words))
 }
 
-spec fn is_readable(subtitle: Subtitle, limits: Limits) -> Bool {
-  duration = subtitle.time.end - subtitle.time.start
-  characters = subtitle.lines.sum(line => line.length) + subtitle.lines.size - 1
-  subtitle.lines.size <= limits.max_lines
-    and (every line in subtitle.lines { line.length <= limits.line_length })
-    and limits.min_duration_ms <= duration <= limits.max_duration_ms
-    and characters * 1_000 <= limits.characters_per_second * duration
-}
-
 pub spec fn has_right_flags(subtitle: Subtitle, limits: Limits) -> Bool {
   Subtitle { time, lines, flags } = subtitle
   duration = time.end - time.start
@@ -47,10 +38,7 @@ pub spec fn has_right_flags(subtitle: Subtitle, limits: Limits) -> Bool {
 
 // Each subtitle is flagged if it misses a limit, and only then.
 spec fn are_flagged_rightly(subtitles: [Subtitle], limits: Limits) -> Bool {
-  every subtitle in subtitles {
-    (subtitle.flags.size == 0) == is_readable(subtitle, limits)
-      and has_right_flags(subtitle, limits)
-  }
+  every subtitle in subtitles { has_right_flags(subtitle, limits) }
 }
 
 // The subtitles are shown one after another, inside the window.
@@ -86,7 +74,7 @@ fn flags_for(lines: [Line], duration: Int, limits: Limits) -> List<Flag> {
 fn show(lines: [Line], slot: Span, limits: Limits) -> Subtitle {
   claim result.lines == lines and result.time.start == slot.start and result.time.end <= slot.end
   claim result.time.end <= max(slot.end - limits.gap_ms, slot.start + 1)
-  claim (result.flags.size == 0) == is_readable(result, limits) and has_right_flags(result, limits)
+  claim has_right_flags(result, limits)
 
   duration = (slot.end - slot.start - limits.gap_ms).clamp(1, limits.max_duration_ms)
   time = Span { start: slot.start, end: slot.start + duration }

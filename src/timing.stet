@@ -201,20 +201,8 @@ pub fn windows_in(rooms: [Room]) -> List<Span> {
   windows
 }
 
-// A passage is short of time only if no allowed timing has enough for it, without taking that from
-// an earlier passage which has enough.
-pub proof fn no_timing_does_better(rooms: [Room], other: [Span], at: Int) {
-  require leave_turns_free(rooms), is_timing(other, rooms), 0 <= at < rooms.size
-  claim if is_enough(other[at], rooms[at]) and not is_enough(windows_in(rooms)[at], rooms[at]) {
-    any i in 0..at {
-      is_enough(windows_in(rooms)[i], rooms[i]) and not is_enough(other[i], rooms[i])
-    }
-  }
-
-  none_starts_sooner(rooms, other, at)
-}
-
-// The same, in terms of the film's speech, shot changes and limits.
+// A passage is short of time only if no timing that the film's speech, shot changes and limits
+// allow has enough for it, without taking that from an earlier passage which has enough.
 pub proof fn no_allowed_timing_does_better(
   track: Track,
   rooms: [Room],

@@ -11,18 +11,19 @@ pub spec fn is_unseen(code: Int) -> Bool {
   is_blank_char(code) or unicode.is_default_ignorable_spec(code)
 }
 
-fn shows_nothing(c: Char) -> Bool {
+fn is_unseen_char(c: Char) -> Bool {
   claim result == is_unseen(Int(c))
 
   c.is_space() or unicode.is_default_ignorable(c)
 }
 
-// Whether a translation or a short form shows nothing. `Str.is_blank` misses a direction mark.
-pub fn is_blank(text: Str) -> Bool {
+// Whether a translation or a short form is what the README calls blank. Speech is tested by
+// `Str.is_blank` instead, which takes a direction mark or a soft hyphen for text.
+pub fn shows_nothing(text: Str) -> Bool {
   claim result == every code in utf8_chars(text) { is_unseen(code) }
 
   for c in text.chars {
-    if not shows_nothing(c) { return false }
+    if not is_unseen_char(c) { return false }
   }
 
   true

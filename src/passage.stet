@@ -51,8 +51,8 @@ pub data Passage {
 
 // A blank translation is none, even if it has a no-break space, which would count as a word.
 pub fn Passage.subtitle_text(self) -> Str {
-  if not characters.is_blank(@shortened) { return @shortened }
-  if characters.is_blank(@translation) { "" } else { @translation }
+  if not characters.shows_nothing(@shortened) { return @shortened }
+  if characters.shows_nothing(@translation) { "" } else { @translation }
 }
 
 pub fn Passage.text_size(self) -> Size { @speech.size + @translation.size + @shortened.size }
@@ -67,7 +67,7 @@ pub fn Passage.is_in_doubt(self) -> Bool { @occurrences.any(each => each.answer 
 pub fn Passage.is_reopened(self) -> Bool { @occurrences.any(each => each.awaits_review) }
 
 // Each occurrence that awaited review is still there as it was, so the passage is still reopened.
-spec fn stays_reopened(was: Passage, now: Passage) -> Bool {
+spec fn keeps_unreviewed_occurrences(was: Passage, now: Passage) -> Bool {
   every each in was.occurrences { not each.awaits_review or now.occurrences.has(each) }
 }
 
@@ -116,7 +116,7 @@ pub fn Passage.correct(
   take speaker: Speaker,
   take speech: Prose,
 ) {
-  claim stays_reopened(old self, self)
+  claim keeps_unreviewed_occurrences(old self, self)
   claim if revision != old @revision {
     fails Refusal.stale_revision
   } else {
@@ -186,7 +186,7 @@ pub fn Passage.mark(edit self, new: Occurrence) -> Occurrence {
 }
 
 pub fn Passage.withdraw(edit self, id: Str) {
-  claim stays_reopened(old self, self)
+  claim keeps_unreviewed_occurrences(old self, self)
   claim self == Passage { ..old self, occurrences: @occurrences }
   claim every each in @occurrences { (old @occurrences).has(each) }
   claim if not (old self).is_reopened() {

@@ -28,7 +28,7 @@ pub Join is Json
 
 // A blank text has no words, even if it has a no-break space.
 spec fn words_in(text: Str) -> [[u8]] {
-  if characters.is_blank(text) { [] } else { text.word_list() }
+  if characters.shows_nothing(text) { [] } else { text.word_list() }
 }
 
 // The whole's translation and subtitles have just the words of the two parts', in order.
@@ -48,16 +48,19 @@ fn moved(occurrence: Occurrence, by: Int) -> Occurrence {
 fn split_text(
   text: Str,
   kept: Str,
-  is_blank: fn(Str) -> Bool,
+  counts_as_blank: fn(Str) -> Bool,
   is_word_end: fn(Size) -> Bool,
 ) -> (Text, Text)? {
-  if is_blank(text) {
-    return if is_blank(kept) { ("", "") } else { none }
+  if counts_as_blank(text) {
+    return if counts_as_blank(kept) { ("", "") } else { none }
   }
 
   first = kept.trim_end()
   second = (try text.strip_prefix(first)).trim_start()
-  if is_blank(first) or is_blank(second) or not is_word_end(first.size) { return none }
+  if counts_as_blank(first) or counts_as_blank(second) or not is_word_end(first.size) {
+    return none
+  }
+
   (first, second)
 }
 
@@ -80,12 +83,12 @@ fn split_speech(speech: Str, kept: Str) -> (Text, Text)? {
 
 fn split_wording(wording: Str, kept: Str) -> (Text, Text)? {
   claim if result is some((first, second)) {
-    characters.is_blank(first) == characters.is_blank(wording)
-      and characters.is_blank(second) == characters.is_blank(wording)
+    characters.shows_nothing(first) == characters.shows_nothing(wording)
+      and characters.shows_nothing(second) == characters.shows_nothing(wording)
       and words_in(wording) == words_in(first) + words_in(second)
   }
 
-  split_text(wording, kept, characters.is_blank, at => wording[at].is_space())
+  split_text(wording, kept, characters.shows_nothing, at => wording[at].is_space())
 }
 
 // The first part takes the passage's place, and the second is a new passage.
@@ -149,13 +152,14 @@ pub fn split(whole: Passage, at: Split) -> (Passage, Passage) {
 }
 
 fn unless_blank(wording: Str) -> Str {
-  if characters.is_blank(wording) { "" } else { wording }
+  if characters.shows_nothing(wording) { "" } else { wording }
 }
 
 fn join_text(first: Str, second: Str) -> Prose {
   claim if succeeds { result.word_list() == first.word_list() + second.word_list() }
   claim if succeeds {
-    characters.is_blank(result) == (characters.is_blank(first) and characters.is_blank(second))
+    characters.shows_nothing(result)
+      == (characters.shows_nothing(first) and characters.shows_nothing(second))
   }
 
   claim if succeeds {
@@ -210,13 +214,13 @@ pub fn join(first: Passage, second: Passage, asked: Join, is_next: Bool) -> Pass
   if first.is_reopened() or second.is_reopened() { fail Refusal.awaits_review }
   if not is_next { fail Refusal.not_next }
   if asked.speaker is none and first.speaker != second.speaker { fail Refusal.different_speakers }
-  if characters.is_blank(first.translation) != characters.is_blank(second.translation) {
+  if characters.shows_nothing(first.translation) != characters.shows_nothing(second.translation) {
     fail Refusal.half_translated
   }
 
   speech = join_text(old_data.speech_to_join(first), old_data.speech_to_join(second))
   is_shortened =
-    not characters.is_blank(first.shortened) or not characters.is_blank(second.shortened)
+    not characters.shows_nothing(first.shortened) or not characters.shows_nothing(second.shortened)
 
   // The second's speech may lose spaces at its start, but not at its end.
   later = second.occurrences.map(each => moved(each, speech.size - second.speech.size))

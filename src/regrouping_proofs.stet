@@ -2,8 +2,8 @@
 part of regrouping
 
 proof fn trimming_keeps_blankness(text: Str) {
-  claim characters.is_blank(text.trim_end()) == characters.is_blank(text)
-  claim characters.is_blank(text.trim_start()) == characters.is_blank(text)
+  claim characters.shows_nothing(text.trim_end()) == characters.shows_nothing(text)
+  claim characters.shows_nothing(text.trim_start()) == characters.shows_nothing(text)
 
   trimming_both_ends_keeps_blankness(text)
   prove text.trim_end().trim() == text.trim()
@@ -11,7 +11,7 @@ proof fn trimming_keeps_blankness(text: Str) {
 }
 
 proof fn trimming_both_ends_keeps_blankness(text: Str) {
-  claim characters.is_blank(text.trim()) == characters.is_blank(text)
+  claim characters.shows_nothing(text.trim()) == characters.shows_nothing(text)
 
   utf8_chars_trimmed(text, char => not characters.is_unseen(char))
 }

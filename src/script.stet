@@ -64,6 +64,9 @@ pub fn lay_out(film: Film, passages: [(Text, Passage)]) -> List<Entry> {
 
   sources =
     passages.map(((_, passage)) => Source { speech: passage.time, text: passage.subtitle_text() })
+
+  // They're stored in order, but `Film` says so only in a comment. The proofs are about any film
+  // that its type allows, so they need this sort.
   shot_changes = film.shot_changes.map(cut => Int(cut)).sorted()
   layouts = subtitles.lay_out(sources, shot_changes, film.limits)
   entries = List.filled_by(passages.size, at => Entry {

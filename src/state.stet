@@ -19,7 +19,7 @@ pub type Millis = Int where 0 <= it <= 86_400_000
 
 pub type ShotChanges = List<Millis> where it.size <= 20_000
 
-// The shot changes are sorted.
+// The routes sort the shot changes before they save them.
 pub data Film { title: Title, limits: Limits, shot_changes: ShotChanges }
 
 // `elder` is a member's id.

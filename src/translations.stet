@@ -12,8 +12,8 @@ pub fn add_routes(edit router: http.Router<Text>) {
 
 data Wording { revision: Int, translation: Prose, shortened: Prose? = none }
   where shortened is not some(text)
-      or characters.is_blank(text)
-      or not characters.is_blank(translation), "there's no translation to shorten"
+      or characters.shows_nothing(text)
+      or not characters.shows_nothing(translation), "there's no translation to shorten"
 
 Wording is Json { null_is_none = false }
 

@@ -3,7 +3,7 @@ import json { Json }
 import server/http { Request, Response, SignedIn }
 import server/verbs { Verbs }
 import ./access
-import ./characters { is_blank }
+import ./characters
 import ./limits { Limits }
 import ./lines
 import ./passage { Passage }
@@ -86,6 +86,8 @@ fn tasks_for(entry: Entry, limits: Limits) -> List<Task> {
       or first.time.start >= entry.passage.time.end)
   claim result.count(task => task.job is :untangle)
     == if is_behind and not entry.passage.is_reopened() { 1 } else { 0 }
+
+  // This follows from the claims above, but the proof of `worklist_of` is slow without it.
   claim if is_behind {
     any task in result { task.job is :untangle | :review }
   }
@@ -94,7 +96,7 @@ fn tasks_for(entry: Entry, limits: Limits) -> List<Task> {
   if entry.passage.is_reopened() { return [Task(:review, entry)] }
 
   var found = List<Task>()
-  if is_blank(entry.passage.translation) { found.push(Task(:translate, entry)) }
+  if characters.shows_nothing(entry.passage.translation) { found.push(Task(:translate, entry)) }
 
   if is_shown_late(entry) { found.push(Task(:untangle, entry)) }
 

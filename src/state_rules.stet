@@ -139,9 +139,10 @@ fn only_regrouping_moves_occurrences(before: State, after: State) -> Bool {
     not changes.has_more_marked(occurrences_in(reader, was), occurrences_in(reader, now))
   })
 
-  takes_none or after.passages.all_changes(before.passages, ((film, _), was, now) => {
+  after.passages.all_changes(before.passages, ((film, _), was, now) => {
     reader = private_rows.read_as(film)
     not changes.has_more_marked(occurrences_in(reader, now), occurrences_in(reader, was))
+      or takes_none
       or is_regrouped(before, after, reader)
   })
 }

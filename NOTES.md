@@ -14,8 +14,8 @@
    speech starts.
 7. An invisible character between two letters never changes a subtitle's times or flags, or a task's
    numbers.
-8. A doubt marks each place where its expression is spoken, once. Each occurrence then stays on the
-   same spoken words, with its id, question and ruling, even through a split or a join.
+8. A doubt marks each place where its expression is spoken, once, and never changes the speech. Each
+   occurrence stays on its words, with its id, question and ruling, even through a split or a join.
 9. An elder's ruling applies to the occurrences that the elder selected, and to no others. It reopens
    their passages until a translator has seen it and answered.
 10. What an elder has left unanswered never changes which new places they're brought.

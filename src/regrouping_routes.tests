@@ -236,7 +236,8 @@ test "a joined speech may have 4,000 bytes" {
     film = add_film(ann)
     first = add_passage(ann, film, 0, 900, "a".repeat(2_000), "")
     second = add_passage(ann, film, 1_000, 1_900, "a".repeat(2_000), "")
-    expect refusal_in(join_passages(ann, first, second)) == "409 too_long"
+    refused = join_passages(ann, first, second)
+    expect refusal_in(refused) == "409 too_long" and refused.contains("a joined text")
 
     _ = ann.patch(
       second,

@@ -130,7 +130,8 @@ test "if one text would be too long, no passage is respelled" {
     _ = add_passage(ann, film, 0, 900, "ii", "Bay")
     _ = add_passage(ann, film, 1_000, 1_900, "ii", "a".repeat(3_996) + " Bay")
     before = ann.get("{film}/passages").body
-    expect refusal_in(respell_name(ann, film, "Bay", "Cove")) == "409 too_long"
+    refused = respell_name(ann, film, "Bay", "Cove")
+    expect refusal_in(refused) == "409 too_long" and refused.contains("a respelled text")
     expect ann.get("{film}/passages").body == before
     expect respell_name(ann, film, "Bay", "Cay").int_at("replaced") == 2
   })
